@@ -1,0 +1,17 @@
+# Notes
+
+## Open questions about the spec
+- **How large is "any base"?** A base is taken to be a whole number from 2 to 2^64 - 1, so that a
+  digit fits in a word as the denominator does. Larger, negative and fractional bases are refused.
+- **Is the 64-bit limit on the denominator before or after reducing?** After. A fraction is taken
+  whenever its denominator fits in lowest terms.
+
+## Rules that must always hold
+1. The digits do repeat as reported, and no shorter lead-in or shorter cycle would do.
+2. The digits that I jump to are the ones that ordinary long division would reach.
+3. An expansion is called terminating exactly when the reduced denominator divides some power of
+   the base.
+4. The factors that I'm shown are primes, and they multiply to the denominator.
+5. A written expansion turns into exactly the fraction that it stands for, in lowest terms.
+6. A distant position or a long cycle doesn't keep me waiting, and a long run of digits doesn't fill
+   my memory.
