@@ -1,0 +1,54 @@
+// Long division, and jumping ahead in it.
+import big { Nat }
+import ./modular { Positive, mul_mod, pow_mod }
+
+pub type Base = u64 where it >= 2
+
+// A long division that's under way. The digits still to come are those of remainder/denominator.
+pub data Division { remainder: u64, denominator: Positive, base: Base }
+  where remainder < denominator
+
+// Ordinary long division, a digit at a time, which the faster code is measured against.
+pub spec fn Division.remainder_after(self, places: Int) -> Int {
+  claim 0 <= result < @denominator
+
+  if places <= 0 { @remainder } else { @remainder_after(places - 1) * @base % @denominator }
+}
+
+// Returns the division as it will be after this many more digits, without working them out.
+pub fn Division.skip(self, places: u64) -> Division {
+  claim result.remainder == @remainder_after(places)
+  claim result.denominator == @denominator and result.base == @base
+
+  proof remainder_by_power(self, places)
+  scale = pow_mod(@base, places, @denominator)
+  Division { ..self, remainder: mul_mod(@remainder, scale, @denominator) }
+}
+
+// The same as `skip`, for a distance of any size.
+pub fn Division.skip_far(self, places: Nat) -> Division {
+  claim result.remainder == @remainder_after(places.value())
+  claim result.denominator == @denominator and result.base == @base
+
+  proof remainder_by_power(self, places.value())
+  prove every n in 0..=places.value() { big.power(@base, n) == Int(@base).power(n) }
+  power = big.pow_mod(Nat.from_u64(@base), places, Nat.from_u64(@denominator))
+  scale = power?.to_u64() else panic("no distance that fits in memory is too far")
+  Division { ..self, remainder: mul_mod(@remainder, scale, @denominator) }
+}
+
+pub proof fn remainder_by_power(division: Division, places: Int) {
+  require places >= 0
+
+  spec scale = Int(division.base).power(places)
+  claim division.remainder_after(places) == division.remainder * scale % division.denominator
+  claim division.remainder_after(places)
+    == division.remainder * (scale % division.denominator) % division.denominator
+
+  modular.reduce_factor(scale, division.remainder, division.denominator)
+  if places > 0 {
+    remainder_by_power(division, places - 1)
+    before = division.remainder * Int(division.base).power(places - 1)
+    modular.reduce_factor(before, division.base, division.denominator)
+  }
+}

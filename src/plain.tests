@@ -1,0 +1,17 @@
+// Slow and obvious versions for the tests to compare with. They call none of the program's code.
+import big { Nat }
+import ./division { Base, Division }
+import ./modular { Positive }
+
+// Makes a division out of any generated numbers.
+pub fn division(numerator: u64, denominator: Positive, base: Base) -> Division {
+  Division { remainder: numerator % denominator, denominator, base }
+}
+
+// Does one step of long division, and returns the digit.
+pub fn next_digit(edit state: Division) -> u64 {
+  product = Nat.from_u64(state.remainder).mul(Nat.from_u64(state.base))
+  step = product.div_rem(Nat.from_u64(state.denominator)) else panic("a denominator isn't 0")
+  state.remainder = step.remainder.to_u64() else panic("a remainder is below the denominator")
+  step.quotient.to_u64() else panic("a digit is below the base")
+}
