@@ -1,7 +1,10 @@
 // The command line. It's the only module that reads or writes.
+import big { Nat }
 import cli
 import io
-import ./division { Base }
+import system
+import ./digits
+import ./division { Base, Division }
 import ./fraction
 import ./report
 
@@ -13,12 +16,33 @@ data Options {
 
 type Command =
   | period(fraction: Text)  // say where the digits start repeating, and how long the cycle is
+  | digits(fraction: Text, Window)  // print digits from any position after the point
+
+data Window {
+  from: Position = "1",  // where to start: 1 is just after the point
+  count: u64 = 50,       // how many digits to print
+}
+
+// This stays text, because cli would limit the size of a Nat.
+type Position = Text where places_before(it) is not none, "expected a whole number from 1 up"
 
 Options is cli.Cli { base as "-b --base BASE", command as "COMMAND" }
+Window is cli.Cli { from as "-f --from POSITION", count as "-n --count COUNT" }
+
+fn places_before(position: Str) -> Nat? {
+  (try Nat.parse_decimal(position, system.no_limit)).checked_sub(Nat.from_u64(1))
+}
+
+fn print_window(division: Division, window: Window) {
+  places = places_before(window.from) else panic("the position was checked as it was read")
+  digits.write(division.skip_far(places), window.count, piece => io.write_stdout(piece))
+  io.write_stdout("\n")
+}
 
 fn run(command: Command, base: Base) {
   match command {
     :period(text) => io.write_stdout(report.describe(fraction.parse(text), base))
+    :digits(text, window) => print_window(fraction.parse(text).division(base), window)
   }
 }
 
@@ -27,6 +51,7 @@ fn main() -> u8 {
   run(options.command, options.base) catch e {
     return match e {
       fraction.Invalid(invalid) => io.report(2, "repetend: {invalid.message}")
+      io.Error { reason: :closed, .. } => 141  // The reader has had enough, as after `| head`.
       io.Error(failure) => io.report(1, "repetend: {failure}")
     }
   }

@@ -1,5 +1,5 @@
 // These tests run the real main on a simulated machine.
-import server/scenarios { CommandResult, run_command }
+import server/scenarios { CommandResult, run_command, start_command }
 
 fn with_tool(scene: fn()) { scenarios.run(main, autostart: false, scene) }
 
@@ -41,5 +41,33 @@ test "a bad fraction or base is refused" with scenarios {
       refusal = run_command("period 1/3 --base {base}")
       expect refusal.exit_code == 2 and refusal.stdout == "" and refusal.stderr.contains("--base")
     }
+  })
+}
+
+test "digits prints a window" with scenarios {
+  with_tool(() => {
+    expect run_command("digits 1/3") == prints("3".repeat(50))
+    expect run_command("digits 22/7 -n 8") == prints("14285714")
+    expect run_command("digits -22/7 --from 3 --count 4") == prints("2857")
+    expect run_command("digits 1/8 --from 2 -n 5") == prints("25000")
+    expect run_command("digits 1/7 -n 0") == prints("")
+    expect run_command("digits 1/10 -b 16 -n 4") == prints("1999")
+    expect run_command("digits 1/7 -b 60 -f 2 -n 4") == prints("34:17:8:34")
+    expect run_command("digits 1/7 -n 6 --from 1{"0".repeat(6000)}") == prints("857142")
+  })
+}
+
+test "a position is a whole number from 1 up" with scenarios {
+  with_tool(() => {
+    expect run_command("digits 1/7 --from {each("0", "-1", "1.5", "x")}")
+      == refuses("--from: expected a whole number from 1 up (see --help)")
+  })
+}
+
+test "a reader that goes away ends the tool with 141" with scenarios {
+  with_tool(() => {
+    process = start_command("digits 1/7 -n 18446744073709551615")
+    process.close_output()
+    expect process.wait_for_exit(1m) == 141
   })
 }

@@ -15,3 +15,18 @@ pub fn next_digit(edit state: Division) -> u64 {
   state.remainder = step.remainder.to_u64() else panic("a remainder is below the denominator")
   step.quotient.to_u64() else panic("a digit is below the base")
 }
+
+pub fn spell(digits: [u64], base: Base) -> Text {
+  if base <= 36 {
+    digits.map(digit => digit.to_radix(Int(base))).join("")
+  } else {
+    digits.map(digit => "{digit}").join(":")
+  }
+}
+
+// Returns the text of the next digits, by long division.
+pub fn window(start: Division, count: Int) -> Text {
+  var state = copy start, digits = List<u64>()
+  for _ in 0..count { digits.push(next_digit(edit state)) }
+  spell(digits, start.base)
+}

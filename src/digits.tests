@@ -1,0 +1,54 @@
+import ./modular { Positive }
+import ./plain
+
+const largest_prime: u64 = 18_446_744_073_709_551_557
+
+fn window(division: Division, count: Int) -> Text {
+  var text = List<u8>()
+  write(division, u64(count), piece => text.extend(piece))
+  text.into_text() else panic("digits are ASCII")
+}
+
+test "words of digits match long division" (
+  numerator: u64,
+  denominator: Positive,
+  base: Base,
+  count: u8,
+) {
+  division = plain.division(numerator, denominator, base)
+  expect window(division, count) == plain.window(division, count)
+}
+
+// The first and last remainders give words of the lowest and highest digit, and a fraction that
+// terminates gives words that are round numbers. That's where a slip in rounding would show.
+test "every small base and the edges of the large ones, on the most delicate words" {
+  var bases = List.filled_by(70, i => u64(i + 2))
+  for bits in [12, 16, 21, 31, 32, 63] {
+    bases += [0, 1, 2].map(i => (u64(1) << bits) - 1 + u64(i))
+  }
+
+  bases += [3_037_000_499, 3_037_000_500, u64.max_value()]
+  for base in bases {
+    for denominator in [1, 7, base - 1, base, u64(1) << 63, largest_prime, u64.max_value()] {
+      for numerator in [1, denominator / 2, denominator / 3, denominator - 1] {
+        division = plain.division(numerator, denominator, base)
+        expect window(division, 130) == plain.window(division, 130)
+      }
+    }
+  }
+}
+
+test "a window may end anywhere in a word" {
+  division = plain.division(largest_prime / 7, largest_prime, u64(each(2, 10, 36, 60)))
+  for count in 0..130 {
+    expect window(division, count) == plain.window(division, count)
+  }
+}
+
+test "pieces join up" {
+  seventh = plain.division(1, 7, 10)
+  repeats = piece_bytes / 2
+  expect window(seventh, 6 * repeats) == "142857".repeat(repeats)
+  expect window(Division { ..seventh, base: 60 }, 3 * repeats)
+    == "8:34:17:".repeat(repeats).trim_suffix(":")
+}
