@@ -49,6 +49,8 @@ pub fn Fraction.sign(self) -> Str {
   if @is_negative { "-" } else { "" }
 }
 
+pub fn Fraction.whole_part(self) -> Nat { divide(@numerator, @denominator).quotient }
+
 // Returns the long division that gives the digits after the point.
 pub fn Fraction.division(self, base: Base) -> Division {
   denominator = @denominator.to_u64() else fail Invalid.denominator_too_large

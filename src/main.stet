@@ -5,6 +5,7 @@ import io
 import system
 import ./digits
 import ./division { Base, Division }
+import ./expand
 import ./fraction
 import ./report
 
@@ -17,6 +18,7 @@ data Options {
 type Command =
   | period(fraction: Text)  // say where the digits start repeating, and how long the cycle is
   | digits(fraction: Text, Window)  // print digits from any position after the point
+  | expand(fraction: Text)  // write the fraction out in full, as in 0.1(6)
 
 data Window {
   from: Position = "1",  // where to start: 1 is just after the point
@@ -43,6 +45,10 @@ fn run(command: Command, base: Base) {
   match command {
     :period(text) => io.write_stdout(report.describe(fraction.parse(text), base))
     :digits(text, window) => print_window(fraction.parse(text).division(base), window)
+    :expand(text) => {
+      expand.write(fraction.parse(text), base, piece => io.write_stdout(piece))
+      io.write_stdout("\n")
+    }
   }
 }
 

@@ -71,3 +71,10 @@ test "a reader that goes away ends the tool with 141" with scenarios {
     expect process.wait_for_exit(1m) == 141
   })
 }
+
+test "expand writes a fraction in full" with scenarios {
+  with_tool(() => {
+    expect run_command("expand -5/28") == prints("-0.17(857142)")
+    expect run_command("expand 1/5 -b 2") == prints("0.(0011)")
+  })
+}

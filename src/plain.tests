@@ -30,3 +30,12 @@ pub fn window(start: Division, count: Int) -> Text {
   for _ in 0..count { digits.push(next_digit(edit state)) }
   spell(digits, start.base)
 }
+
+pub fn value(digits: [u64], base: Base) -> Nat {
+  var total = Nat.zero()
+  for digit in digits {
+    total = total.mul(Nat.from_u64(base)).add(Nat.from_u64(digit))
+  }
+
+  total
+}
