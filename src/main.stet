@@ -7,6 +7,8 @@ import ./digits
 import ./division { Base, Division }
 import ./expand
 import ./fraction
+import ./notation
+import ./recover
 import ./report
 
 // Explores the repeating digits of a fraction, such as 22/7.
@@ -19,6 +21,8 @@ type Command =
   | period(fraction: Text)  // say where the digits start repeating, and how long the cycle is
   | digits(fraction: Text, Window)  // print digits from any position after the point
   | expand(fraction: Text)  // write the fraction out in full, as in 0.1(6)
+  // turn an expansion back into a fraction (- reads it from input)
+  | fraction(expansion: cli.AnyText)
 
 data Window {
   from: Position = "1",  // where to start: 1 is just after the point
@@ -41,6 +45,12 @@ fn print_window(division: Division, window: Window) {
   io.write_stdout("\n")
 }
 
+// An expansion can be longer than a command line allows.
+fn read_expansion(operand: Str) -> Text {
+  if operand != "-" { return operand }
+  io.read_stdin().into_text() else fail notation.Unreadable.malformed
+}
+
 fn run(command: Command, base: Base) {
   match command {
     :period(text) => io.write_stdout(report.describe(fraction.parse(text), base))
@@ -48,6 +58,9 @@ fn run(command: Command, base: Base) {
     :expand(text) => {
       expand.write(fraction.parse(text), base, piece => io.write_stdout(piece))
       io.write_stdout("\n")
+    }
+    :fraction(operand) => {
+      io.write_stdout("{recover.fraction_of(read_expansion(operand.text()), base)}\n")
     }
   }
 }
@@ -57,6 +70,7 @@ fn main() -> u8 {
   run(options.command, options.base) catch e {
     return match e {
       fraction.Invalid(invalid) => io.report(2, "repetend: {invalid.message}")
+      notation.Unreadable(unreadable) => io.report(2, "repetend: {unreadable.message}")
       io.Error { reason: :closed, .. } => 141  // The reader has had enough, as after `| head`.
       io.Error(failure) => io.report(1, "repetend: {failure}")
     }

@@ -78,3 +78,16 @@ test "expand writes a fraction in full" with scenarios {
     expect run_command("expand 1/5 -b 2") == prints("0.(0011)")
   })
 }
+
+test "fraction reads an expansion from its operand or its input" with scenarios {
+  with_tool(() => {
+    expect run_command("fraction -0.17(857142)") == prints("-5/28")
+    expect run_command("fraction -b 16 -a.(5)") == prints("-31/3")
+    expect run_command("fraction -", input: "3.1(6)\n") == prints("19/6")
+    expect run_command("fraction - -b 60", input: "1:30.4(17:8:34)\n") == prints("1261/14")
+    expect run_command("fraction 0.333...")
+      == refuses("write the expansion with its cycle in parentheses, such as 0.1(6)")
+    expect run_command("fraction 0.1(6) -b 6")
+      == refuses("the expansion has a digit that isn't one of this base's")
+  })
+}

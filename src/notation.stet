@@ -6,6 +6,12 @@ import ./division { Base }
 const symbols = "0123456789abcdefghijklmnopqrstuvwxyz"
 pub const separator: u8 = ':'
 
+pub table Unreadable | message: LogLine {
+  malformed          | "write the expansion with its cycle in parentheses, such as 0.1(6)"
+  not_a_symbol       | "the expansion has a digit that isn't one of this base's"
+  not_below_base     | "above base 36, write each digit as a number below the base, as in 0.(8:34:17)"
+}
+
 pub fn has_symbols(base: Base) -> Bool { base <= symbols.size }
 
 pub fn symbol(digit: u64) -> u8 { symbols[Int(digit)] }
@@ -23,4 +29,39 @@ fn digits_of(number: Nat, base: Base) -> List<u64> {
   halves = number.div_rem(Nat.from_u64(base).pow(low_count)) else panic("a power isn't 0")
   low = digits_of(halves.remainder, base)
   digits_of(halves.quotient, base) + List.filled(low_count - low.size, u64(0)) + low
+}
+
+pub fn digit_count(text: Str, base: Base) -> Size {
+  if has_symbols(base) or text.is_empty() { text.size } else { text.count(":") + 1 }
+}
+
+// Reads a run of digits as a whole number. An empty run is 0.
+pub fn read_whole(text: Str, base: Base) -> Nat {
+  if text.is_empty() { return Nat.zero() }
+  if not text.bytes.all(byte => byte.is_digit() or byte.is_letter() or byte == separator) {
+    fail Unreadable.malformed
+  }
+
+  if has_symbols(base) {
+    return Nat.parse_radix(text, Int(base), text.size) else fail Unreadable.not_a_symbol
+  }
+
+  var digits = List<u64>()
+  for part in text.split(separator) {
+    digit = part.to_u64() else fail Unreadable.not_below_base
+    if digit >= base { fail Unreadable.not_below_base }
+    digits.push(digit)
+  }
+
+  value_of(digits, base)
+}
+
+// This undoes `digits_of`, and also works in halves.
+fn value_of(digits: [u64], base: Base) -> Nat {
+  require digits.size > 0
+
+  if digits is [digit] { return Nat.from_u64(digit) }
+
+  (high, low) = (digits[..digits.size / 2], digits[digits.size / 2..])
+  value_of(high, base).mul(Nat.from_u64(base).pow(low.size)).add(value_of(low, base))
 }
