@@ -2,19 +2,11 @@
 
 pub type Positive = u64 where it >= 1
 
-// Returns the quotient and the remainder of `a * b` over the modulus.
-pub fn divide_product(a: u64, b: u64, modulus: Positive) -> (u64, u64) {
-  require a < modulus
-  claim result.0 == a * b / modulus and result.1 == a * b % modulus
-
-  a.mul_high(b).div_wide(a *% b, modulus)
-}
-
 pub fn mul_mod(a: u64, b: u64, modulus: Positive) -> u64 {
   require a < modulus
   claim result == a * b % modulus
 
-  divide_product(a, b, modulus).1
+  a.mul_high(b).div_wide(a *% b, modulus).1
 }
 
 pub fn pow_mod(base: u64, exponent: u64, modulus: Positive) -> u64 {
@@ -33,6 +25,36 @@ pub fn pow_mod(base: u64, exponent: u64, modulus: Positive) -> u64 {
   }
 
   product
+}
+
+// Multiplies many numbers by one factor, and divides each product by one modulus. It works out
+// factor/modulus to 64 binary places beforehand, and then only has to multiply (Shoup's method).
+pub type FixedFactor {
+  pub readonly factor: u64,
+  pub readonly modulus: Positive,
+  whole: u64,
+  places: u64,
+}
+  claim @whole * (1 << 64) + @places == @factor * (1 << 64) / @modulus
+
+pub fn FixedFactor.new(factor: u64, modulus: Positive) -> FixedFactor {
+  claim result.factor == factor and result.modulus == modulus
+
+  (places, _) = (factor % modulus).div_wide(0, modulus)
+  FixedFactor { factor, modulus, whole: factor / modulus, places }
+}
+
+// Returns the quotient and the remainder of `a * factor` over the modulus.
+pub inline fn FixedFactor.divide_product(self, a: u64) -> (u64, u64) {
+  proved require a < @modulus
+  tested claim result.0 == a * @factor / @modulus and result.1 == a * @factor % @modulus
+
+  // The quotient is this guess or one less. If it's less, the remainder wraps below 0, and that's
+  // just when it comes out above the part of `a * places` that the guess dropped.
+  guess = a *% @whole +% a.mul_high(@places) +% 1
+  left = a *% @factor -% guess *% @modulus
+  excess = u64(Int(left > a *% @places))
+  (guess -% excess, left +% (@modulus & (0 -% excess)))
 }
 
 // A factor may be reduced before it's multiplied.
