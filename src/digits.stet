@@ -4,8 +4,9 @@ import ./division { Base, Division }
 import ./modular { FixedFactor }
 import ./notation
 
-// About how much text is made before it's passed on.
+// Text is made in batches of pieces, so memory doesn't grow with the number of digits.
 const piece_bytes = 1 << 18
+const batch_pieces = 16
 
 // Symbols are looked up a group at a time, in a table that's small enough for the first cache.
 const max_groups = 4096
@@ -13,12 +14,24 @@ const max_groups = 4096
 // Passes the text of the division's next `count` digits to `output`, a piece at a time.
 pub fn write<E>(division: Division, count: u64, output: fn([u8]) fails E) fails E {
   speller = Speller(division.base)
-  var piece = List<u8>(), done: u64 = 0
+  piece_digits = speller.piece_digits
+  var pieces = List.filled(batch_pieces, List<u8>()), done: u64 = 0
   while done < count {
-    size = min(count - done, speller.piece_digits)
-    speller.spell(division.skip(done), Int(size), done > 0, edit piece)
-    output(piece)
-    done += size
+    // Each piece jumps to its own first digit, so a batch can be spelled on all cores.
+    batch_digits = min(count - done, piece_digits * batch_pieces)
+    pieces.truncate(Int(batch_digits.ceil_div(piece_digits)))
+    pieces.parallel_each((index, edit piece) => {
+      first = done + u64(index) * piece_digits
+      speller.spell(
+        division.skip(first),
+        Int(min(count - first, piece_digits)),
+        first > 0,
+        edit piece,
+      )
+    })
+
+    for piece in pieces { output(piece) }
+    done += batch_digits
   }
 }
 

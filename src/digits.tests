@@ -52,3 +52,8 @@ test "pieces join up" {
   expect window(Division { ..seventh, base: 60 }, 3 * repeats)
     == "8:34:17:".repeat(repeats).trim_suffix(":")
 }
+
+test "batches join up" {
+  repeats = batch_pieces * piece_bytes / 6 + 1
+  expect window(plain.division(1, 7, 10), 6 * repeats) == "142857".repeat(repeats)
+}
