@@ -35,6 +35,23 @@ pub fn digit_count(text: Str, base: Base) -> Size {
   if has_symbols(base) or text.is_empty() { text.size } else { text.count(":") + 1 }
 }
 
+// Returns the text of the first `count` digits, or none unless more follow.
+pub fn first_digits(text: Str, count: Size, base: Base) -> Str? {
+  if has_symbols(base) {
+    return if text.size > count { text.first_bytes(count) } else { none }
+  }
+
+  var separators = 0
+  for at, byte in text.bytes {
+    if byte == separator {
+      separators += 1
+      if separators == count { return text[..at] }
+    }
+  }
+
+  none
+}
+
 // Reads a run of digits as a whole number. An empty run is 0.
 pub fn read_whole(text: Str, base: Base) -> Nat {
   if text.is_empty() { return Nat.zero() }

@@ -1,4 +1,5 @@
 import ./expand
+import ./modular { Positive }
 import ./plain
 
 fn recovered(text: Str, base: Base) -> Text { "{fraction_of(text, base)}" }
@@ -83,4 +84,37 @@ test "dividing the recovered fraction gives the written digits" (
   }
 
   expect remainder == remainders[lead_in.size]
+}
+
+test "the first digits give away any fraction with a 64-bit denominator" (
+  numerator: u64,
+  denominator: Positive,
+  base: Base,
+) {
+  division = plain.division(numerator, denominator, base)
+  common = division.remainder.gcd(denominator)
+  expect guess_division(plain.window(division, telling_digits + 1), base)
+    == Division { remainder: division.remainder / common, denominator: denominator / common, base }
+}
+
+test "a long cycle that isn't quite a small fraction's keeps its own value" {
+  base = u64(each(10, 16, 60))
+  var state = plain.division(1, 983, base)
+  right = List.filled_by(982, _ => plain.next_digit(edit state))
+  var cycles: List<List<u64>> = [right, right[..981], List.filled(200, base - 1)]
+  for at in [130, 981] {
+    cycles.push(right[..at] + [(right[at] + 1) % base] + right[at + 1..])
+  }
+
+  for cycle in cycles {
+    nines = plain.value(List.filled(cycle.size, base - 1), base)
+    expect fraction_of("0.({plain.spell(cycle, base).upper_ascii()})", base)
+      == Fraction(false, plain.value(cycle, base), nines)
+  }
+}
+
+test "the end of a long cycle is read as strictly as its start" {
+  expect fraction_of("0.({"3".repeat(200)}a)", 10) fails :not_a_symbol
+  expect fraction_of("0.({"3".repeat(129)}é3)", 10) fails :malformed
+  expect fraction_of("0.({"20:".repeat(200)}200)", 60) fails :not_below_base
 }
