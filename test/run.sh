@@ -14,6 +14,17 @@ expect "$(grep 'cycle length' out)" 'cycle length: 18446744073709551556'
 "$PROGRAM" period 1/18446743979220271189 --base 18446744073709551615 > out
 expect "$(grep denominator out)" 'denominator: 4294967279 * 4294967291'
 
+# This prime's cycle has a billion digits, and all of them make the round trip.
+expect "$("$PROGRAM" expand 1/1000000007 | "$PROGRAM" fraction -)" 1/1000000007
+
+# A window far too long to finish starts at once, and ends when its reader does.
+window=$("$PROGRAM" digits 1/$largest_prime --from 20 --count 18446744073709551615 | head -c 12)
+expect "$window" 542101086242
+
+# A long run ends with the digits that a jump finds.
+expect "$("$PROGRAM" digits 1/$largest_prime --count 1000000000 | tail -c 41)" \
+  "$("$PROGRAM" digits 1/$largest_prime --from 999999961 --count 40)"
+
 code=0
 "$PROGRAM" period 1/7 > /dev/full 2> err || code=$?
 expect $code 1

@@ -1,0 +1,93 @@
+#!/usr/bin/env python3
+"""Compares the built program, $PROGRAM, with Python's integers on full-size random inputs."""
+import math
+import os
+import random
+import subprocess
+import sys
+from fractions import Fraction
+
+if hasattr(sys, "set_int_max_str_digits"):
+    sys.set_int_max_str_digits(0)
+
+rng = random.Random(1)
+
+
+def run(*arguments):
+    command = [os.environ["PROGRAM"], *map(str, arguments)]
+    return subprocess.run(command, check=True, capture_output=True, text=True, timeout=60).stdout
+
+
+def describe(fraction, base):
+    return dict(line.split(": ") for line in run("period", fraction, "-b", base).splitlines())
+
+
+def factors(number):
+    """The program's own factoring, checked here by multiplying and by Fermat's test."""
+    if number == 1:
+        return []
+    powers = [part.split("^") for part in describe(f"1/{number}", 10)["denominator"].split(" * ")]
+    primes = [int(prime) for prime, *power in powers for _ in range(int(power[0]) if power else 1)]
+    assert math.prod(primes) == number
+    assert all(pow(rng.randrange(1, p), p - 1, p) == 1 for p in primes for _ in range(8))
+    return primes
+
+
+def spell(digits, base):
+    if base > 36:
+        return ":".join(map(str, digits))
+    return "".join("0123456789abcdefghijklmnopqrstuvwxyz"[digit] for digit in digits)
+
+
+def check_period(fraction, base):
+    lead_in, coprime = 0, fraction.denominator
+    while math.gcd(coprime, base) > 1:
+        coprime //= math.gcd(coprime, base)
+        lead_in += 1
+
+    found = describe(fraction, base)
+    assert found["expansion"] == ("terminating" if coprime == 1 else "repeating")
+    if coprime == 1:
+        assert int(found["digits after the point"]) == lead_in
+        return
+
+    length = int(found["cycle length"])
+    assert int(found["lead-in length"]) == lead_in
+    assert pow(base, length, coprime) == 1
+    assert all(pow(base, length // prime, coprime) != 1 for prime in factors(length))
+
+
+def check_digits(fraction, base, position):
+    denominator = fraction.denominator
+    remainder = abs(fraction.numerator) * pow(base, position - 1, denominator) % denominator
+    digits = []
+    for _ in range(300):
+        digit, remainder = divmod(remainder * base, denominator)
+        digits.append(digit)
+    assert run("digits", fraction, "-b", base, "-f", position, "-n", 300) == spell(digits, base) + "\n"
+
+
+def check_fraction(base):
+    whole, lead_in, cycle = (
+        [rng.randrange(base) for _ in range(rng.randint(1, size))] for size in (3, 20, 200)
+    )
+    value = lambda digits: sum(digit * base**i for i, digit in enumerate(reversed(digits)))
+    tail = Fraction(value(cycle), base ** len(cycle) - 1)
+    expected = (value(whole + lead_in) + tail) / base ** len(lead_in)
+    written = f"{spell(whole, base)}.{spell(lead_in, base)}({spell(cycle, base)})"
+    assert Fraction(run("fraction", written, "-b", base)) == expected
+
+
+for _ in range(300):
+    base = rng.choice([10, rng.randint(2, 70), rng.randrange(2, 2 ** rng.randint(2, 64))])
+    denominator = rng.randrange(1, 2 ** rng.choice([2, 16, 40, 64, 64]))
+    while denominator * base < 2**64 and rng.random() < 0.8:
+        denominator *= base
+    fraction = Fraction(rng.randint(-(2**80), 2**80), denominator)
+    print(fraction, "in base", base)
+    check_period(fraction, base)
+    check_digits(fraction, base, rng.randrange(1, 10 ** rng.choice([1, 19, 100])))
+    check_fraction(base)
+
+# These are about as long as an argument can be.
+check_digits(Fraction(7**150_000, 2**64 - 59), 10, 10**130_000)
