@@ -1,6 +1,8 @@
 // Long division, and jumping ahead in it.
 import big { Nat }
-import ./modular { Positive, mul_mod, pow_mod }
+import ./modular { FixedFactor, Positive, mul_mod, pow_mod }
+
+part proofs/division
 
 pub type Base = u64 where it >= 2
 
@@ -13,6 +15,16 @@ pub spec fn Division.remainder_after(self, places: Int) -> Int {
   claim 0 <= result < @denominator
 
   if places <= 0 { @remainder } else { @remainder_after(places - 1) * @base % @denominator }
+}
+
+// Place 1 is the first after the point.
+pub spec fn Division.digit_at(self, place: Int) -> Int {
+  @remainder_after(place - 1) * @base / @denominator
+}
+
+// The first digits, read as one whole number.
+spec fn Division.word_of(self, places: Int) -> Int {
+  if places <= 0 { 0 } else { @word_of(places - 1) * @base + @digit_at(places) }
 }
 
 // Returns the division as it will be after this many more digits, without working them out.
@@ -37,18 +49,30 @@ pub fn Division.skip_far(self, places: Nat) -> Division {
   Division { ..self, remainder: mul_mod(@remainder, scale, @denominator) }
 }
 
-pub proof fn remainder_by_power(division: Division, places: Int) {
-  require places >= 0
-
-  spec scale = Int(division.base).power(places)
-  claim division.remainder_after(places) == division.remainder * scale % division.denominator
-  claim division.remainder_after(places)
-    == division.remainder * (scale % division.denominator) % division.denominator
-
-  modular.reduce_factor(scale, division.remainder, division.denominator)
-  if places > 0 {
-    remainder_by_power(division, places - 1)
-    before = division.remainder * Int(division.base).power(places - 1)
-    modular.reduce_factor(before, division.base, division.denominator)
+// After a jump, the digits are those that long division gives further on.
+pub proof fn jump_matches_long_division(division: Division, places: Nat, place: Int) {
+  require place >= 1
+  claim if division.skip_far(places) returns landed {
+    landed.digit_at(place) == division.digit_at(places.value() + place)
   }
+
+  if division.skip_far(places) returns landed {
+    carries_on(division, landed, places.value(), place - 1)
+  }
+}
+
+// One step by a power of the base gives the digits and the remainder of that many ordinary steps.
+pub proof fn word_matches_long_division(division: Division, scale: FixedFactor, places: Int) {
+  require places >= 0, scale.factor == Int(division.base).power(places)
+  require scale.modulus == division.denominator
+  claim scale.divide_product(division.remainder).0 == division.word_of(places)
+  claim scale.divide_product(division.remainder).1 == division.remainder_after(places)
+
+  word_and_remainder(division, places)
+  division_is_unique(
+    division.remainder * scale.factor,
+    division.denominator,
+    division.word_of(places),
+    division.remainder_after(places),
+  )
 }

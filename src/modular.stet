@@ -1,4 +1,5 @@
 // Arithmetic on words, modulo a word. Products have 128 bits, so every modulus is allowed.
+part proofs/modular
 
 pub type Positive = u64 where it >= 1
 
@@ -40,53 +41,38 @@ pub type FixedFactor {
 pub fn FixedFactor.new(factor: u64, modulus: Positive) -> FixedFactor {
   claim result.factor == factor and result.modulus == modulus
 
-  (places, _) = (factor % modulus).div_wide(0, modulus)
+  (places, _left) = (factor % modulus).div_wide(0, modulus)
+  proof division_is_unique(
+    factor * (1 << 64),
+    modulus,
+    factor / modulus * (1 << 64) + places,
+    _left,
+  )
   FixedFactor { factor, modulus, whole: factor / modulus, places }
 }
 
 // Returns the quotient and the remainder of `a * factor` over the modulus.
 pub inline fn FixedFactor.divide_product(self, a: u64) -> (u64, u64) {
   proved require a < @modulus
-  tested claim result.0 == a * @factor / @modulus and result.1 == a * @factor % @modulus
+  claim result.0 == a * @factor / @modulus and result.1 == a * @factor % @modulus
 
   // The quotient is this guess or one less. If it's less, the remainder wraps below 0, and that's
   // just when it comes out above the part of `a * places` that the guess dropped.
   guess = a *% @whole +% a.mul_high(@places) +% 1
   left = a *% @factor -% guess *% @modulus
   excess = u64(Int(left > a *% @places))
+  spec exact_guess = a * @whole + a * @places / (1 << 64) + 1
+  spec exact_left = a * @factor - exact_guess * @modulus
+  proof guess_is_close(a, @factor, @modulus, @whole, @places)
+  prove guess == exact_guess % (1 << 64)
+  prove left == (exact_left + (1 << 64)) % (1 << 64) by { cases exact_guess == 1 << 64 }
+  prove excess == if exact_left < 0 { 1 } else { 0 }
+  prove @modulus & (0 -% excess) == if excess == 1 { @modulus } else { 0 }
+  proof division_is_unique(
+    a * @factor,
+    @modulus,
+    exact_guess - excess,
+    exact_left + excess * @modulus,
+  )
   (guess -% excess, left +% (@modulus & (0 -% excess)))
-}
-
-// A factor may be reduced before it's multiplied.
-pub proof fn reduce_factor(a: Int, b: Int, modulus: Int) {
-  require a >= 0, b >= 0, modulus >= 1
-  claim a % modulus * b % modulus == a * b % modulus
-
-  rest = a % modulus * b
-  division_is_unique(a * b, modulus, a / modulus * b + rest / modulus, rest % modulus)
-}
-
-// So may the base of a power.
-proof fn reduce_power(a: Int, base: Int, exponent: Int, modulus: Int) {
-  require a >= 0, base >= 0, modulus >= 1
-  claim (base % modulus).power(exponent) >= 0
-  claim a * (base % modulus).power(exponent) % modulus == a * base.power(exponent) % modulus
-
-  power_of_remainder(base, exponent, modulus)
-  reduce_factor(base.power(exponent), a, modulus)
-  reduce_factor((base % modulus).power(exponent), a, modulus)
-}
-
-proof fn squaring_halves_exponent(a: Int, base: Int, exponent: Int, modulus: Int) {
-  require 0 <= a < modulus, base >= 0, exponent >= 0
-  claim a * base.power(exponent) % modulus
-    == (if exponent % 2 == 1 { a * base % modulus } else { a })
-      * (base * base % modulus).power(exponent / 2) % modulus
-
-  half = exponent / 2
-  power_of_product(base, base, half)
-  power_of_sum(base, half, half)
-  reduce_power(a, base * base, half, modulus)
-  reduce_power(a * base, base * base, half, modulus)
-  reduce_factor(a * base, (base * base % modulus).power(half), modulus)
 }

@@ -1,0 +1,34 @@
+part of division
+
+pub proof fn remainder_by_power(division: Division, places: Int) {
+  require places >= 0
+
+  spec scale = Int(division.base).power(places)
+  claim division.remainder_after(places) == division.remainder * scale % division.denominator
+  claim division.remainder_after(places)
+    == division.remainder * (scale % division.denominator) % division.denominator
+
+  modular.reduce_factor(scale, division.remainder, division.denominator)
+  if places > 0 {
+    remainder_by_power(division, places - 1)
+    before = division.remainder * Int(division.base).power(places - 1)
+    modular.reduce_factor(before, division.base, division.denominator)
+  }
+}
+
+// The digits to come depend on nothing but the remainder.
+pub proof fn carries_on(division: Division, later: Division, places: Int, more: Int) {
+  require places >= 0, more >= 0, later.remainder == division.remainder_after(places)
+  require later.denominator == division.denominator, later.base == division.base
+  claim later.remainder_after(more) == division.remainder_after(places + more)
+
+  if more > 0 { carries_on(division, later, places, more - 1) }
+}
+
+proof fn word_and_remainder(division: Division, places: Int) {
+  require places >= 0
+  claim division.remainder * Int(division.base).power(places)
+    == division.word_of(places) * division.denominator + division.remainder_after(places)
+
+  if places > 0 { word_and_remainder(division, places - 1) }
+}
