@@ -1,6 +1,7 @@
 // Finds where a division's digits start repeating, and how long their cycle is.
 import ./division { Division }
 import ./modular { Positive }
+import ./order
 import ./primes
 
 // The first `lead_in` digits come once, and the `length` digits after them repeat forever. An
@@ -12,7 +13,7 @@ pub fn find(division: Division) -> Cycle {
   multiple = totient(division.denominator)
   lead_in = lead_in_before(division, multiple)
   repeating = division.skip(lead_in)
-  length = shortest_length(repeating, multiple, primes.factors(multiple))
+  length = order.first_return(repeating, multiple, primes.factors(multiple))
   Cycle { lead_in, length, terminates: repeating.remainder == 0 }
 }
 
@@ -27,22 +28,8 @@ fn totient(number: Positive) -> Positive {
 fn lead_in_before(division: Division, length: u64) -> u64 {
   // Each digit of the lead-in cancels a factor of the denominator, which has fewer than 64.
   for places in u64(0)..64 {
-    if returns_after(division.skip(places), length) { return places }
+    if order.returns_after(division.skip(places), length) { return places }
   }
 
   panic("the remainders repeat after as many places as the denominator's totient")
-}
-
-// Divides each prime factor out of a length that repeats, if what's left still repeats.
-fn shortest_length(division: Division, multiple: Positive, factors: [u64]) -> Positive {
-  var length = multiple
-  for prime in factors {
-    if returns_after(division, length / prime) { length /= prime }
-  }
-
-  length
-}
-
-fn returns_after(division: Division, places: u64) -> Bool {
-  division.skip(places).remainder == division.remainder
 }

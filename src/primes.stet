@@ -1,5 +1,11 @@
-// Factors any 64-bit number, by Miller and Rabin's prime test and Pollard's rho.
+// Factors any 64-bit number, by Miller and Rabin's prime test and Pollard's rho. Those only
+// propose primes. Each one is then confirmed by Lucas's test, which is proved to pass no composite.
+import ./division { Division, same_from_here }
 import ./modular { Positive, mul_mod, pow_mod }
+import ./numbers { Count, is_prime, product }
+import ./order
+
+part proofs/primes
 
 // No composite below 3 * 10^23 passes Miller and Rabin's test for all of these (Sorenson and
 // Webster, 2015).
@@ -10,15 +16,45 @@ const steps_per_gcd = 128
 
 // Returns the prime factors from the smallest up, each as often as it divides the number.
 pub fn factors(number: Positive) -> List<u64> {
+  claim product(result) == number and every prime in result { is_prime(prime) }
+
   var found = List<u64>(), left = number
   while left > 1 {
+    invariant left * product(found) == number and every prime in found { is_prime(prime) }
+
     prime = prime_divisor(left)
-    found.push(prime)
+    if prime < 2 or left % prime != 0 or not is_confirmed_prime(prime) {
+      panic("the search only finds prime divisors")
+    }
+
+    at = found.count(earlier => earlier < prime)
+    proof numbers.product_with(found, at, prime)
+    found.insert(at, prime)
     left /= prime
   }
 
-  found.sort()
   found
+}
+
+// Lucas's test: a number is prime just if, in some base, dividing 1 by it goes through every
+// remainder but 0 before it comes back.
+fn is_confirmed_prime(number: u64) -> Bool {
+  require number >= 2
+  claim if result { is_prime(number) }
+
+  if number == 2 { return true }
+
+  below = factors(number - 1)
+  for base in 2..number {
+    reciprocal = Division { remainder: 1, denominator: number, base }
+    if not order.returns_after(reciprocal, number - 1) { return false }
+    if order.first_return(reciprocal, number - 1, below) == number - 1 {
+      proof full_cycle_means_prime(reciprocal)
+      return true
+    }
+  }
+
+  false
 }
 
 fn prime_divisor(number: u64) -> u64 {
@@ -66,13 +102,13 @@ fn rho(ring: Montgomery, offset: u64) -> u64 {
   loop {
     saved = point
     for _ in 0..batches {
-      var again = point, product: u64 = 1
+      var again = point, gaps: u64 = 1
       for _ in 0..steps_per_gcd {
         point = ring.square_minus(point, offset)
-        product = ring.mul(product, ring.sub(point, saved))
+        gaps = ring.mul(gaps, ring.sub(point, saved))
       }
 
-      if product.gcd(ring.modulus) == 1 { continue }
+      if gaps.gcd(ring.modulus) == 1 { continue }
 
       // Several factors may have looped in this batch, so find the first step that shows one.
       loop {

@@ -40,6 +40,12 @@ test "composites that pass the prime test for the first 4, 8 and 11 witnesses" {
 
 test "a Montgomery product is the product over 2^64" (a: u64, b: u64, number: u64) {
   modulus = number | 1
-  product = Montgomery(modulus).mul(a % modulus, b % modulus)
-  expect mul_mod(product, pow_mod(2, 64, modulus), modulus) == mul_mod(a % modulus, b, modulus)
+  scaled = Montgomery(modulus).mul(a % modulus, b % modulus)
+  expect mul_mod(scaled, pow_mod(2, 64, modulus), modulus) == mul_mod(a % modulus, b, modulus)
+}
+
+test "Lucas's test passes just the primes" {
+  for number in u64(2)..3000 {
+    expect is_confirmed_prime(number) == (factors_by_trial(number).size == 1)
+  }
 }

@@ -32,3 +32,11 @@ proof fn word_and_remainder(division: Division, places: Int) {
 
   if places > 0 { word_and_remainder(division, places - 1) }
 }
+
+pub proof fn same_from_here(division: Division, one: Int, other: Int, more: Int) {
+  require one >= 0, other >= 0, more >= 0
+  require division.remainder_after(one) == division.remainder_after(other)
+  claim division.remainder_after(one + more) == division.remainder_after(other + more)
+
+  if more > 0 { same_from_here(division, one, other, more - 1) }
+}
