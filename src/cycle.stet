@@ -1,20 +1,51 @@
 // Finds where a division's digits start repeating, and how long their cycle is.
-import ./division { Division }
+import ./division { Division, carries_on, same_from_here }
 import ./modular { Positive }
-import ./order
+import ./numbers { Count }
+import ./order { comes_back }
 import ./primes
+
+part proofs/cycle
 
 // The first `lead_in` digits come once, and the `length` digits after them repeat forever. An
 // expansion that terminates repeats a single 0.
 pub data Cycle { lead_in: u64, length: Positive, terminates: Bool }
 
+// Whether every digit past the lead-in is the same as the one that's `length` places on.
+spec fn repeats(division: Division, lead_in: Int, length: Int) -> Bool {
+  lead_in >= 0 and length >= 1 and every place: Count {
+    if place.value > lead_in {
+      division.digit_at(place.value) == division.digit_at(place.value + length)
+    }
+  }
+}
+
+spec fn is_shortest(division: Division, cycle: Cycle) -> Bool {
+  every lead_in: Count {
+    every length: Count {
+      if repeats(division, lead_in.value, length.value) {
+        lead_in.value >= cycle.lead_in and length.value >= cycle.length
+      }
+    }
+  }
+}
+
 pub fn find(division: Division) -> Cycle {
+  // The digits repeat like this, and in no way that has a shorter lead-in or a shorter cycle.
+  claim repeats(division, result.lead_in, result.length)
+  claim is_shortest(division, result)
+
   // By Euler's theorem, the cycle's length divides the totient of the denominator.
   multiple = totient(division.denominator)
   lead_in = lead_in_before(division, multiple)
   repeating = division.skip(lead_in)
+  proof carries_on(division, repeating, lead_in, multiple)
   length = order.first_return(repeating, multiple, primes.factors(multiple))
-  Cycle { lead_in, length, terminates: repeating.remainder == 0 }
+  cycle = Cycle { lead_in, length, terminates: repeating.remainder == 0 }
+  proof carries_on(division, repeating, lead_in, length)
+  proof digits_follow_remainders(division, lead_in, length)
+  proof none_is_shorter(division, repeating, multiple, cycle)
+  cycle
 }
 
 fn totient(number: Positive) -> Positive {
@@ -26,8 +57,14 @@ fn totient(number: Positive) -> Positive {
 
 // Returns the first place whose remainder comes back `length` places later.
 fn lead_in_before(division: Division, length: u64) -> u64 {
+  claim recurs(division, result, length)
+  claim every earlier in 0..result { not recurs(division, earlier, length) }
+
   // Each digit of the lead-in cancels a factor of the denominator, which has fewer than 64.
   for places in u64(0)..64 {
+    invariant every earlier in 0..places { not recurs(division, earlier, length) }
+
+    proof carries_on(division, division.skip(places), places, length)
     if order.returns_after(division.skip(places), length) { return places }
   }
 

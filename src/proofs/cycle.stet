@@ -1,0 +1,92 @@
+part of cycle
+
+spec fn recurs(division: Division, place: Int, length: Int) -> Bool {
+  division.remainder_after(place) == division.remainder_after(place + length)
+}
+
+proof fn digits_follow_remainders(division: Division, lead_in: Int, length: Int) {
+  require lead_in >= 0, length >= 1, recurs(division, lead_in, length)
+  claim repeats(division, lead_in, length)
+
+  prove every place: Count {
+    if place.value > lead_in {
+      division.digit_at(place.value) == division.digit_at(place.value + length)
+    }
+  } by {
+    same_from_here(division, lead_in, lead_in + length, place.value - 1 - lead_in)
+  }
+}
+
+// While two runs of digits agree, the gap between their remainders is multiplied by the base at
+// each step. It can't grow past the denominator, so it has to be 0.
+proof fn remainders_follow_digits(division: Division, lead_in: Int, length: Int, place: Int) {
+  require repeats(division, lead_in, length), place >= lead_in
+  decreases division.denominator - gap(division, place, length)
+  claim recurs(division, place, length)
+
+  if gap(division, place, length) > 0 {
+    next = Count { value: place + 1 }
+    prove division.digit_at(next.value) == division.digit_at(next.value + length)
+    prove gap(division, place + 1, length) == gap(division, place, length) * division.base
+    prove gap(division, place + 1, length) > gap(division, place, length)
+    remainders_follow_digits(division, lead_in, length, place + 1)
+  }
+}
+
+spec fn gap(division: Division, place: Int, length: Int) -> Int {
+  difference = division.remainder_after(place) - division.remainder_after(place + length)
+  max(difference, -difference)
+}
+
+proof fn recurs_again(division: Division, place: Int, length: Int, times: Int) {
+  require place >= 0, length >= 0, times >= 0, recurs(division, place, length)
+  claim recurs(division, place, times * length)
+
+  if times > 0 {
+    recurs_again(division, place, length, times - 1)
+    same_from_here(division, place, place + length, (times - 1) * length)
+  }
+}
+
+// A remainder that recurs is on the cycle, so it recurs after any length that another one does.
+proof fn shares_lengths(
+  division: Division,
+  place: Int,
+  length: Int,
+  other: Int,
+  other_length: Int,
+) {
+  require place >= 0, length >= 1, recurs(division, place, length)
+  require other >= 0, other_length >= 0, recurs(division, other, other_length)
+  claim recurs(division, place, other_length)
+
+  far = place + other * length
+  prove far >= other
+  recurs_again(division, place, length, other)
+  same_from_here(division, place, far, other_length)
+  same_from_here(division, other, other + other_length, far - other)
+}
+
+proof fn none_is_shorter(division: Division, repeating: Division, multiple: Int, cycle: Cycle) {
+  require repeating.remainder == division.remainder_after(cycle.lead_in)
+  require repeating.denominator == division.denominator, repeating.base == division.base
+  require multiple >= 1, recurs(division, cycle.lead_in, multiple)
+  require every earlier in 0..cycle.lead_in { not recurs(division, earlier, multiple) }
+  require order.divides_every_return(repeating, cycle.length)
+  claim is_shortest(division, cycle)
+
+  prove every lead_in: Count {
+    every length: Count {
+      if repeats(division, lead_in.value, length.value) {
+        lead_in.value >= cycle.lead_in and length.value >= cycle.length
+      }
+    }
+  } by {
+    remainders_follow_digits(division, lead_in.value, length.value, lead_in.value)
+    shares_lengths(division, lead_in.value, length.value, cycle.lead_in, multiple)
+    shares_lengths(division, cycle.lead_in, multiple, lead_in.value, length.value)
+    carries_on(division, repeating, cycle.lead_in, length.value)
+    prove comes_back(repeating, length.value)
+    prove length.value % cycle.length == 0
+  }
+}
