@@ -1,7 +1,7 @@
 // Finds where a division's digits start repeating, and how long their cycle is.
-import ./division { Division, carries_on, same_from_here }
+import ./division { Division, carries_on, remainder_by_power, same_from_here }
 import ./modular { Positive }
-import ./numbers { Count }
+import ./numbers { Count, gcd }
 import ./order { comes_back }
 import ./primes
 
@@ -30,10 +30,31 @@ spec fn is_shortest(division: Division, cycle: Cycle) -> Bool {
   }
 }
 
+spec fn is_all_zeros_after(division: Division, lead_in: Int) -> Bool {
+  every place: Count {
+    if place.value > lead_in { division.digit_at(place.value) == 0 }
+  }
+}
+
+spec fn reduced_denominator(division: Division) -> Int {
+  division.denominator / max(gcd(division.remainder, division.denominator), 1)
+}
+
+spec fn divides_power(divisor: Int, base: Int, exponent: Int) -> Bool {
+  divisor >= 1 and exponent >= 0 and base.power(exponent) % divisor == 0
+}
+
 pub fn find(division: Division) -> Cycle {
   // The digits repeat like this, and in no way that has a shorter lead-in or a shorter cycle.
   claim repeats(division, result.lead_in, result.length)
   claim is_shortest(division, result)
+
+  claim result.terminates == any exponent: Count {
+    divides_power(reduced_denominator(division), division.base, exponent.value)
+  }
+
+  // Calling it terminating never hides a digit.
+  claim if result.terminates { is_all_zeros_after(division, result.lead_in) }
 
   // By Euler's theorem, the cycle's length divides the totient of the denominator.
   multiple = totient(division.denominator)
@@ -45,6 +66,7 @@ pub fn find(division: Division) -> Cycle {
   proof carries_on(division, repeating, lead_in, length)
   proof digits_follow_remainders(division, lead_in, length)
   proof none_is_shorter(division, repeating, multiple, cycle)
+  proof ends_at_lead_in_or_never(division, lead_in, length)
   cycle
 }
 

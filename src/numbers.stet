@@ -48,3 +48,47 @@ pub proof fn product_with(factors: [u64], at: Int, factor: u64) {
       == factors[1..][..at - 1] + [factor] + factors[1..][at - 1..]
   }
 }
+
+// A fraction times a number is whole just if its reduced denominator divides that number.
+pub proof fn cancel_gcd(numerator: Int, denominator: Int, scale: Int) {
+  require numerator >= 0, denominator >= 1, scale >= 0
+
+  spec common = gcd(numerator, denominator)
+  claim common >= 1 and denominator / common >= 1
+  claim (numerator * scale % denominator == 0) == (scale % (denominator / common) == 0)
+
+  gcd_divides(numerator, denominator)
+  reduced = denominator / common
+  prove denominator == reduced * common
+  if numerator * scale % denominator == 0 {
+    division_is_unique(denominator * scale, denominator, scale, 0)
+    divides_scaled_gcd(denominator, numerator, denominator, scale)
+    times = common * scale / denominator
+    prove common * scale == common * (times * reduced)
+    division_is_unique(scale, reduced, times, 0)
+  } else if scale % reduced == 0 {
+    prove numerator == numerator / common * common and scale == scale / reduced * reduced
+    division_is_unique(numerator * scale, denominator, numerator / common * (scale / reduced), 0)
+  }
+}
+
+proof fn divides_scaled_gcd(divisor: Int, a: Int, b: Int, scale: Int) {
+  require divisor >= 1,
+    a >= 0,
+    b >= 0,
+    scale >= 0,
+    a * scale % divisor == 0,
+    b * scale % divisor == 0
+  decreases b
+  claim gcd(a, b) * scale % divisor == 0
+
+  if b > 0 {
+    division_is_unique(
+      a % b * scale,
+      divisor,
+      a * scale / divisor - a / b * (b * scale / divisor),
+      0,
+    )
+    divides_scaled_gcd(divisor, b, a % b, scale)
+  }
+}

@@ -90,3 +90,51 @@ proof fn none_is_shorter(division: Division, repeating: Division, multiple: Int,
     prove length.value % cycle.length == 0
   }
 }
+
+proof fn ends_at_lead_in_or_never(division: Division, lead_in: Int, length: Int) {
+  require lead_in >= 0, length >= 1, recurs(division, lead_in, length)
+  claim (division.remainder_after(lead_in) == 0) == any exponent: Count {
+    divides_power(reduced_denominator(division), division.base, exponent.value)
+  }
+
+  claim if division.remainder_after(lead_in) == 0 { is_all_zeros_after(division, lead_in) }
+
+  if division.remainder_after(lead_in) == 0 {
+    ends_where_power_divides(division, lead_in)
+    exponent = Count { value: lead_in }
+    prove divides_power(reduced_denominator(division), division.base, exponent.value)
+    prove every place: Count {
+      if place.value > lead_in { division.digit_at(place.value) == 0 }
+    } by {
+      zero_stays(division, lead_in, place.value - 1)
+    }
+  } else {
+    prove every exponent: Count {
+      if exponent.value >= 0 {
+        not divides_power(reduced_denominator(division), division.base, exponent.value)
+      }
+    } by {
+      ends_where_power_divides(division, exponent.value)
+      recurs_again(division, lead_in, length, exponent.value)
+      prove exponent.value * length >= exponent.value
+      zero_stays(division, exponent.value, lead_in + exponent.value * length)
+    }
+  }
+}
+
+proof fn zero_stays(division: Division, early: Int, late: Int) {
+  require 0 <= early <= late
+  claim if division.remainder_after(early) == 0 { division.remainder_after(late) == 0 }
+
+  if early < late { zero_stays(division, early, late - 1) }
+}
+
+proof fn ends_where_power_divides(division: Division, places: Int) {
+  require places >= 0
+  claim (division.remainder_after(places) == 0)
+    == divides_power(reduced_denominator(division), division.base, places)
+
+  remainder_by_power(division, places)
+  numbers.gcd_divides(division.remainder, division.denominator)
+  numbers.cancel_gcd(division.remainder, division.denominator, Int(division.base).power(places))
+}
