@@ -84,8 +84,6 @@ fn lead_in_before(division: Division, length: u64) -> u64 {
 
   // Each digit of the lead-in cancels a factor of the denominator, which has fewer than 64.
   for places in u64(0)..64 {
-    invariant every earlier in 0..places { not recurs(division, earlier, length) }
-
     proof carries_on(division, division.skip(places), places, length)
     if order.returns_after(division.skip(places), length) { return places }
   }

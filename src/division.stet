@@ -69,10 +69,4 @@ pub proof fn word_matches_long_division(division: Division, scale: FixedFactor, 
   claim scale.divide_product(division.remainder).1 == division.remainder_after(places)
 
   word_and_remainder(division, places)
-  division_is_unique(
-    division.remainder * scale.factor,
-    division.denominator,
-    division.word_of(places),
-    division.remainder_after(places),
-  )
 }

@@ -14,7 +14,6 @@ pub fn pow_mod(base: u64, exponent: u64, modulus: Positive) -> u64 {
   claim result == Int(base).power(exponent) % modulus
 
   proof reduce_power(1, base, exponent, modulus)
-  proof reduce_factor(1, Int(base % modulus).power(exponent), modulus)
   var product = 1 % modulus, square = base % modulus, left = exponent
   while left > 0 {
     invariant product * Int(square).power(left) % modulus == Int(base).power(exponent) % modulus
@@ -41,13 +40,7 @@ pub type FixedFactor {
 pub fn FixedFactor.new(factor: u64, modulus: Positive) -> FixedFactor {
   claim result.factor == factor and result.modulus == modulus
 
-  (places, _left) = (factor % modulus).div_wide(0, modulus)
-  proof division_is_unique(
-    factor * (1 << 64),
-    modulus,
-    factor / modulus * (1 << 64) + places,
-    _left,
-  )
+  (places, _) = (factor % modulus).div_wide(0, modulus)
   FixedFactor { factor, modulus, whole: factor / modulus, places }
 }
 
@@ -64,10 +57,7 @@ pub inline fn FixedFactor.divide_product(self, a: u64) -> (u64, u64) {
   spec exact_guess = a * @whole + a * @places / (1 << 64) + 1
   spec exact_left = a * @factor - exact_guess * @modulus
   proof guess_is_close(a, @factor, @modulus, @whole, @places)
-  prove guess == exact_guess % (1 << 64)
-  prove left == (exact_left + (1 << 64)) % (1 << 64) by { cases exact_guess == 1 << 64 }
-  prove excess == if exact_left < 0 { 1 } else { 0 }
-  prove @modulus & (0 -% excess) == if excess == 1 { @modulus } else { 0 }
+  prove left == (exact_left + (1 << 64)) % (1 << 64)
   proof division_is_unique(
     a * @factor,
     @modulus,

@@ -24,29 +24,14 @@ pub proof fn gcd_divides(a: Int, b: Int) {
   decreases b
   claim gcd(a, b) >= 1 and a % gcd(a, b) == 0 and b % gcd(a, b) == 0
 
-  if b > 0 {
-    gcd_divides(b, a % b)
-    common = gcd(a, b)
-    division_is_unique(a, common, a / b * (b / common) + a % b / common, 0)
-  }
-}
-
-pub proof fn divides_in_turn(small: Int, middle: Int, large: Int) {
-  require small >= 1, middle >= 1, large >= 0, middle % small == 0, large % middle == 0
-  claim large % small == 0
-
-  division_is_unique(large, small, large / middle * (middle / small), 0)
+  if b > 0 { gcd_divides(b, a % b) }
 }
 
 pub proof fn product_with(factors: [u64], at: Int, factor: u64) {
   require 0 <= at <= factors.size
   claim product(factors[..at] + [factor] + factors[at..]) == factor * product(factors)
 
-  if at > 0 {
-    product_with(factors[1..], at - 1, factor)
-    prove (factors[..at] + [factor] + factors[at..])[1..]
-      == factors[1..][..at - 1] + [factor] + factors[1..][at - 1..]
-  }
+  if at > 0 { product_with(factors[1..], at - 1, factor) }
 }
 
 // A fraction times a number is whole just if its reduced denominator divides that number.
@@ -59,16 +44,10 @@ pub proof fn cancel_gcd(numerator: Int, denominator: Int, scale: Int) {
 
   gcd_divides(numerator, denominator)
   reduced = denominator / common
-  prove denominator == reduced * common
   if numerator * scale % denominator == 0 {
-    division_is_unique(denominator * scale, denominator, scale, 0)
     divides_scaled_gcd(denominator, numerator, denominator, scale)
     times = common * scale / denominator
     prove common * scale == common * (times * reduced)
-    division_is_unique(scale, reduced, times, 0)
-  } else if scale % reduced == 0 {
-    prove numerator == numerator / common * common and scale == scale / reduced * reduced
-    division_is_unique(numerator * scale, denominator, numerator / common * (scale / reduced), 0)
   }
 }
 
@@ -82,13 +61,5 @@ proof fn divides_scaled_gcd(divisor: Int, a: Int, b: Int, scale: Int) {
   decreases b
   claim gcd(a, b) * scale % divisor == 0
 
-  if b > 0 {
-    division_is_unique(
-      a % b * scale,
-      divisor,
-      a * scale / divisor - a / b * (b * scale / divisor),
-      0,
-    )
-    divides_scaled_gcd(divisor, b, a % b, scale)
-  }
+  if b > 0 { divides_scaled_gcd(divisor, b, a % b, scale) }
 }

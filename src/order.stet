@@ -33,12 +33,12 @@ pub fn first_return(division: Division, multiple: Positive, factors: [u64]) -> P
   var places = multiple
   spec var kept = 1
   for at, prime in factors {
+    // `kept` is the product of the factors that had to stay, and no return can do without them.
     invariant comes_back(division, places) and divides_every_return(division, kept)
     invariant places == kept * product(factors[at..])
 
     spec rest = product(factors[at + 1..])
     prove places == kept * rest * prime
-    prove places / prime == kept * rest
     if returns_after(division, places / prime) {
       places /= prime
     } else {

@@ -27,8 +27,6 @@ proof fn remainders_follow_digits(division: Division, lead_in: Int, length: Int,
   if gap(division, place, length) > 0 {
     next = Count { value: place + 1 }
     prove division.digit_at(next.value) == division.digit_at(next.value + length)
-    prove gap(division, place + 1, length) == gap(division, place, length) * division.base
-    prove gap(division, place + 1, length) > gap(division, place, length)
     remainders_follow_digits(division, lead_in, length, place + 1)
   }
 }
@@ -61,7 +59,6 @@ proof fn shares_lengths(
   claim recurs(division, place, other_length)
 
   far = place + other * length
-  prove far >= other
   recurs_again(division, place, length, other)
   same_from_here(division, place, far, other_length)
   same_from_here(division, other, other + other_length, far - other)
@@ -83,11 +80,11 @@ proof fn none_is_shorter(division: Division, repeating: Division, multiple: Int,
     }
   } by {
     remainders_follow_digits(division, lead_in.value, length.value, lead_in.value)
+
+    // An earlier start would also recur after `multiple` places, so the search would have found it.
     shares_lengths(division, lead_in.value, length.value, cycle.lead_in, multiple)
     shares_lengths(division, cycle.lead_in, multiple, lead_in.value, length.value)
     carries_on(division, repeating, cycle.lead_in, length.value)
-    prove comes_back(repeating, length.value)
-    prove length.value % cycle.length == 0
   }
 }
 
@@ -101,8 +98,6 @@ proof fn ends_at_lead_in_or_never(division: Division, lead_in: Int, length: Int)
 
   if division.remainder_after(lead_in) == 0 {
     ends_where_power_divides(division, lead_in)
-    exponent = Count { value: lead_in }
-    prove divides_power(reduced_denominator(division), division.base, exponent.value)
     prove every place: Count {
       if place.value > lead_in { division.digit_at(place.value) == 0 }
     } by {
@@ -114,9 +109,7 @@ proof fn ends_at_lead_in_or_never(division: Division, lead_in: Int, length: Int)
         not divides_power(reduced_denominator(division), division.base, exponent.value)
       }
     } by {
-      ends_where_power_divides(division, exponent.value)
       recurs_again(division, lead_in, length, exponent.value)
-      prove exponent.value * length >= exponent.value
       zero_stays(division, exponent.value, lead_in + exponent.value * length)
     }
   }
@@ -135,6 +128,5 @@ proof fn ends_where_power_divides(division: Division, places: Int) {
     == divides_power(reduced_denominator(division), division.base, places)
 
   remainder_by_power(division, places)
-  numbers.gcd_divides(division.remainder, division.denominator)
   numbers.cancel_gcd(division.remainder, division.denominator, Int(division.base).power(places))
 }

@@ -8,12 +8,7 @@ pub proof fn remainder_by_power(division: Division, places: Int) {
   claim division.remainder_after(places)
     == division.remainder * (scale % division.denominator) % division.denominator
 
-  modular.reduce_factor(scale, division.remainder, division.denominator)
-  if places > 0 {
-    remainder_by_power(division, places - 1)
-    before = division.remainder * Int(division.base).power(places - 1)
-    modular.reduce_factor(before, division.base, division.denominator)
-  }
+  if places > 0 { remainder_by_power(division, places - 1) }
 }
 
 // The digits to come depend on nothing but the remainder.

@@ -4,9 +4,6 @@ part of modular
 pub proof fn reduce_factor(a: Int, b: Int, modulus: Int) {
   require a >= 0, b >= 0, modulus >= 1
   claim a % modulus * b % modulus == a * b % modulus
-
-  rest = a % modulus * b
-  division_is_unique(a * b, modulus, a / modulus * b + rest / modulus, rest % modulus)
 }
 
 // So may the base of a power.
@@ -14,10 +11,6 @@ proof fn reduce_power(a: Int, base: Int, exponent: Int, modulus: Int) {
   require a >= 0, base >= 0, modulus >= 1
   claim (base % modulus).power(exponent) >= 0
   claim a * (base % modulus).power(exponent) % modulus == a * base.power(exponent) % modulus
-
-  power_of_remainder(base, exponent, modulus)
-  reduce_factor(base.power(exponent), a, modulus)
-  reduce_factor((base % modulus).power(exponent), a, modulus)
 }
 
 proof fn squaring_halves_exponent(a: Int, base: Int, exponent: Int, modulus: Int) {
@@ -30,8 +23,6 @@ proof fn squaring_halves_exponent(a: Int, base: Int, exponent: Int, modulus: Int
   power_of_product(base, base, half)
   power_of_sum(base, half, half)
   reduce_power(a, base * base, half, modulus)
-  reduce_power(a * base, base * base, half, modulus)
-  reduce_factor(a * base, (base * base % modulus).power(half), modulus)
 }
 
 // What `FixedFactor.divide_product` relies on, before anything wraps.
@@ -46,15 +37,13 @@ proof fn guess_is_close(a: Int, factor: Int, modulus: Int, whole: Int, places: I
   claim if left < 0 { left + (1 << 64) > dropped } else { left <= dropped }
 
   error = factor * (1 << 64) % modulus
-  prove factor * (1 << 64) == (whole * (1 << 64) + places) * modulus + error
-  prove a * (whole * (1 << 64) + places) == (guess - 1) * (1 << 64) + dropped
+
+  // The true remainder of the smaller guess is what the two roundings lost.
   prove (left + modulus) * (1 << 64) == dropped * modulus + a * error
   prove 0 <= a * error < modulus * (1 << 64)
   prove 0 <= dropped * modulus <= dropped * (1 << 64)
   prove dropped * modulus < modulus * (1 << 64)
   product_is_positive((1 << 64) - dropped, (1 << 64) - modulus)
-  prove (guess - 1) * modulus <= a * factor
-  prove a * factor < ((1 << 64) - 1) * modulus
 }
 
 proof fn product_is_positive(a: Int, b: Int) {

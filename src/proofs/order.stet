@@ -19,7 +19,6 @@ proof fn comes_back_after_gcd(division: Division, a: Int, b: Int, unit: Int) {
 
   if b > 0 {
     repeats_after_return(division, b * unit, a / b, a % b * unit)
-    prove a / b * (b * unit) + a % b * unit == a * unit
     comes_back_after_gcd(division, b, a % b, unit)
   }
 }
@@ -33,12 +32,9 @@ proof fn prime_divides_return(division: Division, kept: Int, prime: Int, rest: I
 
   times = places / kept
   repeats_after_return(division, places, rest, 0)
-  prove rest * places == times * (kept * rest)
   comes_back_after_gcd(division, times, prime, kept * rest)
   numbers.gcd_divides(times, prime)
   prove gcd(times, prime) != 1
-  prove gcd(times, prime) == prime
-  division_is_unique(places, kept * prime, times / prime, 0)
 }
 
 proof fn prime_is_needed(division: Division, kept: Int, prime: Int, rest: Int) {

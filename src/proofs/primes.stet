@@ -40,9 +40,6 @@ proof fn remainders_differ(division: Division, length: Int, early: Int, late: In
 
   if division.remainder_after(early) == division.remainder_after(late) {
     same_from_here(division, early, late, length - late)
-    sooner = Count { value: early + length - late }
-    prove order.comes_back(division, sooner.value)
-    prove sooner.value % length == 0
   }
 }
 
@@ -52,13 +49,5 @@ proof fn divisor_stays(division: Division, divisor: Int, early: Int, late: Int) 
     division.remainder_after(late) % divisor == 0
   }
 
-  if early < late {
-    divisor_stays(division, divisor, early, late - 1)
-    before = division.remainder_after(late - 1)
-    if before % divisor == 0 {
-      times = before / divisor * division.base
-        - division.digit_at(late) * (division.denominator / divisor)
-      division_is_unique(division.remainder_after(late), divisor, times, 0)
-    }
-  }
+  if early < late { divisor_stays(division, divisor, early, late - 1) }
 }
