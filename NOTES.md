@@ -13,5 +13,18 @@
    the base.
 4. The factors that I'm shown are primes, and they multiply to the denominator.
 5. A written expansion turns into exactly the fraction that it stands for, in lowest terms.
-6. A distant position or a long cycle doesn't keep me waiting, and a long run of digits doesn't fill
-   my memory.
+6. A distant position or a long cycle doesn't keep me waiting, and printing a long run of digits
+   doesn't fill my memory.
+
+## Other rules
+- The digits of a negative fraction are those of its magnitude, as they'd be written after the sign.
+- A terminating expansion goes on with zeros, never with nines. A whole number terminates after no
+  digits, and `expand` writes it with no point.
+- A fraction may be a whole number, and may have a sign on either part. One that's printed is
+  always `N/D`, even if D is 1.
+- `digits` prints 50 digits from position 1 unless it's told otherwise, on one line. A count can be
+  from 0 to 2^64 - 1.
+- `fraction` takes expansions that aren't the shortest, such as `0.33(33)`, and reads `0.(9)` as 1.
+  Letters may be in either case, the whole part may be left out, and space around the expansion is
+  ignored. A cycle has to be in parentheses, so `0.333...` is refused.
+- The denominator that `fraction` prints may have more than 64 bits.
