@@ -1,0 +1,56 @@
+"""Times a built program on TICKET.md's jobs: python3 bench/load.py PROGRAM [JOB...]"""
+import os
+import random
+import subprocess
+import sys
+import tempfile
+import time
+
+RUNS = 5
+rng = random.Random(1)
+
+
+def odd(bits):
+    return rng.getrandbits(bits) | 1 | 1 << bits - 1
+
+
+def prime(bits):
+    while True:
+        number = odd(bits)
+        if all(pow(witness, number - 1, number) == 1 for witness in (2, 3, 5, 7)):
+            return number
+
+
+def write_inputs():
+    with open("cycle", "w") as file:
+        print(f"0.({''.join(rng.choices('0123456789', k=10**6))})", file=file)
+    with open("fractions", "w") as file:
+        for _ in range(1000):
+            for denominator in (rng.getrandbits(64), prime(64), prime(32) * prime(32)):
+                print(f"1/{denominator}", file=file)
+
+
+window = f"$0 digits 12345678901234567891/{2**64 - 59} --from {10**18}"
+jobs = {
+    **{f"base{base}": f"{window} -b {base} -n {20 * 10**9}" for base in (10, 2, 12, 16)},
+    "base60": f"{window} -b 60 -n {2 * 10**9}",
+    "pipe": f"{window} -n {4 * 10**9} | cat",
+    "trip": "$0 expand 1/1000000007 | $0 fraction -",
+    "random": "$0 fraction - < cycle",
+    "periods": "while read fraction; do $0 period $fraction; done < fractions",
+}
+
+program = os.path.abspath(sys.argv[1])
+with tempfile.TemporaryDirectory() as folder:
+    os.chdir(folder)
+    write_inputs()
+    for name in sys.argv[2:] or jobs:
+        times = []
+        for _ in range(RUNS):
+            start = time.perf_counter()
+            command = ["time", "-f%M", "-opeak", "sh", "-c", jobs[name], program]
+            subprocess.run(command, stdout=subprocess.DEVNULL, check=True)
+            times.append(time.perf_counter() - start)
+        with open("peak") as file:
+            megabytes = int(file.read()) / 1024
+        print(f"{name:8} {sorted(times)[RUNS // 2]:.3f} s (best {min(times):.3f}), {megabytes:.1f} MB")
