@@ -1,159 +1,116 @@
-// Writes out a division's digits. Each step of the division is by as large a power of the base as
-// a word can hold, and so gives a whole word of digits.
+// Writes out a division's digits. Each step of the division is by a power of the base that fills a
+// word, and so gives a whole word of digits.
 import ./division { Base, Division }
-import ./modular { FixedFactor }
+import ./modular { FixedFactor, pow_mod }
 import ./notation
+import ./numerals
+import ./symbols
+import ./tails { Estimator }
 
-// Text is made in batches of pieces, so memory doesn't grow with the number of digits.
-const piece_bytes = 1 << 18
+// Text is made in batches of pieces, so memory doesn't grow with the number of digits. A core's
+// share of a batch stays in its own cache.
+const piece_bytes = 1 << 17
 const batch_pieces = 16
 
-// Symbols are looked up a group at a time, in a table that's small enough for the first cache.
-const max_groups = 4096
+// The first `size` bytes of `text` are the digits that follow from `remainder`.
+type Piece { remainder: u64 = 0, text: List<u8> = [], size: Size = 0 }
 
 // Passes the text of the division's next `count` digits to `output`, a piece at a time.
 pub fn write<E>(division: Division, count: u64, output: fn([u8]) fails E) fails E {
-  speller = Speller(division.base)
-  piece_digits = speller.piece_digits
-  var pieces = List.filled(batch_pieces, List<u8>()), done: u64 = 0
-  while done < count {
-    // Each piece jumps to its own first digit, so a batch can be spelled on all cores.
-    batch_digits = min(count - done, piece_digits * batch_pieces)
+  if count == 0 { return }
+
+  speller = Speller(division, count)
+  piece_digits = u64(speller.piece_digits)
+  next_piece = jump(division, piece_digits)
+  var pieces = List.filled(batch_pieces, Piece {}), remainder = division.remainder, left = count
+
+  // A separator comes before each digit, and the first has to go.
+  var from = Int(not notation.has_symbols(division.base))
+  while left > 0 {
+    batch_digits = min(left, piece_digits * batch_pieces)
     pieces.truncate(Int(batch_digits.ceil_div(piece_digits)))
+    for edit piece in pieces {
+      piece.remainder = remainder
+      remainder = next_piece.divide_product(remainder).1
+    }
+
     pieces.parallel_each((index, edit piece) => {
-      first = done + u64(index) * piece_digits
-      speller.spell(
-        division.skip(first),
-        Int(min(count - first, piece_digits)),
-        first > 0,
-        edit piece,
-      )
+      speller.spell(Int(min(batch_digits - u64(index) * piece_digits, piece_digits)), edit piece)
     })
 
-    for piece in pieces { output(piece) }
-    done += batch_digits
+    for piece in pieces {
+      output(piece.text[from..piece.size])
+      from = 0
+    }
+
+    left -= batch_digits
   }
 }
 
-// How one base's words are taken apart: each holds `word_groups` groups of `group_digits` digits.
-// In a base that has no symbols, a group is a single digit.
+// What a remainder is multiplied by to move this many places on.
+fn jump(division: Division, places: u64) -> FixedFactor {
+  FixedFactor(pow_mod(division.base, places, division.denominator), division.denominator)
+}
+
+// Spells pieces of one division's digits, in whole blocks.
 type Speller {
-  group_digits: Int,
-  group_scale: u64,
-  word_groups: Int,
-  word_scale: u64,
-  reciprocal: (u64, u64),  // 2^128 over word_scale, with its high word first
-  group_texts: List<u64>,  // each group's symbols, with the first in the lowest byte
-  piece_digits: u64,
+  base: Base,
+  method: Method,
+  block_digits: Size,
+  next_block: FixedFactor,
+  piece_digits: Size,
 }
 
-fn Speller.new(base: Base) -> Speller {
-  has_symbols = notation.has_symbols(base)
-  group_digits = if has_symbols { min(max_exponent(base, max_groups), 8) } else { 1 }
-  group_scale = base.pow(group_digits)
+type Method = eights(Estimator) | fours(Estimator) | numbers(numerals.Words)
 
-  // `each_group` needs a spare bit, unless the word is a single group.
-  word_groups = max(max_exponent(group_scale, u64.max_value() / 2), 1)
-  word_scale = group_scale.pow(word_groups)
-  (high, left) = u64(1).div_wide(0, word_scale)
-  Speller {
-    group_digits,
-    group_scale,
-    word_groups,
-    word_scale,
-    reciprocal: (high, left.div_wide(0, word_scale).0),
-    group_texts: if has_symbols { group_texts(base, group_digits) } else { [] },
-    piece_digits: u64(if has_symbols { piece_bytes } else { piece_bytes / ":{base - 1}".size }),
-  }
-}
-
-fn group_texts(base: Base, group_digits: Int) -> List<u64> {
-  var texts: List<u64> = [0]
-  for place in 0..group_digits {
-    texts = texts.flat_map(text => {
-      List.filled_by(Int(base), digit => text | (u64(notation.symbol(u64(digit))) << (8 * place)))
-    })
-  }
-
-  texts
-}
-
-// Replaces `text` with the next digits. `follows_digit` says whether they continue earlier ones.
-fn Speller.spell(self, start: Division, count: Size, follows_digit: Bool, edit text: List<u8>) {
-  if notation.has_symbols(start.base) {
-    // The last word is spelled whole, and each group is stored as 8 bytes, whatever its size.
-    words = count.ceil_div(@word_groups * @group_digits)
-    text.grow_to(words * @word_groups * @group_digits + 8, 0)
-    @spell_symbols(start, words, edit text)
-    text.truncate(count)
+// `count` only keeps the tables from being larger than a short window needs.
+fn Speller.new(division: Division, count: u64) -> Speller {
+  Division { base, denominator, .. } = division
+  word_digits = if base <= symbols.max_base_for_eights { 8 } else { 4 }
+  words =
+    Int(min(count.ceil_div(u64(word_digits)), tails.max_block_words)).round_up(tails.row_words)
+  method: Method = if not notation.has_symbols(base) {
+    :numbers(numerals.Words(base, denominator))
   } else {
-    text.clear()
-    @spell_numbers(start, count, follows_digit, edit text)
+    estimator = Estimator(u32(base.pow(word_digits)), denominator, words)
+    if word_digits == 8 { :eights(estimator) } else { :fours(estimator) }
+  }
+
+  block_digits = words * word_digits
+  Speller {
+    base,
+    method,
+    block_digits,
+    next_block: jump(division, u64(block_digits)),
+    piece_digits: (piece_bytes / notation.max_digit_bytes(base)).round_up(block_digits),
   }
 }
 
-fn Speller.spell_symbols(self, start: Division, words: Size, edit text: [u8]) {
-  texts = @group_texts[..]
-  step = @group_digits
-  var at = 0
-  @each_group(start, words, group => {
-    text.store_le64(at, texts[Int(group)])
-    at += step
-  })
-}
-
-fn Speller.spell_numbers(
-  self,
-  start: Division,
-  count: Size,
-  follows_digit: Bool,
-  edit text: List<u8>,
-) {
-  var done = 0
-  @each_group(start, count.ceil_div(@word_groups), digit => {
-    if done < count {
-      if follows_digit or done > 0 { text.push(notation.separator) }
-      if Int.of(digit) is some(number) {
-        text.extend_number(number, 10)
-      } else {
-        text.extend("{digit}")
+fn Speller.spell(self, count: Size, edit piece: Piece) {
+  piece.text.grow_to(count.round_up(@block_digits) * notation.max_digit_bytes(@base), 0)
+  var estimates = [u32(0); tails.max_block_words + 1]
+  var remainder = piece.remainder, at = 0
+  for done in 0..count by @block_digits {
+    wanted = min(count - done, @block_digits)
+    edit text = piece.text[at..]
+    at += match @method {
+      :eights(estimator) => {
+        edit block = estimates[..@block_digits / 8 + 1]
+        estimator.estimate(remainder, edit block)
+        symbols.spell_eights(block, u16(@base), edit text[..@block_digits])
+        wanted
       }
+      :fours(estimator) => {
+        edit block = estimates[..@block_digits / 4 + 1]
+        estimator.estimate(remainder, edit block)
+        symbols.spell_fours(block, u16(@base), edit text[..@block_digits])
+        wanted
+      }
+      :numbers(words) => words.spell(remainder, wanted, edit text)
     }
 
-    done += 1
-  })
-}
-
-// Visits the groups of the next words in order, without a single division.
-inline fn Speller.each_group(self, start: Division, words: Size, visit: fn(u64)) {
-  scale = FixedFactor(@word_scale, start.denominator)
-  (high, low) = @reciprocal
-  var remainder = start.remainder
-  for _ in 0..words {
-    (word, left) = scale.divide_product(remainder)
-    remainder = left
-    if @word_groups == 1 {
-      visit(word)
-      continue
-    }
-
-    // This is word/word_scale in units of 2^-64, too high by at most 2. Since word_scale is below
-    // 2^63, it stays short of the next word's value, so its leading digits are exactly this word's.
-    var fraction = word *% high +% word.mul_high(low) +% 2
-    for _ in 0..@word_groups {
-      visit(fraction.mul_high(@group_scale))
-      fraction = fraction *% @group_scale
-    }
-  }
-}
-
-// Returns the exponent of the largest power of the base that's within the limit.
-fn max_exponent(base: Base, limit: u64) -> Int {
-  var exponent = 0, left = limit
-  while left >= base {
-    left /= base
-    exponent += 1
+    remainder = @next_block.divide_product(remainder).1
   }
 
-  exponent
+  piece.size = at
 }

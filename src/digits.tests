@@ -45,6 +45,21 @@ test "a window may end anywhere in a word" {
   }
 }
 
+// These have long runs of the lowest and the highest digit, where an estimate can wrap around.
+test "blocks join up, whatever the digits" {
+  base = u64(each(2, 3, 10, 12, 13, 16, 36, 60, 100, 101))
+  power = base.pow(63 / base.bit_width())
+  for (numerator, denominator) in [
+    (largest_prime / 7, largest_prime),
+    (u64(1), power - 1),
+    (power - 2, power - 1),
+    (u64(1), power + 1),
+  ] {
+    division = plain.division(numerator, denominator, base)
+    expect window(division, 9000) == plain.window(division, 9000)
+  }
+}
+
 test "pieces join up" {
   seventh = plain.division(1, 7, 10)
   repeats = piece_bytes / 2

@@ -14,7 +14,17 @@ pub table Unreadable | message: LogLine {
 
 pub fn has_symbols(base: Base) -> Bool { base <= symbols.size }
 
-pub fn symbol(digit: u64) -> u8 { symbols[Int(digit)] }
+// The most bytes that a digit can take, with its separator.
+pub fn max_digit_bytes(base: Base) -> Size {
+  if has_symbols(base) { 1 } else { (base - 1).ilog10() + 2 }
+}
+
+// The symbols, padded with zeros to the size of a vector.
+pub fn symbol_table() -> [u8; 64] {
+  var entries = [u8(0); 64]
+  entries[..symbols.size].copy_from(symbols)
+  entries
+}
 
 pub fn spell_whole(number: Nat, base: Base) -> Text {
   if has_symbols(base) { return number.to_radix(Int(base)) }

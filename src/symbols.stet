@@ -1,0 +1,68 @@
+// Spells a block of words from their tails, in a base whose digits are single symbols.
+import cpu/simd512
+import ./notation
+import ./tails { Splitter, leading, row_words }
+
+const symbols = notation.symbol_table()
+
+// The largest base in which a word can hold 8 digits.
+pub const max_base_for_eights = 12
+
+// Spells 8 digits for each tail but the last.
+pub simd fn spell_eights(estimates: [u32], base: u16, edit text: [u8]) {
+  require base <= max_base_for_eights, text.size == 8 * (estimates.size - 1)
+
+  simd512.enable()
+  splitter = Splitter(u32(base * base) * (base * base))
+  var skips = [u16(0); 64]
+  for k in 0..64 {
+    skips[k] = if k % 2 == 0 { 1 } else { base * base }
+  }
+
+  for row in 0..(estimates.size - 1) / row_words {
+    at = row * row_words
+    halves = splitter.split(estimates[at..at + row_words + 1])
+
+    // A half is spelled as two pairs, and the second copy skips the first pair.
+    var early = [u16(0); 64], late = [u16(0); 64]
+    for k in 0..64 { early[k] = halves[k / 2] }
+    for k in 0..64 { late[k] = halves[32 + k / 2] }
+    for k in 0..64 {
+      (early[k], late[k]) = (early[k] *% skips[k], late[k] *% skips[k])
+    }
+
+    spell_pairs(early, base, edit text[8 * at..8 * at + 128])
+    spell_pairs(late, base, edit text[8 * at + 128..8 * at + 256])
+  }
+}
+
+// Spells 4 digits for each tail but the last.
+pub simd fn spell_fours(estimates: [u32], base: u16, edit text: [u8]) {
+  require base <= 36, text.size == 4 * (estimates.size - 1)
+
+  simd512.enable()
+  splitter = Splitter(base * base)
+  for row in 0..(estimates.size - 1) / row_words {
+    at = row * row_words
+    halves = splitter.split(estimates[at..at + row_words + 1])
+    spell_pairs(halves, base, edit text[4 * at..4 * at + 128])
+  }
+}
+
+// Spells the first two digits of each fraction.
+inline fn spell_pairs(fractions: [u16; 64], base: u16, edit text: [u8]) {
+  require text.size == 128
+
+  // The second digit is worked out 8 bits up, where it belongs.
+  var firsts = [u16(0); 64], seconds = [u16(0); 64], digits = [u8(0); 128]
+  for k in 0..64 {
+    firsts[k] = leading(fractions[k], base)
+    seconds[k] = leading(fractions[k] *% base, base <<% 8)
+  }
+
+  for k in 0..128 {
+    digits[k] = if k % 2 == 0 { u8.wrap(firsts[k / 2]) } else { u8(seconds[k / 2] >> 8) }
+  }
+
+  for k in 0..128 { text[k] = symbols[Int(digits[k] & 63)] }
+}
