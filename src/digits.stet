@@ -1,7 +1,8 @@
 // Writes out a division's digits. Each step of the division is by a power of the base that fills a
 // word, and so gives a whole word of digits.
+import ./bits
 import ./division { Base, Division }
-import ./modular { FixedFactor, pow_mod }
+import ./modular { FixedFactor, Positive, pow_mod }
 import ./notation
 import ./numerals
 import ./symbols
@@ -10,7 +11,7 @@ import ./tails { Estimator }
 // Text is made in batches of pieces, so memory doesn't grow with the number of digits. A core's
 // share of a batch stays in its own cache.
 const piece_bytes = 1 << 17
-const batch_pieces = 16
+const batch_pieces = 32
 
 // The first `size` bytes of `text` are the digits that follow from `remainder`.
 type Piece { remainder: u64 = 0, text: List<u8> = [], size: Size = 0 }
@@ -61,39 +62,69 @@ type Speller {
   piece_digits: Size,
 }
 
-type Method = eights(Estimator) | fours(Estimator) | numbers(numerals.Words)
+type Method =
+  | binary(bits.Reciprocal)
+  | hexadecimal(bits.Reciprocal)
+  | eights(Estimator)
+  | fours(Estimator)
+  | numbers(numerals.Words)
 
 // `count` only keeps the tables from being larger than a short window needs.
 fn Speller.new(division: Division, count: u64) -> Speller {
-  Division { base, denominator, .. } = division
-  word_digits = if base <= symbols.max_base_for_eights { 8 } else { 4 }
-  words =
-    Int(min(count.ceil_div(u64(word_digits)), tails.max_block_words)).round_up(tails.row_words)
-  method: Method = if not notation.has_symbols(base) {
-    :numbers(numerals.Words(base, denominator))
-  } else {
-    estimator = Estimator(u32(base.pow(word_digits)), denominator, words)
-    if word_digits == 8 { :eights(estimator) } else { :fours(estimator) }
-  }
-
-  block_digits = words * word_digits
+  (method, block_digits) = choose_method(division.base, division.denominator, count)
   Speller {
-    base,
+    base: division.base,
     method,
     block_digits,
     next_block: jump(division, u64(block_digits)),
-    piece_digits: (piece_bytes / notation.max_digit_bytes(base)).round_up(block_digits),
+    piece_digits: (piece_bytes / notation.max_digit_bytes(division.base)).round_up(block_digits),
   }
+}
+
+// Also returns the number of digits in a block.
+fn choose_method(base: Base, denominator: Positive, count: u64) -> (Method, Size) {
+  if base == 2 or base == 16 {
+    word_digits = 64 / base.trailing_zeros()
+    words = words_for(count, word_digits, bits.max_block_words).round_up(bits.row_words)
+    reciprocal = bits.Reciprocal(denominator, words)
+    method: Method = if base == 2 { :binary(reciprocal) } else { :hexadecimal(reciprocal) }
+    return (method, words * word_digits)
+  }
+
+  word_digits = if base <= symbols.max_base_for_eights { 8 } else { 4 }
+  words = words_for(count, word_digits, tails.max_block_words).round_up(tails.row_words)
+  if not notation.has_symbols(base) {
+    return (:numbers(numerals.Words(base, denominator)), words * word_digits)
+  }
+
+  estimator = Estimator(u32(base.pow(word_digits)), denominator, words)
+  (if word_digits == 8 { :eights(estimator) } else { :fours(estimator) }, words * word_digits)
+}
+
+fn words_for(count: u64, word_digits: Size, most: Size) -> Size {
+  Int(min(count.ceil_div(u64(word_digits)), u64(most)))
 }
 
 fn Speller.spell(self, count: Size, edit piece: Piece) {
   piece.text.grow_to(count.round_up(@block_digits) * notation.max_digit_bytes(@base), 0)
-  var estimates = [u32(0); tails.max_block_words + 1]
+  var words = [u64(0); bits.max_block_words], estimates = [u32(0); tails.max_block_words + 1]
   var remainder = piece.remainder, at = 0
   for done in 0..count by @block_digits {
     wanted = min(count - done, @block_digits)
     edit text = piece.text[at..]
     at += match @method {
+      :binary(reciprocal) => {
+        edit block = words[..@block_digits / 64]
+        reciprocal.multiply(remainder, edit block, text)
+        bits.spell_binary(block, edit text[..@block_digits])
+        wanted
+      }
+      :hexadecimal(reciprocal) => {
+        edit block = words[..@block_digits / 16]
+        reciprocal.multiply(remainder, edit block, text)
+        bits.spell_hexadecimal(block, edit text[..@block_digits])
+        wanted
+      }
       :eights(estimator) => {
         edit block = estimates[..@block_digits / 8 + 1]
         estimator.estimate(remainder, edit block)
@@ -106,7 +137,7 @@ fn Speller.spell(self, count: Size, edit piece: Piece) {
         symbols.spell_fours(block, u16(@base), edit text[..@block_digits])
         wanted
       }
-      :numbers(words) => words.spell(remainder, wanted, edit text)
+      :numbers(numbers) => numbers.spell(remainder, wanted, edit text)
     }
 
     remainder = @next_block.divide_product(remainder).1

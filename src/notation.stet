@@ -19,10 +19,10 @@ pub fn max_digit_bytes(base: Base) -> Size {
   if has_symbols(base) { 1 } else { (base - 1).ilog10() + 2 }
 }
 
-// The symbols, padded with zeros to the size of a vector.
-pub fn symbol_table() -> [u8; 64] {
-  var entries = [u8(0); 64]
-  entries[..symbols.size].copy_from(symbols)
+// Returns the first symbols as a table that a vector can hold. Any entries past the last are 0.
+pub fn symbol_table<n>() -> [u8; n] {
+  var entries = [u8(0); n]
+  for digit in 0..min(n, symbols.size) { entries[digit] = symbols[digit] }
   entries
 }
 

@@ -3,7 +3,7 @@ import cpu/simd512
 import ./notation
 import ./tails { Splitter, leading, row_words }
 
-const symbols = notation.symbol_table()
+const symbols = notation.symbol_table<64>()
 
 // The largest base in which a word can hold 8 digits.
 pub const max_base_for_eights = 12
