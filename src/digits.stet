@@ -5,6 +5,7 @@ import ./division { Base, Division }
 import ./modular { FixedFactor, Positive, pow_mod }
 import ./notation
 import ./numerals
+import ./small_numerals
 import ./symbols
 import ./tails { Estimator }
 
@@ -67,6 +68,7 @@ type Method =
   | hexadecimal(bits.Reciprocal)
   | eights(Estimator)
   | fours(Estimator)
+  | small_numbers(Estimator)
   | numbers(numerals.Words)
 
 // `count` only keeps the tables from being larger than a short window needs.
@@ -93,12 +95,20 @@ fn choose_method(base: Base, denominator: Positive, count: u64) -> (Method, Size
 
   word_digits = if base <= symbols.max_base_for_eights { 8 } else { 4 }
   words = words_for(count, word_digits, tails.max_block_words).round_up(tails.row_words)
-  if not notation.has_symbols(base) {
+  if base > small_numerals.max_base {
     return (:numbers(numerals.Words(base, denominator)), words * word_digits)
   }
 
   estimator = Estimator(u32(base.pow(word_digits)), denominator, words)
-  (if word_digits == 8 { :eights(estimator) } else { :fours(estimator) }, words * word_digits)
+  method: Method = if word_digits == 8 {
+    :eights(estimator)
+  } else if notation.has_symbols(base) {
+    :fours(estimator)
+  } else {
+    :small_numbers(estimator)
+  }
+
+  (method, words * word_digits)
 }
 
 fn words_for(count: u64, word_digits: Size, most: Size) -> Size {
@@ -106,7 +116,8 @@ fn words_for(count: u64, word_digits: Size, most: Size) -> Size {
 }
 
 fn Speller.spell(self, count: Size, edit piece: Piece) {
-  piece.text.grow_to(count.round_up(@block_digits) * notation.max_digit_bytes(@base), 0)
+  most_bytes = count.round_up(@block_digits) * notation.max_digit_bytes(@base)
+  piece.text.grow_to(most_bytes + small_numerals.spare_bytes, 0)
   var words = [u64(0); bits.max_block_words], estimates = [u32(0); tails.max_block_words + 1]
   var remainder = piece.remainder, at = 0
   for done in 0..count by @block_digits {
@@ -136,6 +147,11 @@ fn Speller.spell(self, count: Size, edit piece: Piece) {
         estimator.estimate(remainder, edit block)
         symbols.spell_fours(block, u16(@base), edit text[..@block_digits])
         wanted
+      }
+      :small_numbers(estimator) => {
+        edit block = estimates[..@block_digits / 4 + 1]
+        estimator.estimate(remainder, edit block)
+        small_numerals.spell(block, u16(@base), wanted, edit text)
       }
       :numbers(numbers) => numbers.spell(remainder, wanted, edit text)
     }

@@ -27,7 +27,7 @@ test "every small base and the edges of the large ones, on the most delicate wor
     bases += [0, 1, 2].map(i => (u64(1) << bits) - 1 + u64(i))
   }
 
-  bases += [3_037_000_499, 3_037_000_500, u64.max_value()]
+  bases += [99, 100, 101, 3_037_000_499, 3_037_000_500, u64.max_value()]
   for base in bases {
     for denominator in [1, 7, base - 1, base, u64(1) << 63, largest_prime, u64.max_value()] {
       for numerator in [1, denominator / 2, denominator / 3, denominator - 1] {
@@ -71,4 +71,9 @@ test "pieces join up" {
 test "batches join up" {
   repeats = batch_pieces * piece_bytes / 6 + 1
   expect window(plain.division(1, 7, 10), 6 * repeats) == "142857".repeat(repeats)
+}
+
+test "numbers of one and two figures mix in every way" {
+  division = plain.division(largest_prime / 7, largest_prime, u64(each(37, 99, 100)))
+  expect window(division, 20_000) == plain.window(division, 20_000)
 }

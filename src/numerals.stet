@@ -1,4 +1,4 @@
-// Spells digits as decimal numbers, each after a separator, in a base that has no symbols.
+// Spells digits as decimal numbers, each after a separator, in a base too large for vector lanes.
 import ./division { Base }
 import ./modular { FixedFactor, Positive }
 import ./notation
