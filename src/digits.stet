@@ -14,39 +14,86 @@ import ./tails { Estimator }
 const piece_bytes = 1 << 17
 const batch_pieces = 32
 
-// The first `size` bytes of `text` are the digits that follow from `remainder`.
-type Piece { remainder: u64 = 0, text: List<u8> = [], size: Size = 0 }
-
 // Passes the text of the division's next `count` digits to `output`, a piece at a time.
 pub fn write<E>(division: Division, count: u64, output: fn([u8]) fails E) fails E {
-  if count == 0 { return }
-
-  speller = Speller(division, count)
-  piece_digits = u64(speller.piece_digits)
-  next_piece = jump(division, piece_digits)
-  var pieces = List.filled(batch_pieces, Piece {}), remainder = division.remainder, left = count
-
-  // A separator comes before each digit, and the first has to go.
-  var from = Int(not notation.has_symbols(division.base))
-  while left > 0 {
-    batch_digits = min(left, piece_digits * batch_pieces)
-    pieces.truncate(Int(batch_digits.ceil_div(piece_digits)))
-    for edit piece in pieces {
-      piece.remainder = remainder
-      remainder = next_piece.divide_product(remainder).1
-    }
-
-    pieces.parallel_each((index, edit piece) => {
-      speller.spell(Int(min(batch_digits - u64(index) * piece_digits, piece_digits)), edit piece)
-    })
-
-    for piece in pieces {
-      output(piece.text[from..piece.size])
-      from = 0
-    }
-
-    left -= batch_digits
+  var source = Source(division, count), pace = Pace {}
+  while source.left > 0 {
+    started = Clock.monotonic()
+    pieces = source.advance(if pace.is_shared { batch_pieces } else { 1 })
+    spelled = Clock.monotonic()
+    for index in 0..pieces { output(source.text(index)) }
+    pace.record(pieces, spelled - started, Clock.monotonic() - spelled)
   }
+}
+
+// Decides whether to share the spelling among the cores. That only pays if the output can keep up.
+// A pipe can't, and it's faster when the text comes from the cache of the core that writes it.
+type Pace {
+  is_shared: Bool = false,
+  pieces: Size = 0,
+  spelling: Duration = 0s,
+  writing: Duration = 0s,
+}
+
+fn Pace.record(edit self, pieces: Size, spelling: Duration, writing: Duration) {
+  @pieces += pieces
+  @spelling += spelling
+  @writing += writing
+  if @pieces < batch_pieces { return }
+
+  // Sharing is taken to have made the spelling 4 times as fast.
+  spelling_alone = if @is_shared { @spelling * 4 } else { @spelling }
+  self = Pace { is_shared: spelling_alone >= @writing }
+}
+
+// The text of a run of digits, which is spelled as it's asked for.
+pub type Source {
+  pub readonly left: u64,  // the digits that are still to be spelled
+  speller: Speller,
+  remainder: u64,
+  next_piece: FixedFactor,
+  pieces: List<Piece> = [],
+  skipped: Size,  // A separator comes before each digit, and the very first has to go.
+}
+
+// `text[from..to]` is the text of the digits that follow from `remainder`.
+type Piece { remainder: u64 = 0, text: List<u8> = [], from: Size = 0, to: Size = 0 }
+
+pub fn Source.new(division: Division, count: u64) -> Source {
+  speller = Speller(division, max(count, 1))
+  Source {
+    left: count,
+    remainder: division.remainder,
+    next_piece: jump(division, u64(speller.piece_digits)),
+    skipped: Int(not notation.has_symbols(division.base)),
+    speller,
+  }
+}
+
+// Spells up to this many more pieces, on several cores, and returns how many there are.
+pub fn Source.advance(edit self, most: Size) -> Size {
+  piece_digits = u64(@speller.piece_digits)
+  digits = min(@left, piece_digits * u64(most))
+  count = Int(digits.ceil_div(piece_digits))
+  @pieces.grow_to(count, Piece {})
+  for edit piece in @pieces[..count] {
+    (piece.remainder, piece.from) = (@remainder, replace(edit @skipped, 0))
+    @remainder = @next_piece.divide_product(@remainder).1
+  }
+
+  speller = @speller
+  @pieces[..count].parallel_each((index, edit piece) => {
+    speller.spell(Int(min(digits - u64(index) * piece_digits, piece_digits)), edit piece)
+  })
+
+  @left -= digits
+  count
+}
+
+// Returns the text of one of the pieces that were spelled last.
+pub fn Source.text(self, index: Size) -> [u8] {
+  piece = @pieces[index]
+  piece.text[piece.from..piece.to]
 }
 
 // What a remainder is multiplied by to move this many places on.
@@ -159,5 +206,5 @@ fn Speller.spell(self, count: Size, edit piece: Piece) {
     remainder = @next_block.divide_product(remainder).1
   }
 
-  piece.size = at
+  piece.to = at
 }

@@ -68,12 +68,25 @@ test "pieces join up" {
     == "8:34:17:".repeat(repeats).trim_suffix(":")
 }
 
+// No time passes in a test, so the first batch is spelled alone and the rest are shared.
 test "batches join up" {
-  repeats = batch_pieces * piece_bytes / 6 + 1
+  repeats = (2 * batch_pieces + 3) * piece_bytes / 6
   expect window(plain.division(1, 7, 10), 6 * repeats) == "142857".repeat(repeats)
 }
 
 test "numbers of one and two figures mix in every way" {
   division = plain.division(largest_prime / 7, largest_prime, u64(each(37, 99, 100)))
   expect window(division, 20_000) == plain.window(division, 20_000)
+}
+
+test "the cores share the spelling for as long as the output keeps up" {
+  var pace = Pace {}
+  for _ in 0..batch_pieces { pace.record(1, 10us, 40us) }
+  expect not pace.is_shared
+  for _ in 0..batch_pieces { pace.record(1, 10us, 1us) }
+  expect pace.is_shared
+  pace.record(batch_pieces, 100us, 200us)
+  expect pace.is_shared
+  pace.record(batch_pieces, 100us, 2ms)
+  expect not pace.is_shared
 }
