@@ -46,9 +46,16 @@ fn print_window(division: Division, window: Window) {
 }
 
 // An expansion can be longer than a command line allows.
-fn read_expansion(operand: Str) -> Text {
-  if operand != "-" { return operand }
-  io.read_stdin().into_text() else fail notation.Unreadable.malformed
+fn read_fraction(operand: Str, base: Base) -> fraction.Fraction {
+  if operand != "-" { return recover.fraction_of(operand, base) }
+
+  var reader = recover.Reader(base), input = io.stdin()
+  while input.fill(1) > 0 {
+    reader.add(input.buffered())
+    input.skip(input.buffered().size)
+  }
+
+  reader.finish()
 }
 
 fn run(command: Command, base: Base) {
@@ -59,9 +66,7 @@ fn run(command: Command, base: Base) {
       expand.write(fraction.parse(text), base, piece => io.write_stdout(piece))
       io.write_stdout("\n")
     }
-    :fraction(operand) => {
-      io.write_stdout("{recover.fraction_of(read_expansion(operand.text()), base)}\n")
-    }
+    :fraction(operand) => io.write_stdout("{read_fraction(operand.text(), base)}\n")
   }
 }
 

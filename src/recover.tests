@@ -1,5 +1,4 @@
 import ./expand
-import ./modular { Positive }
 import ./plain
 
 fn recovered(text: Str, base: Base) -> Text { "{fraction_of(text, base)}" }
@@ -86,35 +85,64 @@ test "dividing the recovered fraction gives the written digits" (
   expect remainder == remainders[lead_in.size]
 }
 
-test "the first digits give away any fraction with a 64-bit denominator" (
-  numerator: u64,
-  denominator: Positive,
-  base: Base,
-) {
-  division = plain.division(numerator, denominator, base)
-  common = division.remainder.gcd(denominator)
-  expect guess_division(plain.window(division, telling_digits + 1), base)
-    == Division { remainder: division.remainder / common, denominator: denominator / common, base }
+// This prime's cycle is long enough to be followed, in each of the bases below.
+const prime: u64 = 2887
+
+fn read_in_pieces(text: Str, piece_size: Size, base: Base) -> Fraction {
+  var reader = Reader(base)
+  for piece in text.bytes.chunks(piece_size) { reader.add(piece) }
+  reader.finish()
 }
 
 test "a long cycle that isn't quite a small fraction's keeps its own value" {
   base = u64(each(10, 16, 60))
-  var state = plain.division(1, 983, base)
-  right = List.filled_by(982, _ => plain.next_digit(edit state))
-  var cycles: List<List<u64>> = [right, right[..981], List.filled(200, base - 1)]
-  for at in [130, 981] {
+  var state = plain.division(1, prime, base)
+  right = List.filled_by(2886, _ => plain.next_digit(edit state))
+  var cycles: List<List<u64>> = [
+    right,
+    right[..2885],
+    right + [u64(1)],
+    List.filled(2886, base - 1),
+  ]
+  for at in [130, 2885] {
     cycles.push(right[..at] + [(right[at] + 1) % base] + right[at + 1..])
   }
 
   for cycle in cycles {
     nines = plain.value(List.filled(cycle.size, base - 1), base)
-    expect fraction_of("0.({plain.spell(cycle, base).upper_ascii()})", base)
-      == Fraction(false, plain.value(cycle, base), nines)
+    expected = Fraction(false, plain.value(cycle, base), nines)
+    text = "0.({plain.spell(cycle, base).upper_ascii()})\n"
+    for piece_size in [1, 1000, text.size] {
+      expect read_in_pieces(text, piece_size, base) == expected
+    }
   }
 }
 
+test "a long cycle isn't held while it's a small fraction's" {
+  base = u64(each(10, 16, 60))
+  var reader = Reader(base)
+  expand.write(
+    fraction.parse("-1000000/{8 * 300_007}"),
+    base,
+    piece => reader.add(piece.upper_ascii()),
+  )
+  expect reader.head.size + reader.rest.size < 20
+  expect "{reader.finish()}" == "-125000/300007"
+}
+
+test "a cycle may stop in the middle of an expected digit" {
+  cycle = [u64(20)].repeat(1000) + [u64(each(2, 20))]
+  nines = plain.value(List.filled(cycle.size, u64(60)), 61)
+  expect fraction_of("0.({plain.spell(cycle, 61)})", 61)
+    == Fraction(false, plain.value(cycle, 61), nines)
+}
+
 test "the end of a long cycle is read as strictly as its start" {
-  expect fraction_of("0.({"3".repeat(200)}a)", 10) fails :not_a_symbol
-  expect fraction_of("0.({"3".repeat(129)}é3)", 10) fails :malformed
-  expect fraction_of("0.({"20:".repeat(200)}200)", 60) fails :not_below_base
+  length = each(200, 3000)
+  expect fraction_of("0.({"3".repeat(length)}a)", 10) fails :not_a_symbol
+  expect fraction_of("0.({"3".repeat(129)}é{"3".repeat(length)})", 10) fails :malformed
+  expect fraction_of("0.({"3".repeat(length)}{each("", "))", ")3", " )")}", 10) fails :malformed
+  expect fraction_of("1({"3".repeat(length)})", 10) fails :malformed
+  expect fraction_of("0.({"20:".repeat(length)}{each("200", "")})", 61) fails :not_below_base
+  expect fraction_of("0.({"20:".repeat(length)}200)", 60) fails :not_below_base
 }
