@@ -38,10 +38,9 @@ test "composites that pass the prime test for the first 4, 8 and 11 witnesses" {
   expect factors(3_825_123_056_546_413_051) == [149_491, 747_451, 34_233_211]
 }
 
-test "a Montgomery product is the product over 2^64" (a: u64, b: u64, number: u64) {
-  modulus = number | 1
-  scaled = Montgomery(modulus).mul(a % modulus, b % modulus)
-  expect mul_mod(scaled, pow_mod(2, 64, modulus), modulus) == mul_mod(a % modulus, b, modulus)
+test "composites that pass the prime test for 2, and for 2, 7 and 61" {
+  expect factors(8321) == [53, 157]
+  expect factors(4_759_123_141) == [48_781, 97_561]
 }
 
 test "Lucas's test passes just the primes" {
