@@ -44,7 +44,7 @@ spec fn divides_power(divisor: Int, base: Int, exponent: Int) -> Bool {
   divisor >= 1 and exponent >= 0 and base.power(exponent) % divisor == 0
 }
 
-pub fn find(division: Division) -> Cycle {
+pub fn find(division: Division, edit known: primes.Known) -> Cycle {
   // The digits repeat like this, and in no way that has a shorter lead-in or a shorter cycle.
   claim repeats(division, result.lead_in, result.length)
   claim is_shortest(division, result)
@@ -57,11 +57,11 @@ pub fn find(division: Division) -> Cycle {
   claim if result.terminates { is_all_zeros_after(division, result.lead_in) }
 
   // By Euler's theorem, the cycle's length divides the totient of the denominator.
-  multiple = totient(division.denominator)
+  multiple = totient(division.denominator, edit known)
   lead_in = lead_in_before(division, multiple)
   repeating = division.skip(lead_in)
   proof carries_on(division, repeating, lead_in, multiple)
-  length = order.first_return(repeating, multiple, primes.factors(multiple))
+  length = order.first_return(repeating, multiple, known.factors(multiple))
   cycle = Cycle { lead_in, length, terminates: repeating.remainder == 0 }
   proof carries_on(division, repeating, lead_in, length)
   proof digits_follow_remainders(division, lead_in, length)
@@ -70,8 +70,8 @@ pub fn find(division: Division) -> Cycle {
   cycle
 }
 
-fn totient(number: Positive) -> Positive {
-  var distinct = primes.factors(number), count = number
+fn totient(number: Positive, edit known: primes.Known) -> Positive {
+  var distinct = known.factors(number), count = number
   distinct.dedup()
   for prime in distinct { count = count / prime * (prime - 1) }
   count

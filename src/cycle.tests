@@ -1,6 +1,11 @@
 import ./division { Base }
 import ./plain
 
+fn find_afresh(division: Division) -> Cycle {
+  var known = primes.Known()
+  find(division, edit known)
+}
+
 // Divides until a remainder comes up for the second time.
 fn find_by_dividing(start: Division) -> Cycle {
   var state = copy start, seen = Map<u64, u64>()
@@ -16,7 +21,7 @@ fn find_by_dividing(start: Division) -> Cycle {
 }
 
 fn unit_cycle(denominator: Positive, base: Base) -> (u64, u64, Bool) {
-  cycle = find(plain.division(1, denominator, base))
+  cycle = find_afresh(plain.division(1, denominator, base))
   (cycle.lead_in, cycle.length, cycle.terminates)
 }
 
@@ -42,7 +47,7 @@ test "every small fraction matches long division, in lowest terms or not" {
     for denominator in 1..=64 {
       for numerator in 0..denominator {
         division = plain.division(u64(numerator), u64(denominator), u64(base))
-        expect find(division) == find_by_dividing(division)
+        expect find_afresh(division) == find_by_dividing(division)
       }
     }
   }
@@ -55,7 +60,7 @@ test "a long lead-in matches long division" (numerator: u64, part: Small, base: 
   var denominator: Positive = part
   for _ in 0..power { denominator = denominator.checked_mul(base) else break }
   division = plain.division(numerator, denominator, base)
-  expect find(division) == find_by_dividing(division)
+  expect find_afresh(division) == find_by_dividing(division)
 }
 
 test "it terminates just when the reduced denominator divides a power of the base" (
@@ -65,5 +70,5 @@ test "it terminates just when the reduced denominator divides a power of the bas
 ) {
   var left = denominator / numerator.gcd(denominator)
   while left.gcd(base) > 1 { left /= left.gcd(base) }
-  expect find(plain.division(numerator, denominator, base)).terminates == (left == 1)
+  expect find_afresh(plain.division(numerator, denominator, base)).terminates == (left == 1)
 }

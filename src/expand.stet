@@ -4,11 +4,13 @@ import ./digits
 import ./division { Base }
 import ./fraction { Fraction }
 import ./notation
+import ./primes
 
 pub fn write<E>(fraction: Fraction, base: Base, output: fn([u8]) fails E)
     fails E | fraction.Invalid {
   division = fraction.division(base)
-  found = cycle.find(division)
+  var known = primes.Known()
+  found = cycle.find(division, edit known)
   output("{fraction.sign()}{notation.spell_whole(fraction.whole_part(), base)}")
   if division.remainder == 0 { return }
 

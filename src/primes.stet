@@ -1,5 +1,5 @@
-// Factors any 64-bit number. The search only proposes primes. Each one is then confirmed by Lucas's
-// test, which is proved to pass no composite.
+// Factors any 64-bit number. The search only proposes primes. Each one is then confirmed by trial
+// division or by Lucas's test, which are proved to pass no composite.
 import ./division { Division, same_from_here }
 import ./modular { Positive }
 import ./numbers { Count, is_prime, product }
@@ -8,19 +8,25 @@ import ./search
 
 part proofs/primes
 
+// Up to here, trying every divisor is quicker than Lucas's test.
+const max_for_trial = 1 << 20
+
+// The primes that have been confirmed so far. Confirming a denominator's factors turns up most of
+// its totient's, so those needn't be searched for again.
+pub type Known { primes: List<u64> = [] }
+  claim every prime in @primes { is_prime(prime) }
+
+pub fn Known.new() -> Known { Known {} }
+
 // Returns the prime factors from the smallest up, each as often as it divides the number.
-pub fn factors(number: Positive) -> List<u64> {
+pub fn Known.factors(edit self, number: Positive) -> List<u64> {
   claim product(result) == number and every prime in result { is_prime(prime) }
 
   var found = List<u64>(), left = number
   while left > 1 {
     invariant left * product(found) == number and every prime in found { is_prime(prime) }
 
-    prime = search.prime_divisor(left)
-    if prime < 2 or left % prime != 0 or not is_confirmed_prime(prime) {
-      panic("the search only finds prime divisors")
-    }
-
+    prime = @prime_divisor(left)
     at = found.count(earlier => earlier < prime)
     proof numbers.product_with(found, at, prime)
     found.insert(at, prime)
@@ -30,17 +36,55 @@ pub fn factors(number: Positive) -> List<u64> {
   found
 }
 
-// Lucas's test: a number is prime just if, in some base, dividing 1 by it goes through every
-// remainder but 0 before it comes back.
-fn is_confirmed_prime(number: u64) -> Bool {
+fn Known.prime_divisor(edit self, number: u64) -> u64 {
+  require number >= 2
+  claim is_prime(result) and number % result == 0
+
+  for prime in @primes {
+    if number % prime == 0 { return prime }
+  }
+
+  prime = search.prime_divisor(number)
+  if prime < 2 or number % prime != 0 or not @is_confirmed_prime(prime) {
+    panic("the search only finds prime divisors")
+  }
+
+  @primes.push(prime)
+  prime
+}
+
+fn Known.is_confirmed_prime(edit self, number: u64) -> Bool {
   require number >= 2
   claim if result { is_prime(number) }
 
-  if number == 2 { return true }
+  if number <= max_for_trial { has_no_divisor(u32(number)) } else { @passes_lucas(number) }
+}
 
-  below = factors(number - 1)
+fn has_no_divisor(number: u32) -> Bool {
+  require 2 <= number <= max_for_trial
+  claim result == is_prime(number)
+
+  var divisor: u32 = 2
+  while divisor * divisor <= number {
+    invariant every smaller in 2..divisor { number % smaller != 0 }
+
+    if number % divisor == 0 { return false }
+    divisor += 1
+  }
+
+  true
+}
+
+// Lucas's test: a number is prime just if, in some base, dividing 1 by it goes through every
+// remainder but 0 before it comes back.
+fn Known.passes_lucas(edit self, number: u64) -> Bool {
+  require number >= 3
+  claim if result { is_prime(number) }
+
+  below = @factors(number - 1)
   for base in 2..number {
     reciprocal = Division { remainder: 1, denominator: number, base }
+    if order.returns_after(reciprocal, (number - 1) / 2) { continue }  // Half of all bases do.
     if not order.returns_after(reciprocal, number - 1) { return false }
     if order.first_return(reciprocal, number - 1, below) == number - 1 {
       proof full_cycle_means_prime(reciprocal)

@@ -1,3 +1,8 @@
+fn factors(number: Positive) -> List<u64> {
+  var known = Known()
+  known.factors(number)
+}
+
 fn factors_by_trial(number: u64) -> List<u64> {
   var found = List<u64>(), left = number, divisor: u64 = 2
   while divisor <= left / divisor {
@@ -43,8 +48,18 @@ test "composites that pass the prime test for 2, and for 2, 7 and 61" {
   expect factors(4_759_123_141) == [48_781, 97_561]
 }
 
-test "Lucas's test passes just the primes" {
+test "trial division and Lucas's test pass just the primes" {
+  var known = Known()
   for number in u64(2)..3000 {
-    expect is_confirmed_prime(number) == (factors_by_trial(number).size == 1)
+    is_truly_prime = factors_by_trial(number).size == 1
+    expect has_no_divisor(u32(number)) == is_truly_prime
+    if number > 2 { expect known.passes_lucas(number) == is_truly_prime }
+  }
+}
+
+test "the primes that are known don't change the factors" (numbers: [u32; 4]) {
+  var known = Known()
+  for number in numbers {
+    expect known.factors(u64(number) + 1) == factors_by_trial(u64(number) + 1)
   }
 }

@@ -2,16 +2,16 @@
 import ./cycle
 import ./division { Base }
 import ./fraction { Fraction }
-import ./modular { Positive }
 import ./primes
 
 pub fn describe(fraction: Fraction, base: Base) -> Text {
   division = fraction.division(base)
-  found = cycle.find(division)
+  var known = primes.Known()
+  found = cycle.find(division, edit known)
   var lines: List<Text> = [
     "fraction: {fraction}",
     "base: {base}",
-    "denominator: {factored(division.denominator)}",
+    "denominator: {factored(known.factors(division.denominator))}",
   ]
 
   if found.terminates {
@@ -28,10 +28,10 @@ pub fn describe(fraction: Fraction, base: Base) -> Text {
   lines.join("\n") + "\n"
 }
 
-fn factored(number: Positive) -> Text {
-  if number == 1 { return "1" }
+fn factored(factors: [u64]) -> Text {
+  if factors.is_empty() { return "1" }
 
-  powers = primes.factors(number).chunks_by(prime => prime).map(run => {
+  powers = factors.chunks_by(prime => prime).map(run => {
     if run.size == 1 { "{run[0]}" } else { "{run[0]}^{run.size}" }
   })
 
@@ -39,7 +39,7 @@ fn factored(number: Positive) -> Text {
 }
 
 test factored {
-  1   => "1"
-  7   => "7"
-  360 => "2^3 * 3^2 * 5"
+  []                 => "1"
+  [7]                => "7"
+  [2, 2, 2, 3, 3, 5] => "2^3 * 3^2 * 5"
 }
