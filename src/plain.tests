@@ -1,5 +1,7 @@
 // Slow and obvious versions for the tests to compare with. They call none of the program's code.
-import big { Nat }
+import big { Integer, Nat }
+import random
+import system
 import ./division { Base, Division }
 import ./modular { Positive }
 
@@ -38,4 +40,20 @@ pub fn value(digits: [u64], base: Base) -> Nat {
   }
 
   total
+}
+
+pub fn integer(digits: Str) -> Integer {
+  Integer.parse_decimal("0{digits}", system.no_limit) else panic("they're decimal digits")
+}
+
+pub fn random_digits(count: Size, seed: u64) -> Text {
+  var rng = random.new(seed), digits = ""
+  for _ in 0..count { digits.push('0' + u8(rng.below(10))) }
+  digits
+}
+
+// Makes decimal digits out of any generated bytes, with runs of the ones that cause carries.
+pub fn awkward_digits(bytes: [u8]) -> Text {
+  runs = ["0000", "9999", "5000", "4999", "00000000000000000000", "99999999999999999999"]
+  bytes.map(byte => if byte < 120 { "{runs[byte % 6]}" } else { "{byte}" }).join("")
 }

@@ -1,0 +1,160 @@
+// Integers of millions of digits. They're kept in decimal, so that printing one takes no
+// arithmetic.
+import big { Nat }
+import system
+import cpu/simd512
+import ./fourier { Spectrum }
+
+// A limb is a whole number that stands for 4 digits, with the lowest first and no zeros on top.
+// Limbs have signs, and may be up to 5,100 either way. That slack means that a carry never travels
+// past the next limb, so vectors can do it. The top limb still outweighs all the rest.
+pub type Huge { pub readonly limbs: List<F32> = [] }
+
+pub const limb_digits = 4
+
+// Takes limbs of up to a million either way.
+pub fn Huge.from_uncarried(take limbs: List<F32>) -> Huge {
+  limbs.grow_to((limbs.size + 1).round_up(16), 0.0)
+  carry(edit limbs)
+  limbs.truncate(significant_size(limbs))
+  Huge { limbs }
+}
+
+simd fn carry(edit limbs: [F32]) {
+  simd512.enable()
+  var earlier = [F32(0); 16]
+  for row in 0..limbs.size / 16 {
+    var kept = [F32(0); 16], carried = [F32(0); 16]
+    for k in 0..16 {
+      // A float this large has no fraction, so this rounds.
+      carried[k] = limbs[16 * row + k].mul_add(0.0001, 12_582_912.0) - 12_582_912.0
+      kept[k] = carried[k].mul_add(-10_000.0, limbs[16 * row + k])
+    }
+
+    for k in 0..16 {
+      kept[k] += if k == 0 { earlier[15] } else { carried[(k + 15) % 16] }
+    }
+
+    for k in 0..16 { limbs[16 * row + k] = kept[k] }
+    earlier = carried
+  }
+}
+
+fn significant_size(limbs: [F32]) -> Size {
+  (limbs.find_last_where(limb => limb != 0.0) else -1) + 1
+}
+
+pub fn Huge.zero() -> Huge { Huge {} }
+
+pub fn Huge.one() -> Huge { Huge { limbs: [1.0] } }
+
+pub fn Huge.power_of_ten(exponent: Size) -> Huge {
+  var limbs = List.filled(exponent / limb_digits + 1, F32(0))
+  limbs[exponent / limb_digits] = F32(10.pow(exponent % limb_digits))
+  Huge { limbs }
+}
+
+// Takes only the digits 0 to 9.
+pub fn Huge.from_digits(digits: [u8]) -> Huge {
+  var limbs = List.filled(digits.size / limb_digits + 16, F32(0))
+  for at in 0..digits.size / limb_digits {
+    four = digits.load_le32(digits.size - limb_digits * (at + 1)) - 0x3030_3030
+    pairs = (four * 10 + (four >> 8)) & 0x00ff_00ff
+    limbs[at] = F32((pairs & 0xff) * 100 + (pairs >> 16))
+  }
+
+  for digit in digits[..digits.size % limb_digits] {
+    limbs[digits.size / limb_digits] = limbs[digits.size / limb_digits] * 10.0 + F32(digit - '0')
+  }
+
+  Huge.from_uncarried(limbs)
+}
+
+pub fn Huge.from_nat(number: Nat) -> Huge { Huge.from_digits(number.decimal()) }
+
+pub fn Huge.magnitude(self) -> Nat {
+  Nat.parse_decimal(@digits(), system.no_limit) else panic("they're decimal digits")
+}
+
+// The decimal digits of the magnitude.
+pub fn Huge.digits(self) -> Text {
+  sign: F32 = if @is_negative() { -1.0 } else { 1.0 }
+  var text = List.filled(limb_digits * max(@size(), 1), u8('0')), borrow = 0
+  for at, limb in @limbs {
+    value = ((limb * sign).to_int() else panic("a limb is a whole number")) - borrow
+    borrow = Int(value < 0)
+    text.store_le32(text.size - limb_digits * (at + 1), four_digits(u32(value + 10_000 * borrow)))
+  }
+
+  text.remove_range(0, min(text.skip(0, "0"), text.size - 1))
+  text.into_text() else panic("digits are ASCII")
+}
+
+// Has the first digit in the lowest byte.
+inline fn four_digits(value: u32) -> u32 {
+  require value < 10_000
+
+  pairs = (value / 100) | ((value % 100) << 16)
+  tens = ((pairs * 103) >> 10) & 0x000f_000f
+  tens | ((pairs - tens * 10) << 8) | 0x3030_3030
+}
+
+pub fn Huge.size(self) -> Size { @limbs.size }
+
+pub fn Huge.is_zero(self) -> Bool { @limbs.is_empty() }
+
+pub fn Huge.is_one(self) -> Bool { @limbs is [limb] and limb == 1.0 }
+
+fn Huge.is_negative(self) -> Bool { @limbs.last() is some(top) and top < 0.0 }
+
+// The limbs from this place up. That's within 0.52 of the number over 10,000^place.
+pub fn Huge.high(self, place: Size) -> Huge { Huge { limbs: @limbs[min(place, @size())..].list() } }
+
+// What `high` leaves out.
+pub fn Huge.low(self, place: Size) -> Huge {
+  limbs = @limbs.first_items(place)
+  Huge { limbs: limbs[..significant_size(limbs)].list() }
+}
+
+// Returns this plus the other times 10,000^place.
+pub fn Huge.add(take self, other: Huge, place: Size = 0) -> Huge { @add_times(other, 1.0, place) }
+
+pub fn Huge.sub(take self, other: Huge) -> Huge { @add_times(other, -1.0, 0) }
+
+simd fn Huge.add_times(take self, other: Huge, sign: F32, place: Size) -> Huge {
+  var limbs = take @limbs
+  limbs.grow_to(place + other.size(), 0.0)
+  for at, edit limb in limbs[place..place + other.size()] { limb += sign * other.limbs[at] }
+  Huge.from_uncarried(limbs)
+}
+
+pub fn Huge.mul(self, other: Huge) -> Huge {
+  if @size() > other.size() { return other.mul(self) }
+  if @is_zero() { return Huge {} }
+  if @is_one() { return other }
+  if @size() > fourier.max_length / 2 {
+    place = fourier.max_length / 2
+    return @low(place).mul(other).add(@high(place).mul(other), place)
+  }
+
+  length = transform_length(@size(), other.size())
+  factor = Spectrum.of(@limbs, length)
+  var limbs = List.filled(other.size() + length + fourier.spill, F32(0)), part = Spectrum(length)
+  for at in 0..other.size() by length - @size() + 1 {
+    part.load(other.limbs[at..].first_items(length - @size() + 1))
+    part.multiply(factor)
+    part.add_to(edit limbs[at..])
+  }
+
+  limbs.truncate(@size() + other.size() + 1)
+  Huge.from_uncarried(limbs)
+}
+
+// The length at which to multiply a number, a part at a time, by a factor of this size.
+pub fn transform_length(factor_size: Size, size: Size) -> Size {
+  require factor_size <= fourier.max_length / 2
+
+  // A part is at least as long as the factor, and long enough to be worth the calls.
+  needed = factor_size + min(size, max(factor_size, 128))
+  max(1 << (needed - 1).bit_width(), fourier.min_length)
+}

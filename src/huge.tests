@@ -1,0 +1,39 @@
+import big { Integer }
+import ./plain
+
+test "digits are read and written back" (bytes: List<u8>) {
+  digits = plain.awkward_digits(bytes)
+  expect Huge.from_digits(digits).digits() == plain.integer(digits).decimal()
+}
+
+test "sums and products match the library's" (first: List<u8>, second: List<u8>, place: u8) {
+  (a, b) = (plain.awkward_digits(first), plain.awkward_digits(second))
+  (x, y) = (Huge.from_digits(a), Huge.from_digits(b))
+  (left, right) = (plain.integer(a), plain.integer(b))
+  expect value(x.sub(y).mul(y)) == left.sub(right).mul(right)
+  expect value(x.add(y, place)) == left.add(right.mul(Integer.from_int(10_000).pow(place)))
+  expect value(x.low(place).add(x.high(place), place)) == left
+}
+
+fn value(number: Huge) -> Integer {
+  Integer.from_sign_and_magnitude(number.is_negative(), number.magnitude())
+}
+
+test "products of every length up to 4,096 limbs match the library's" {
+  for size in [1, 31, 32, 33, 64, 100, 250, 500, 1000, 2048] {
+    (a, b) = (plain.random_digits(4 * size, 1), plain.random_digits(4 * size * each(1, 3), 2))
+    product = Huge.from_digits(a).mul(Huge.from_digits(b))
+    expect value(product) == plain.integer(a).mul(plain.integer(b))
+  }
+}
+
+// Limbs that are all as large as they can be give the most rounding. Since 9,999 times such a
+// number is 5,000 times a run of nines, its square is easy to check.
+test "the longest transform is exact, and so is a product that's too long for it" {
+  size = fourier.max_length / 2 + each(0, 5)
+  fives = Huge { limbs: List.filled(size, F32(5000)) }
+  square = fives.mul(fives).mul(Huge.from_digits("99980001"))
+  nines_squared =
+    Huge.one().add(Huge.one(), 2 * size).sub(Huge.zero().add(Huge.from_digits("2"), size))
+  expect square.sub(nines_squared.mul(Huge.from_digits("25000000"))).is_zero()
+}
