@@ -54,6 +54,18 @@ pub fn Huge.power_of_ten(exponent: Size) -> Huge {
   Huge { limbs }
 }
 
+// Takes a whole number of under 2^53.
+pub fn Huge.from_float(number: F64) -> Huge {
+  var limbs = List<F32>(), left = number
+  while left != 0.0 {
+    above = fourier.round_product(left, 1.0 / fourier.radix)
+    limbs.push(F32(above.mul_add(-fourier.radix, left)))
+    left = above
+  }
+
+  Huge { limbs }
+}
+
 // Takes only the digits 0 to 9.
 pub fn Huge.from_digits(digits: [u8]) -> Huge {
   var limbs = List.filled(digits.size / limb_digits + 16, F32(0))
@@ -105,7 +117,7 @@ pub fn Huge.is_zero(self) -> Bool { @limbs.is_empty() }
 
 pub fn Huge.is_one(self) -> Bool { @limbs is [limb] and limb == 1.0 }
 
-fn Huge.is_negative(self) -> Bool { @limbs.last() is some(top) and top < 0.0 }
+pub fn Huge.is_negative(self) -> Bool { @limbs.last() is some(top) and top < 0.0 }
 
 // The limbs from this place up. That's within 0.52 of the number over 10,000^place.
 pub fn Huge.high(self, place: Size) -> Huge { Huge { limbs: @limbs[min(place, @size())..].list() } }

@@ -10,20 +10,16 @@ test "sums and products match the library's" (first: List<u8>, second: List<u8>,
   (a, b) = (plain.awkward_digits(first), plain.awkward_digits(second))
   (x, y) = (Huge.from_digits(a), Huge.from_digits(b))
   (left, right) = (plain.integer(a), plain.integer(b))
-  expect value(x.sub(y).mul(y)) == left.sub(right).mul(right)
-  expect value(x.add(y, place)) == left.add(right.mul(Integer.from_int(10_000).pow(place)))
-  expect value(x.low(place).add(x.high(place), place)) == left
-}
-
-fn value(number: Huge) -> Integer {
-  Integer.from_sign_and_magnitude(number.is_negative(), number.magnitude())
+  expect plain.signed(x.sub(y).mul(y)) == left.sub(right).mul(right)
+  expect plain.signed(x.add(y, place)) == left.add(right.mul(Integer.from_int(10_000).pow(place)))
+  expect plain.signed(x.low(place).add(x.high(place), place)) == left
 }
 
 test "products of every length up to 4,096 limbs match the library's" {
   for size in [1, 31, 32, 33, 64, 100, 250, 500, 1000, 2048] {
     (a, b) = (plain.random_digits(4 * size, 1), plain.random_digits(4 * size * each(1, 3), 2))
     product = Huge.from_digits(a).mul(Huge.from_digits(b))
-    expect value(product) == plain.integer(a).mul(plain.integer(b))
+    expect plain.signed(product) == plain.integer(a).mul(plain.integer(b))
   }
 }
 

@@ -3,6 +3,7 @@ import big { Integer, Nat }
 import random
 import system
 import ./division { Base, Division }
+import ./huge { Huge }
 import ./modular { Positive }
 
 // Makes a division out of any generated numbers.
@@ -56,4 +57,14 @@ pub fn random_digits(count: Size, seed: u64) -> Text {
 pub fn awkward_digits(bytes: [u8]) -> Text {
   runs = ["0000", "9999", "5000", "4999", "00000000000000000000", "99999999999999999999"]
   bytes.map(byte => if byte < 120 { "{runs[byte % 6]}" } else { "{byte}" }).join("")
+}
+
+// Reads the limbs by themselves, without any of `Huge`'s arithmetic.
+pub fn signed(number: Huge) -> Integer {
+  var total = Integer.from_int(0)
+  for limb in reverse number.limbs {
+    total = total.mul_int(10_000).add_int(limb.to_int() else panic("a limb is a whole number"))
+  }
+
+  total
 }
