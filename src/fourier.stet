@@ -148,10 +148,12 @@ inline fn Carries.add(edit self, coefficients: [F64; 8], scale: F64, edit limbs:
   self = Carries { second, third }
 }
 
-// Rounds a product of under 2^51 to a whole number, since a float this large has no fraction.
-pub inline fn round_product(a: F64, b: F64) -> F64 {
-  a.mul_add(b, 6_755_399_441_055_744.0) - 6_755_399_441_055_744.0
-}
+// A float this large has no fraction, so adding it rounds any number of under 2^51.
+const rounder = 6_755_399_441_055_744.0
+
+pub inline fn round(a: F64) -> F64 { a + rounder - rounder }
+
+pub inline fn round_product(a: F64, b: F64) -> F64 { a.mul_add(b, rounder) - rounder }
 
 // Takes the rows through every step from this node down. Going deep first keeps them in the cache.
 simd fn split_all(edit rows: [Row], node: Size) {

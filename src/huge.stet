@@ -122,6 +122,11 @@ pub fn Huge.is_negative(self) -> Bool { @limbs.last() is some(top) and top < 0.0
 // The limbs from this place up. That's within 0.52 of the number over 10,000^place.
 pub fn Huge.high(self, place: Size) -> Huge { Huge { limbs: @limbs[min(place, @size())..].list() } }
 
+// The limbs in this range, apart from any zeros above the top.
+pub fn Huge.limbs_between(self, from: Size, to: Size) -> [F32] {
+  @limbs[min(from, @size())..min(to, @size())]
+}
+
 // What `high` leaves out.
 pub fn Huge.low(self, place: Size) -> Huge {
   limbs = @limbs.first_items(place)

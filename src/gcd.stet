@@ -1,0 +1,86 @@
+// The greatest common divisor of huge integers, in little more than linear time.
+//
+// The steps that take n limbs off a pair depend only on its top 2n limbs. So they're found from
+// those, in two halves, and applied to the rest as one matrix.
+import ./fourier
+import ./huge { Huge }
+import ./huge_division { divide }
+import ./lehmer
+import ./pairs { Matrix, Multiplier, Pair }
+
+// A budget is a number of limbs to take off. Lehmer's method takes this one, and the others are it
+// times powers of two. It's a little under one itself, so that products just fit their transforms.
+const least_budget = lehmer.max_size / 2 - 8
+
+// The top of a pair has this many limbs to spare, so that the ones below it don't matter.
+const guard_limbs = 4
+
+// The answer may be negative.
+pub fn gcd(take a: Huge, take b: Huge) -> Huge {
+  var pair = Pair { first: a, second: b }
+  while pair.smaller_size() > 0 {
+    size = pair.larger_size()
+    if size <= lehmer.max_size {
+      return Huge.from_nat(pair.first.magnitude().gcd(pair.second.magnitude()))
+    }
+
+    var budget = least_budget
+    while 8 * budget <= size and 4 * budget <= fourier.max_length { budget *= 2 }
+    if shrink_top(edit pair, budget) is none { _ = divide_once(edit pair) }
+  }
+
+  if pair.first.is_zero() { pair.second } else { pair.first }
+}
+
+// Takes nearly `budget` limbs off the smaller number, or more if it's left much the smaller.
+// Returns the matrix that does so, or none if there was nothing to do.
+fn shrink(edit pair: Pair, budget: Size) -> Matrix? {
+  floor = pair.larger_size() - budget
+  var total: Matrix? = none
+  while pair.smaller_size() > floor + budget / 16 + guard_limbs {
+    found = if budget <= least_budget {
+      lehmer.shrink(edit pair, floor).map(matrix => Steps { matrix })
+    } else {
+      shrink_top(edit pair, min(budget / 2, pair.larger_size() - floor))
+    }
+
+    steps = found else Steps { matrix: divide_once(edit pair) }
+    total = steps.after(total)
+  }
+
+  total
+}
+
+// The matrix of some steps, with its transform if that's been made already.
+type Steps { matrix: Matrix, multiplier: Multiplier? = none }
+
+fn Steps.after(take self, earlier: Matrix?) -> Matrix {
+  before = earlier else return @matrix
+  if @multiplier is some(multiplier) { return multiplier.after(before) }
+  Multiplier(@matrix, before.left.larger_size()).after(before)
+}
+
+fn shrink_top(edit pair: Pair, budget: Size) -> Steps? {
+  place = max(pair.larger_size() - 2 * budget - guard_limbs, 0)
+  var top = pair.high(place)
+  matrix = try shrink(edit top, budget)
+  multiplier = Multiplier(matrix, max(place, budget))
+  pair = multiplier.apply(pair, place, top)
+  Steps { matrix, multiplier }
+}
+
+// Takes one of Euclid's steps, whatever the size of its quotient.
+fn divide_once(edit pair: Pair) -> Matrix {
+  is_swapped = pair.first.size() < pair.second.size()
+  if is_swapped { swap(edit pair.first, edit pair.second) }
+
+  found = divide(pair.first, pair.second)
+  pair.first = replace(edit pair.second, found.remainder)
+  of_dividend = Pair { first: Huge.zero(), second: Huge.one() }
+  of_divisor = Pair { first: Huge.one(), second: Huge.zero().sub(found.quotient) }
+  if is_swapped {
+    Matrix { left: of_divisor, right: of_dividend }
+  } else {
+    Matrix { left: of_dividend, right: of_divisor }
+  }
+}
