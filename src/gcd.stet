@@ -15,7 +15,6 @@ const least_budget = lehmer.max_size / 2 - 8
 // The top of a pair has this many limbs to spare, so that the ones below it don't matter.
 const guard_limbs = 4
 
-// The answer may be negative.
 pub fn gcd(take a: Huge, take b: Huge) -> Huge {
   var pair = Pair { first: a, second: b }
   while pair.smaller_size() > 0 {
@@ -29,7 +28,8 @@ pub fn gcd(take a: Huge, take b: Huge) -> Huge {
     if shrink_top(edit pair, budget) is none { _ = divide_once(edit pair) }
   }
 
-  if pair.first.is_zero() { pair.second } else { pair.first }
+  last = if pair.first.is_zero() { pair.second } else { pair.first }
+  if last.is_negative() { Huge.zero().sub(last) } else { last }
 }
 
 // Takes nearly `budget` limbs off the smaller number, or more if it's left much the smaller.

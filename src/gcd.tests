@@ -3,7 +3,7 @@ import random
 import ./plain
 
 fn check(a: Nat, b: Nat) {
-  expect gcd(Huge.from_nat(a), Huge.from_nat(b)).magnitude() == a.gcd(b)
+  expect plain.signed(gcd(Huge.from_nat(a), Huge.from_nat(b))) == a.gcd(b).to_integer()
 }
 
 fn random_number(digits: Size, seed: u64) -> Nat {

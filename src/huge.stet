@@ -148,7 +148,7 @@ simd fn Huge.add_times(take self, other: Huge, sign: F32, place: Size) -> Huge {
 pub fn Huge.mul(self, other: Huge) -> Huge {
   if @size() > other.size() { return other.mul(self) }
   if @is_zero() { return Huge {} }
-  if @is_one() { return other }
+  if @is_one() { return copy other }
   if @size() > fourier.max_length / 2 {
     place = fourier.max_length / 2
     return @low(place).mul(other).add(@high(place).mul(other), place)

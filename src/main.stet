@@ -46,7 +46,7 @@ fn print_window(division: Division, window: Window) {
 }
 
 // An expansion can be longer than a command line allows.
-fn read_fraction(operand: Str, base: Base) -> fraction.Fraction {
+fn read_fraction(operand: Str, base: Base) -> Text {
   if operand != "-" { return recover.fraction_of(operand, base) }
 
   var reader = recover.Reader(base), input = io.stdin()

@@ -62,13 +62,17 @@ pub fn first_digits(text: Str, count: Size, base: Base) -> Str? {
   none
 }
 
+const digit_characters = ascii_set_where(c => c is '0'..='9' | 'a'..='z' | 'A'..='Z' | ':')
+
+// Refuses text that couldn't be a run of digits in any base.
+pub fn check_characters(text: Str) {
+  if text.skip(0, digit_characters) < text.size { fail Unreadable.malformed }
+}
+
 // Reads a run of digits as a whole number. An empty run is 0.
 pub fn read_whole(text: Str, base: Base) -> Nat {
   if text.is_empty() { return Nat.zero() }
-  if not text.bytes.all(byte => byte.is_digit() or byte.is_letter() or byte == separator) {
-    fail Unreadable.malformed
-  }
-
+  check_characters(text)
   if has_symbols(base) {
     return Nat.parse_radix(text, Int(base), text.size) else fail Unreadable.not_a_symbol
   }

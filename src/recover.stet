@@ -1,9 +1,11 @@
 // Turns a written expansion, such as 0.1(6), back into a fraction.
-import big { Nat }
 import ./division { Base, Division }
 import ./follower { Follower, telling_bytes }
-import ./fraction { Fraction }
+import ./gcd { gcd }
+import ./huge { Huge }
+import ./huge_division { divide }
 import ./notation { Unreadable }
+import ./runs
 
 // Takes an expansion a piece at a time.
 //
@@ -39,7 +41,8 @@ pub fn Reader.add(edit self, piece: [u8]) {
   }
 }
 
-pub fn Reader.finish(take self) -> Fraction {
+// Returns the fraction as N/D, in lowest terms.
+pub fn Reader.finish(take self) -> Text {
   Reader { base, head, follower: followed, rest, .. } = take self
   var text = head, known: Division? = none
   if followed is some(following) {
@@ -54,21 +57,23 @@ pub fn Reader.finish(take self) -> Fraction {
 
   text.append(rest)
   written = split((text.utf8() else fail Unreadable.malformed).trim())
-  whole = notation.read_whole(written.whole, base)
-  lead_in = notation.read_whole(written.lead_in, base)
-  (above, below) = if known is some(division) {
-    (Nat.from_u64(division.remainder), Nat.from_u64(division.denominator))
+  whole = runs.read(written.whole, base).value
+  lead_in = runs.read(written.lead_in, base)
+  cycle = if known is some(division) {
+    Ratio { above: from_word(division.remainder), below: from_word(division.denominator) }
   } else {
     cycle_value(written.cycle, base)
   }
 
-  // Moving the point past the lead-in leaves a whole number, plus the cycle's value.
-  shift = scale_of(written.lead_in, base)
-  numerator = whole.mul(shift).add(lead_in).mul(below).add(above)
-  Fraction(written.is_negative, numerator, shift.mul(below))
+  // Moving the point past the lead-in leaves a whole number, plus the cycle's value. That's in
+  // lowest terms, so only the move can bring in a common factor.
+  moved = cycle.above.add(whole.mul(lead_in.scale).add(lead_in.value).mul(cycle.below))
+  reduced = Ratio { above: moved, below: lead_in.scale }.in_lowest_terms()
+  sign = if written.is_negative and not reduced.above.is_zero() { "-" } else { "" }
+  "{sign}{reduced.above.digits()}/{reduced.below.mul(cycle.below).digits()}"
 }
 
-pub fn fraction_of(text: Str, base: Base) -> Fraction {
+pub fn fraction_of(text: Str, base: Base) -> Text {
   var reader = Reader(base)
   reader.add(text)
   reader.finish()
@@ -91,15 +96,23 @@ fn split(text: Str) -> Written {
   Written { is_negative, whole, lead_in, cycle }
 }
 
-// Returns the numerator and the denominator of 0.(cycle), such as 27 and 99 for 0.(27).
-fn cycle_value(cycle: Str, base: Base) -> (Nat, Nat) {
-  one = Nat.from_u64(1)
-  if cycle.is_empty() { return (Nat.zero(), one) }
+data Ratio { above: Huge, below: Huge }
 
-  nines = scale_of(cycle, base).checked_sub(one) else panic("a power is at least 1")
-  (notation.read_whole(cycle, base), nines)
+fn Ratio.in_lowest_terms(take self) -> Ratio {
+  if @below.is_one() { return self }
+
+  common = gcd(@above, @below)
+  if common.is_one() { return self }
+
+  Ratio { above: divide(@above, common).quotient, below: divide(@below, common).quotient }
 }
 
-fn scale_of(text: Str, base: Base) -> Nat {
-  Nat.from_u64(base).pow(notation.digit_count(text, base))
+// Returns 0.(cycle) in lowest terms. For 0.(27) that's 27/99, or 3/11.
+fn cycle_value(cycle: Str, base: Base) -> Ratio {
+  if cycle.is_empty() { return Ratio { above: Huge.zero(), below: Huge.one() } }
+
+  run = runs.read(cycle, base)
+  Ratio { above: run.value, below: run.scale.sub(Huge.one()) }.in_lowest_terms()
 }
+
+fn from_word(word: u64) -> Huge { Huge.from_digits("{word}") }

@@ -1,9 +1,10 @@
+import big { Nat }
+import random
 import ./expand
+import ./fraction { Fraction }
 import ./plain
 
-fn recovered(text: Str, base: Base) -> Text { "{fraction_of(text, base)}" }
-
-test recovered {
+test fraction_of {
   "0.1(6)", 10                    => "1/6"
   "-3.(142857)", 10               => "-22/7"
   "+.125", 10                     => "1/8"
@@ -61,7 +62,7 @@ test "expanding a fraction and recovering it gives it back" (
   original = fraction.parse("{numerator}/{denominator}")
   var written = List<u8>()
   expand.write(original, base, piece => written.extend(piece))
-  expect fraction_of(written.utf8_lossy(), base) == original
+  expect fraction_of(written.utf8_lossy(), base) == "{original}"
 }
 
 // Long division never ends in the highest digit repeated, so the cycle here ends with a 0.
@@ -72,7 +73,9 @@ test "dividing the recovered fraction gives the written digits" (
 ) {
   lead_in = before.map(number => number % base)
   cycle = repeated.map(number => number % base) + [u64(0)]
-  found = fraction_of("0.{plain.spell(lead_in, base)}({plain.spell(cycle, base)})", base)
+  text = fraction_of("0.{plain.spell(lead_in, base)}({plain.spell(cycle, base)})", base)
+  found = fraction.parse(text)
+  expect text == "{found}"
 
   var remainder = found.numerator, remainders = List<Nat>()
   for digit in lead_in + cycle {
@@ -88,7 +91,7 @@ test "dividing the recovered fraction gives the written digits" (
 // This prime's cycle is long enough to be followed, in each of the bases below.
 const prime: u64 = 2887
 
-fn read_in_pieces(text: Str, piece_size: Size, base: Base) -> Fraction {
+fn read_in_pieces(text: Str, piece_size: Size, base: Base) -> Text {
   var reader = Reader(base)
   for piece in text.bytes.chunks(piece_size) { reader.add(piece) }
   reader.finish()
@@ -113,7 +116,7 @@ test "a long cycle that isn't quite a small fraction's keeps its own value" {
     expected = Fraction(false, plain.value(cycle, base), nines)
     text = "0.({plain.spell(cycle, base).upper_ascii()})\n"
     for piece_size in [1, 1000, text.size] {
-      expect read_in_pieces(text, piece_size, base) == expected
+      expect read_in_pieces(text, piece_size, base) == "{expected}"
     }
   }
 }
@@ -127,14 +130,14 @@ test "a long cycle isn't held while it's a small fraction's" {
     piece => reader.add(piece.upper_ascii()),
   )
   expect reader.head.size + reader.rest.size < 20
-  expect "{reader.finish()}" == "-125000/300007"
+  expect reader.finish() == "-125000/300007"
 }
 
 test "a cycle may stop in the middle of an expected digit" {
   cycle = [u64(20)].repeat(1000) + [u64(each(2, 20))]
   nines = plain.value(List.filled(cycle.size, u64(60)), 61)
   expect fraction_of("0.({plain.spell(cycle, 61)})", 61)
-    == Fraction(false, plain.value(cycle, 61), nines)
+    == "{Fraction(false, plain.value(cycle, 61), nines)}"
 }
 
 test "the end of a long cycle is read as strictly as its start" {
@@ -145,4 +148,35 @@ test "the end of a long cycle is read as strictly as its start" {
   expect fraction_of("1({"3".repeat(length)})", 10) fails :malformed
   expect fraction_of("0.({"20:".repeat(length)}{each("200", "")})", 61) fails :not_below_base
   expect fraction_of("0.({"20:".repeat(length)}200)", 60) fails :not_below_base
+}
+
+// This is the whole of the slow and plain way, with the library's integers.
+fn plain_fraction(whole: [u64], lead_in: [u64], cycle: [u64], base: Base) -> Text {
+  shift = Nat.from_u64(base).pow(lead_in.size)
+  nines = plain.value(List.filled(cycle.size, base - 1), base)
+  numerator = plain.value(whole + lead_in, base).mul(nines).add(plain.value(cycle, base))
+  "{Fraction(false, numerator, shift.mul(nines))}"
+}
+
+// Zeros, repeats and highest digits give the numerator large factors in common with the
+// denominator.
+fn any_run(edit rng: random.Rng, base: Base, most: Size) -> List<u64> {
+  pattern = List.filled_by(1 + rng.below(most), _ => u64(rng.below(1 << 62)) % base)
+  match rng.below(5) {
+    0 => pattern.first_items(most / 6).repeat(1 + rng.below(6))
+    1 => pattern + List.filled(rng.below(most), u64(0))
+    2 => pattern + pattern.map(digit => base - 1 - digit)
+    else => pattern
+  }
+}
+
+test "long made-up expansions match the plain way" (seed: u64) {
+  var rng = random.new(seed)
+  base = [u64(10), 10, 2, 3, 7, 16, 60, 1000, u64.max_value()][rng.below(9)]
+  most = 16_000 / base.bit_width()
+  whole = any_run(edit rng, base, most)
+  lead_in = any_run(edit rng, base, [6, most][rng.below(2)])
+  cycle = any_run(edit rng, base, most)
+  text = "{plain.spell(whole, base)}.{plain.spell(lead_in, base)}({plain.spell(cycle, base)})"
+  expect fraction_of(text, base) == plain_fraction(whole, lead_in, cycle, base)
 }
