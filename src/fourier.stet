@@ -34,39 +34,32 @@ fn root_angles() -> List<F64> {
 // Eight complex numbers.
 data Row { re: [F64; 8] = [0.0; 8], im: [F64; 8] = [0.0; 8] }
 
-pub type Spectrum { rows: List<Row> }
+// Only the first `size` rows are in use. The rest are kept for when it's loaded again.
+pub type Spectrum { rows: List<Row> = [], size: Size = 0 } where size <= rows.size
+
+pub fn Spectrum.new() -> Spectrum { Spectrum {} }
 
 // The length is in limbs, and a product has to fit in it.
-pub fn Spectrum.new(length: Size) -> Spectrum {
-  require min_length <= length <= max_length, length.is_power_of_two()
+pub fn Spectrum.load(edit self, limbs: [F32], length: Size) {
+  require min_length <= length <= max_length, length.is_power_of_two(), limbs.size <= length
 
-  Spectrum { rows: List.filled(length / 16, Row {}) }
-}
-
-pub fn Spectrum.of(limbs: [F32], length: Size) -> Spectrum {
-  var spectrum = Spectrum(length)
-  spectrum.load(limbs)
-  spectrum
-}
-
-pub fn Spectrum.load(edit self, limbs: [F32]) {
-  require limbs.size <= 16 * @rows.size
-
-  widen(limbs, edit @rows)
-  split_all(edit @rows, 1)
+  @rows.grow_to(length / 16, Row {})
+  @size = length / 16
+  widen(limbs, edit @rows[..@size])
+  split_all(edit @rows[..@size], 1)
 }
 
 pub simd fn Spectrum.multiply(edit self, other: Spectrum) {
-  require other.rows.size == @rows.size
+  require other.size == @size
 
   simd512.enable()
-  for at, edit row in @rows { row = product(row, other.rows[at]) }
+  for at, edit row in @rows[..@size] { row = product(row, other.rows[at]) }
 }
 
 // Replaces x and y with ax + by and cx + dy, where the factors are a, b, c and d.
 pub simd fn mix(factors: [Spectrum], edit x: Spectrum, edit y: Spectrum) {
   simd512.enable()
-  size = x.rows.size
+  size = x.size
   (a, b) = (factors[0].rows[..size], factors[1].rows[..size])
   (c, d) = (factors[2].rows[..size], factors[3].rows[..size])
   for at, edit second in y.rows[..size] {
@@ -79,8 +72,8 @@ pub simd fn mix(factors: [Spectrum], edit x: Spectrum, edit y: Spectrum) {
 // Transforms the spectrum back, which uses it up, and adds it to these limbs. Each grows by less
 // than 80,000, and is left for the caller to carry.
 pub fn Spectrum.add_to(edit self, edit limbs: [F32]) {
-  join_all(edit @rows, 1)
-  narrow(@rows, edit limbs[..16 * @rows.size + spill])
+  join_all(edit @rows[..@size], 1)
+  narrow(@rows[..@size], edit limbs[..16 * @size + spill])
 }
 
 simd fn widen(limbs: [F32], edit rows: [Row]) {

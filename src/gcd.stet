@@ -16,7 +16,7 @@ const least_budget = lehmer.max_size / 2 - 8
 const guard_limbs = 4
 
 pub fn gcd(take a: Huge, take b: Huge) -> Huge {
-  var pair = Pair { first: a, second: b }
+  var pair = Pair { first: a, second: b }, multiplier = Multiplier()
   while pair.smaller_size() > 0 {
     size = pair.larger_size()
     if size <= lehmer.max_size {
@@ -25,7 +25,7 @@ pub fn gcd(take a: Huge, take b: Huge) -> Huge {
 
     var budget = least_budget
     while 8 * budget <= size and 4 * budget <= fourier.max_length { budget *= 2 }
-    if shrink_top(edit pair, budget) is none { _ = divide_once(edit pair) }
+    if shrink_top(edit pair, budget, edit multiplier) is none { _ = divide_once(edit pair) }
   }
 
   last = if pair.first.is_zero() { pair.second } else { pair.first }
@@ -34,39 +34,37 @@ pub fn gcd(take a: Huge, take b: Huge) -> Huge {
 
 // Takes nearly `budget` limbs off the smaller number, or more if it's left much the smaller.
 // Returns the matrix that does so, or none if there was nothing to do.
-fn shrink(edit pair: Pair, budget: Size) -> Matrix? {
+fn shrink(edit pair: Pair, budget: Size, edit multiplier: Multiplier) -> Matrix? {
   floor = pair.larger_size() - budget
   var total: Matrix? = none
   while pair.smaller_size() > floor + budget / 16 + guard_limbs {
     found = if budget <= least_budget {
-      lehmer.shrink(edit pair, floor).map(matrix => Steps { matrix })
+      lehmer.shrink(edit pair, floor)
     } else {
-      shrink_top(edit pair, min(budget / 2, pair.larger_size() - floor))
+      shrink_top(edit pair, min(budget / 2, pair.larger_size() - floor), edit multiplier)
     }
 
-    steps = found else Steps { matrix: divide_once(edit pair) }
-    total = steps.after(total)
+    is_loaded = budget > least_budget and found is not none
+    steps = found else divide_once(edit pair)
+    if total is some(earlier) {
+      if not is_loaded { multiplier.load(steps, earlier.left.larger_size()) }
+      total = multiplier.after(earlier)
+    } else {
+      total = steps
+    }
   }
 
   total
 }
 
-// The matrix of some steps, with its transform if that's been made already.
-type Steps { matrix: Matrix, multiplier: Multiplier? = none }
-
-fn Steps.after(take self, earlier: Matrix?) -> Matrix {
-  before = earlier else return @matrix
-  if @multiplier is some(multiplier) { return multiplier.after(before) }
-  Multiplier(@matrix, before.left.larger_size()).after(before)
-}
-
-fn shrink_top(edit pair: Pair, budget: Size) -> Steps? {
+// Shrinks the pair by way of its top alone. It leaves the multiplier loaded with any matrix found.
+fn shrink_top(edit pair: Pair, budget: Size, edit multiplier: Multiplier) -> Matrix? {
   place = max(pair.larger_size() - 2 * budget - guard_limbs, 0)
   var top = pair.high(place)
-  matrix = try shrink(edit top, budget)
-  multiplier = Multiplier(matrix, max(place, budget))
+  matrix = try shrink(edit top, budget, edit multiplier)
+  multiplier.load(matrix, max(place, budget))
   pair = multiplier.apply(pair, place, top)
-  Steps { matrix, multiplier }
+  matrix
 }
 
 // Takes one of Euclid's steps, whatever the size of its quotient.

@@ -155,10 +155,11 @@ pub fn Huge.mul(self, other: Huge) -> Huge {
   }
 
   length = transform_length(@size(), other.size())
-  factor = Spectrum.of(@limbs, length)
-  var limbs = List.filled(other.size() + length + fourier.spill, F32(0)), part = Spectrum(length)
+  var factor = Spectrum(), part = Spectrum()
+  factor.load(@limbs, length)
+  var limbs = List.filled(other.size() + length + fourier.spill, F32(0))
   for at in 0..other.size() by length - @size() + 1 {
-    part.load(other.limbs[at..].first_items(length - @size() + 1))
+    part.load(other.limbs[at..].first_items(length - @size() + 1), length)
     part.multiply(factor)
     part.add_to(edit limbs[at..])
   }

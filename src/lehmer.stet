@@ -14,8 +14,13 @@ const max_factors = 40_000_000.0
 // The largest pair that this takes, in a Huge's limbs.
 pub const max_size = 512
 
-// Two numbers, with zeros above them.
-type Wide { first: [F64; max_size / 2 + 16], second: [F64; max_size / 2 + 16], size: Size }
+// Two numbers, with zeros above them. Now and then `size` counts one limb that's 0 in both.
+type Wide { first: [F64; capacity], second: [F64; capacity], size: WideSize }
+
+const capacity = max_size / 2 + 16
+
+// A row of 8 has to fit above it, to take the carries.
+type WideSize = Int where 0 <= it <= capacity - 8
 
 // Takes steps until the pair is nearly down to `floor` limbs, or it meets a quotient that's too
 // large. Returns the matrix of those steps, or none if it took none.
@@ -81,10 +86,11 @@ inline fn Wide.apply(edit self, steps: (Sum, Sum)) {
     combine(steps.1, x, y, edit second_carries, edit @second[8 * row..8 * row + 8])
   }
 
-  var size = @size + 1
-  while size > 0 and @first[size - 1] == 0.0 and @second[size - 1] == 0.0 { size -= 1 }
-  @size = size
+  // The larger number changes by less than a limb's worth, and no branch could predict the size.
+  @size = @size + Int(@has_limb(@size)) - Int(not (@has_limb(@size) | @has_limb(@size - 1)))
 }
+
+inline fn Wide.has_limb(self, at: Size) -> Bool { (@first[at] != 0.0) | (@second[at] != 0.0) }
 
 // `earlier` has the carries of the row below, and then of this one.
 inline fn combine(sum: Sum, x: [F64; 8], y: [F64; 8], edit earlier: [F64; 8], edit limbs: [F64]) {
@@ -107,8 +113,8 @@ inline fn combine(sum: Sum, x: [F64; 8], y: [F64; 8], edit earlier: [F64; 8], ed
 
 inline fn Wide.of(first: [F32], second: [F32]) -> Wide {
   var wide = Wide {
-    first: [0.0; max_size / 2 + 16],
-    second: [0.0; max_size / 2 + 16],
+    first: [0.0; capacity],
+    second: [0.0; capacity],
     size: max(first.size, second.size).ceil_div(2),
   }
 

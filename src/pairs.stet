@@ -16,24 +16,31 @@ pub fn Pair.high(self, place: Size) -> Pair {
 // turns (1, 0) and (0, 1) into.
 pub data Matrix { left: Pair, right: Pair }
 
-// A matrix that's been transformed, ready to multiply pairs.
-pub type Multiplier { size: Size, length: Size, factors: List<Spectrum> }
+// Multiplies pairs by the matrix that it was last loaded with. One serves a whole gcd, so that its
+// memory is only allocated once.
+pub type Multiplier {
+  size: Size = 0,
+  length: Size = 0,
+  factors: List<Spectrum> = List.filled(4, Spectrum()),
+  x: Spectrum = Spectrum(),
+  y: Spectrum = Spectrum(),
+}
+
+pub fn Multiplier.new() -> Multiplier { Multiplier {} }
 
 // `pair_size` is the size of the longest pair that it's meant for.
-pub fn Multiplier.new(matrix: Matrix, pair_size: Size) -> Multiplier {
+pub fn Multiplier.load(edit self, matrix: Matrix, pair_size: Size) {
   Matrix { left, right } = matrix
-  size = max(left.larger_size(), right.larger_size())
-  length = huge.transform_length(size, pair_size)
-  var factors = List<Spectrum>()
-  factors.push(Spectrum.of(left.first.limbs, length))
-  factors.push(Spectrum.of(right.first.limbs, length))
-  factors.push(Spectrum.of(left.second.limbs, length))
-  factors.push(Spectrum.of(right.second.limbs, length))
-  Multiplier { size, length, factors }
+  @size = max(left.larger_size(), right.larger_size())
+  @length = huge.transform_length(@size, pair_size)
+  @factors[0].load(left.first.limbs, @length)
+  @factors[1].load(right.first.limbs, @length)
+  @factors[2].load(left.second.limbs, @length)
+  @factors[3].load(right.second.limbs, @length)
 }
 
 // Returns the matrix that does what the earlier one does, and then what this one does.
-pub fn Multiplier.after(self, earlier: Matrix) -> Matrix {
+pub fn Multiplier.after(edit self, earlier: Matrix) -> Matrix {
   none_above = Pair { first: Huge.zero(), second: Huge.zero() }
   Matrix {
     left: @apply(earlier.left, earlier.left.larger_size(), none_above),
@@ -42,17 +49,16 @@ pub fn Multiplier.after(self, earlier: Matrix) -> Matrix {
 }
 
 // Multiplies a pair, given that its limbs from `place` up are known to turn into `above`.
-pub fn Multiplier.apply(self, pair: Pair, place: Size, above: Pair) -> Pair {
+pub fn Multiplier.apply(edit self, pair: Pair, place: Size, above: Pair) -> Pair {
   var first = @limbs_above(above.first, place), second = @limbs_above(above.second, place)
-  var x = Spectrum(@length), y = Spectrum(@length)
   part_size = @length - @size + 1
   for at in 0..place by part_size {
     end = min(at + part_size, place)
-    x.load(pair.first.limbs_between(at, end))
-    y.load(pair.second.limbs_between(at, end))
-    fourier.mix(@factors, edit x, edit y)
-    x.add_to(edit first[at..])
-    y.add_to(edit second[at..])
+    @x.load(pair.first.limbs_between(at, end), @length)
+    @y.load(pair.second.limbs_between(at, end), @length)
+    fourier.mix(@factors, edit @x, edit @y)
+    @x.add_to(edit first[at..])
+    @y.add_to(edit second[at..])
   }
 
   size = place + max(@size + 1, above.larger_size())
