@@ -138,17 +138,22 @@ pub fn Huge.add(take self, other: Huge, place: Size = 0) -> Huge { @add_times(ot
 
 pub fn Huge.sub(take self, other: Huge) -> Huge { @add_times(other, -1.0, 0) }
 
-simd fn Huge.add_times(take self, other: Huge, sign: F32, place: Size) -> Huge {
+simd fn Huge.add_times(take self, other: Huge, factor: F32, place: Size) -> Huge {
   var limbs = take @limbs
   limbs.grow_to(place + other.size(), 0.0)
-  for at, edit limb in limbs[place..place + other.size()] { limb += sign * other.limbs[at] }
+  for at, edit limb in limbs[place..place + other.size()] { limb += factor * other.limbs[at] }
   Huge.from_uncarried(limbs)
 }
 
 pub fn Huge.mul(self, other: Huge) -> Huge {
-  if @size() > other.size() { return other.mul(self) }
-  if @is_zero() { return Huge {} }
-  if @is_one() { return copy other }
+  if @is_zero() or other.is_zero() { return Huge {} }
+  if @is_round() {
+    // The limbs reach 5 million, which takes a second carry.
+    once = Huge.zero().add_times(other, @limbs[@size() - 1], @size() - 1)
+    return Huge.from_uncarried(take once.limbs)
+  }
+
+  if @size() > other.size() or other.is_round() { return other.mul(self) }
   if @size() > fourier.max_length / 2 {
     place = fourier.max_length / 2
     return @low(place).mul(other).add(@high(place).mul(other), place)
@@ -166,6 +171,11 @@ pub fn Huge.mul(self, other: Huge) -> Huge {
 
   limbs.truncate(@size() + other.size() + 1)
   Huge.from_uncarried(limbs)
+}
+
+// Whether it's just one small limb with zeros below, as a power of ten is.
+fn Huge.is_round(self) -> Bool {
+  @limbs.find_where(limb => limb != 0.0) == @size() - 1 and @limbs[@size() - 1].abs() <= 1000.0
 }
 
 // The length at which to multiply a number, a part at a time, by a factor of this size.

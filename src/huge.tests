@@ -16,8 +16,9 @@ test "sums and products match the library's" (first: List<u8>, second: List<u8>,
 }
 
 test "products of every length up to 4,096 limbs match the library's" {
+  ratio = each(1, 3)
   for size in [1, 31, 32, 33, 64, 100, 250, 500, 1000, 2048] {
-    (a, b) = (plain.random_digits(4 * size, 1), plain.random_digits(4 * size * each(1, 3), 2))
+    (a, b) = (plain.random_digits(4 * size, 1), plain.random_digits(4 * size * ratio, 2))
     product = Huge.from_digits(a).mul(Huge.from_digits(b))
     expect plain.signed(product) == plain.integer(a).mul(plain.integer(b))
   }
@@ -32,4 +33,10 @@ test "the longest transform is exact, and so is a product that's too long for it
   nines_squared =
     Huge.one().add(Huge.one(), 2 * size).sub(Huge.zero().add(Huge.from_digits("2"), size))
   expect square.sub(nines_squared.mul(Huge.from_digits("25000000"))).is_zero()
+}
+
+test "a power of ten adds zeros" (bytes: List<u8>, exponent: u8) {
+  digits = plain.awkward_digits(bytes)
+  expect plain.signed(Huge.from_digits(digits).mul(Huge.power_of_ten(exponent)))
+    == plain.integer(digits + "0".repeat(exponent))
 }

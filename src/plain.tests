@@ -63,6 +63,7 @@ pub fn awkward_digits(bytes: [u8]) -> Text {
 pub fn signed(number: Huge) -> Integer {
   var total = Integer.from_int(0)
   for limb in reverse number.limbs {
+    if limb.abs() > 5100.0 { panic("a limb is too large for the transform's bound") }
     total = total.mul_int(10_000).add_int(limb.to_int() else panic("a limb is a whole number"))
   }
 

@@ -1,11 +1,12 @@
 // Turns a written expansion, such as 0.1(6), back into a fraction.
+import parallel
 import ./division { Base, Division }
 import ./follower { Follower, telling_bytes }
 import ./gcd { gcd }
 import ./huge { Huge }
 import ./huge_division { divide }
 import ./notation { Unreadable }
-import ./runs
+import ./runs { Run }
 
 // Takes an expansion a piece at a time.
 //
@@ -102,17 +103,43 @@ fn Ratio.in_lowest_terms(take self) -> Ratio {
   if @below.is_one() { return self }
 
   common = gcd(@above, @below)
-  if common.is_one() { return self }
+  @over(common) else panic("a gcd divides both")
+}
 
-  Ratio { above: divide(@above, common).quotient, below: divide(@below, common).quotient }
+// Returns none if the numerator isn't a multiple of this factor of the denominator.
+fn Ratio.over(take self, factor: Huge) -> Ratio? {
+  if factor.is_one() { return self }
+
+  (above, below) = (divide(@above, factor), divide(@below, factor))
+  if not above.remainder.is_zero() { return none }
+  Ratio { above: above.quotient, below: below.quotient }
 }
 
 // Returns 0.(cycle) in lowest terms. For 0.(27) that's 27/99, or 3/11.
 fn cycle_value(cycle: Str, base: Base) -> Ratio {
   if cycle.is_empty() { return Ratio { above: Huge.zero(), below: Huge.one() } }
+  if runs.read_halves(cycle, base) is some((high, low)) { return even_cycle_value(high, low) }
 
-  run = runs.read(cycle, base)
-  Ratio { above: run.value, below: run.scale.sub(Huge.one()) }.in_lowest_terms()
+  Ratio.of_cycle(runs.read(cycle, base)).in_lowest_terms()
+}
+
+fn Ratio.of_cycle(take run: Run) -> Ratio {
+  Ratio { above: take run.value, below: (take run.scale).sub(Huge.one()) }
+}
+
+// If each half's scale is s, the denominator is (s + 1)(s - 1). Modulo those, the numerator is the
+// difference and the sum of the halves. So two gcds of half the size will do, each on its own core.
+fn even_cycle_value(high: Run, low: Run) -> Ratio {
+  (of_difference, of_sum) = parallel.both_complete(
+    () => gcd(low.value.sub(high.value), low.scale.add(Huge.one())),
+    () => gcd(low.value.add(high.value), low.scale.sub(Huge.one())),
+  )
+
+  // In an odd base, both gcds may have counted the same factor of 2.
+  common = of_difference.mul(of_sum)
+  Ratio.of_cycle(high.join(low)).over(common)
+    else Ratio.of_cycle(high.join(low)).over(divide(common, from_word(2)).quotient)
+    else panic("s + 1 and s - 1 share no other factor")
 }
 
 fn from_word(word: u64) -> Huge { Huge.from_digits("{word}") }

@@ -1,5 +1,6 @@
 // Reads a run of digits of any length, in any base, as a huge integer.
 import big { Nat }
+import parallel
 import ./division { Base }
 import ./huge { Huge }
 import ./notation { Unreadable }
@@ -15,16 +16,34 @@ pub data Run { value: Huge, scale: Huge }
 // An empty run is 0.
 pub fn read(text: Str, base: Base) -> Run {
   notation.check_characters(text)
-  if base != 10 { return read_in_halves(text, base) }
-  if text.skip(0, decimal_digits) < text.size { fail Unreadable.not_a_symbol }
-
-  Run { value: Huge.from_digits(text), scale: Huge.power_of_ten(text.size) }
+  read_checked(text, base)
 }
 
-fn read_in_halves(text: Str, base: Base) -> Run {
+// Reads the two halves of a long run that has an even number of digits.
+pub fn read_halves(text: Str, base: Base) -> (Run, Run)? {
+  count = notation.digit_count(text, base)
+  if text.size <= max_short_size or count % 2 == 1 { return none }
+
+  notation.check_characters(text)
+  early = try notation.first_digits(text, count / 2, base)
+  late = text[early.size + Int(not notation.has_symbols(base))..]
+  if early.is_empty() or late.is_empty() { return none }
+  parallel.both_complete(() => read_checked(early, base), () => read_checked(late, base))
+}
+
+// Returns this run with the other's digits after it.
+pub fn Run.join(self, later: Run) -> Run {
+  Run { value: @value.mul(later.scale).add(later.value), scale: @scale.mul(later.scale) }
+}
+
+fn read_checked(text: Str, base: Base) -> Run {
+  if base == 10 {
+    if text.skip(0, decimal_digits) < text.size { fail Unreadable.not_a_symbol }
+    return Run { value: Huge.from_digits(text), scale: Huge.power_of_ten(text.size) }
+  }
+
   if text.size > max_short_size and cut_near_middle(text, base) is some((early, late)) {
-    (high, low) = (read_in_halves(early, base), read_in_halves(late, base))
-    return Run { value: high.value.mul(low.scale).add(low.value), scale: high.scale.mul(low.scale) }
+    return read_checked(early, base).join(read_checked(late, base))
   }
 
   Run {
