@@ -23,8 +23,9 @@ pub fn gcd(take a: Huge, take b: Huge) -> Huge {
       return Huge.from_nat(pair.first.magnitude().gcd(pair.second.magnitude()))
     }
 
+    // A larger share would save passes, but its transforms would miss the cache.
     var budget = least_budget
-    while 8 * budget <= size and 4 * budget <= fourier.max_length { budget *= 2 }
+    while 16 * budget <= size and 4 * budget <= fourier.max_length { budget *= 2 }
     if shrink_top(edit pair, budget, edit multiplier) is none { _ = divide_once(edit pair) }
   }
 

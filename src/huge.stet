@@ -1,6 +1,7 @@
 // Integers of millions of digits. They're kept in decimal, so that printing one takes no
 // arithmetic.
 import big { Nat }
+import parallel
 import system
 import cpu/simd512
 import ./fourier { Spectrum }
@@ -139,6 +140,8 @@ pub fn Huge.add(take self, other: Huge, place: Size = 0) -> Huge { @add_times(ot
 pub fn Huge.sub(take self, other: Huge) -> Huge { @add_times(other, -1.0, 0) }
 
 simd fn Huge.add_times(take self, other: Huge, factor: F32, place: Size) -> Huge {
+  if other.is_zero() { return self }
+
   var limbs = take @limbs
   limbs.grow_to(place + other.size(), 0.0)
   for at, edit limb in limbs[place..place + other.size()] { limb += factor * other.limbs[at] }
@@ -147,6 +150,7 @@ simd fn Huge.add_times(take self, other: Huge, factor: F32, place: Size) -> Huge
 
 pub fn Huge.mul(self, other: Huge) -> Huge {
   if @is_zero() or other.is_zero() { return Huge {} }
+  if @is_one() { return copy other }
   if @is_round() {
     // The limbs reach 5 million, which takes a second carry.
     once = Huge.zero().add_times(other, @limbs[@size() - 1], @size() - 1)
@@ -185,4 +189,13 @@ pub fn transform_length(factor_size: Size, size: Size) -> Size {
   // A part is at least as long as the factor, and long enough to be worth the calls.
   needed = factor_size + min(size, max(factor_size, 128))
   max(1 << (needed - 1).bit_width(), fourier.min_length)
+}
+
+// Runs two jobs on numbers of this many limbs, each on its own core if that's worth starting one.
+pub inline fn both<T: Owned, E>(
+  size: Size,
+  f: pure fn() -> T fails E,
+  g: pure fn() -> T fails E,
+) -> (T, T) fails E {
+  if size < 2000 { (f(), g()) } else { parallel.both_complete(() => f(), () => g()) }
 }

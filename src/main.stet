@@ -66,7 +66,10 @@ fn run(command: Command, base: Base) {
       expand.write(fraction.parse(text), base, piece => io.write_stdout(piece))
       io.write_stdout("\n")
     }
-    :fraction(operand) => io.write_stdout("{read_fraction(operand.text(), base)}\n")
+    :fraction(operand) => {
+      io.write_stdout(read_fraction(operand.text(), base))
+      io.write_stdout("\n")
+    }
   }
 }
 

@@ -1,5 +1,4 @@
 // Turns a written expansion, such as 0.1(6), back into a fraction.
-import parallel
 import ./division { Base, Division }
 import ./follower { Follower, telling_bytes }
 import ./gcd { gcd }
@@ -68,10 +67,13 @@ pub fn Reader.finish(take self) -> Text {
 
   // Moving the point past the lead-in leaves a whole number, plus the cycle's value. That's in
   // lowest terms, so only the move can bring in a common factor.
-  moved = cycle.above.add(whole.mul(lead_in.scale).add(lead_in.value).mul(cycle.below))
-  reduced = Ratio { above: moved, below: lead_in.scale }.in_lowest_terms()
-  sign = if written.is_negative and not reduced.above.is_zero() { "-" } else { "" }
-  "{sign}{reduced.above.digits()}/{reduced.below.mul(cycle.below).digits()}"
+  Ratio { above: cycle_above, below: cycle_below } = take cycle
+  moved = cycle_above.add(whole.mul(lead_in.scale).add(lead_in.value).mul(cycle_below))
+  Ratio { above, below } = Ratio { above: moved, below: lead_in.scale }.in_lowest_terms()
+  (numerator, denominator) =
+    huge.both(above.size(), () => above.digits(), () => below.mul(cycle_below).digits())
+  sign = if written.is_negative and not above.is_zero() { "-" } else { "" }
+  "{sign}{numerator}/{denominator}"
 }
 
 pub fn fraction_of(text: Str, base: Base) -> Text {
@@ -110,7 +112,8 @@ fn Ratio.in_lowest_terms(take self) -> Ratio {
 fn Ratio.over(take self, factor: Huge) -> Ratio? {
   if factor.is_one() { return self }
 
-  (above, below) = (divide(@above, factor), divide(@below, factor))
+  (above, below) =
+    huge.both(@below.size(), () => divide(@above, factor), () => divide(@below, factor))
   if not above.remainder.is_zero() { return none }
   Ratio { above: above.quotient, below: below.quotient }
 }
@@ -130,7 +133,8 @@ fn Ratio.of_cycle(take run: Run) -> Ratio {
 // If each half's scale is s, the denominator is (s + 1)(s - 1). Modulo those, the numerator is the
 // difference and the sum of the halves. So two gcds of half the size will do, each on its own core.
 fn even_cycle_value(high: Run, low: Run) -> Ratio {
-  (of_difference, of_sum) = parallel.both_complete(
+  (of_difference, of_sum) = huge.both(
+    low.scale.size(),
     () => gcd(low.value.sub(high.value), low.scale.add(Huge.one())),
     () => gcd(low.value.add(high.value), low.scale.sub(Huge.one())),
   )

@@ -1,6 +1,5 @@
 // Reads a run of digits of any length, in any base, as a huge integer.
 import big { Nat }
-import parallel
 import ./division { Base }
 import ./huge { Huge }
 import ./notation { Unreadable }
@@ -28,7 +27,11 @@ pub fn read_halves(text: Str, base: Base) -> (Run, Run)? {
   early = try notation.first_digits(text, count / 2, base)
   late = text[early.size + Int(not notation.has_symbols(base))..]
   if early.is_empty() or late.is_empty() { return none }
-  parallel.both_complete(() => read_checked(early, base), () => read_checked(late, base))
+  huge.both(
+    early.size / huge.limb_digits,
+    () => read_checked(early, base),
+    () => read_checked(late, base),
+  )
 }
 
 // Returns this run with the other's digits after it.
