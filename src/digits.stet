@@ -9,9 +9,12 @@ import ./small_numerals
 import ./symbols
 import ./tails { Estimator }
 
-// Text is made in batches of pieces, so memory doesn't grow with the number of digits. A core's
-// share of a batch stays in its own cache.
-const piece_bytes = 1 << 17
+// Text is made a piece at a time, so memory doesn't grow with the number of digits. A core that
+// works alone makes short pieces, which lets a pipe's reader keep pace with it.
+const short_piece_bytes = 1 << 15
+
+// When the cores share the work, they make a batch of long pieces, which fits in their caches.
+const shorts_in_long_piece = 4
 const batch_pieces = 32
 
 // Passes the text of the division's next `count` digits to `output`, a piece at a time.
@@ -19,7 +22,7 @@ pub fn write<E>(division: Division, count: u64, output: fn([u8]) fails E) fails 
   var source = Source(division, count), pace = Pace {}
   while source.left > 0 {
     started = Clock.monotonic()
-    pieces = source.advance(if pace.is_shared { batch_pieces } else { 1 })
+    pieces = source.advance(pace.is_shared())
     spelled = Clock.monotonic()
     for index in 0..pieces { output(source.text(index)) }
     pace.record(pieces, spelled - started, Clock.monotonic() - spelled)
@@ -29,11 +32,14 @@ pub fn write<E>(division: Division, count: u64, output: fn([u8]) fails E) fails 
 // Decides whether to share the spelling among the cores. That only pays if the output can keep up.
 // A pipe can't, and it's faster when the text comes from the cache of the core that writes it.
 type Pace {
-  is_shared: Bool = false,
+  fast_rounds: Size = 0,  // how many rounds in a row the output has kept up for
   pieces: Size = 0,
   spelling: Duration = 0s,
   writing: Duration = 0s,
 }
+
+// One round alone could be a fluke, as when the system pauses the program.
+fn Pace.is_shared(self) -> Bool { @fast_rounds >= 2 }
 
 fn Pace.record(edit self, pieces: Size, spelling: Duration, writing: Duration) {
   @pieces += pieces
@@ -42,8 +48,8 @@ fn Pace.record(edit self, pieces: Size, spelling: Duration, writing: Duration) {
   if @pieces < batch_pieces { return }
 
   // Sharing is taken to have made the spelling 4 times as fast.
-  spelling_alone = if @is_shared { @spelling * 4 } else { @spelling }
-  self = Pace { is_shared: spelling_alone >= @writing }
+  spelling_alone = if @is_shared() { @spelling * 4 } else { @spelling }
+  self = Pace { fast_rounds: if spelling_alone >= @writing { @fast_rounds + 1 } else { 0 } }
 }
 
 // The text of a run of digits, which is spelled as it's asked for.
@@ -51,7 +57,7 @@ pub type Source {
   pub readonly left: u64,  // the digits that are still to be spelled
   speller: Speller,
   remainder: u64,
-  next_piece: FixedFactor,
+  next_short: FixedFactor,
   pieces: List<Piece> = [],
   skipped: Size,  // A separator comes before each digit, and the very first has to go.
 }
@@ -64,21 +70,22 @@ pub fn Source.new(division: Division, count: u64) -> Source {
   Source {
     left: count,
     remainder: division.remainder,
-    next_piece: jump(division, u64(speller.piece_digits)),
+    next_short: jump(division, u64(speller.short_digits)),
     skipped: Int(not notation.has_symbols(division.base)),
     speller,
   }
 }
 
-// Spells up to this many more pieces, on several cores, and returns how many there are.
-pub fn Source.advance(edit self, most: Size) -> Size {
-  piece_digits = u64(@speller.piece_digits)
+// Spells one more piece, or a batch if the cores are to share it. Returns the number of pieces.
+pub fn Source.advance(edit self, is_shared: Bool = false) -> Size {
+  (most, shorts) = if is_shared { (batch_pieces, shorts_in_long_piece) } else { (1, 1) }
+  piece_digits = u64(shorts * @speller.short_digits)
   digits = min(@left, piece_digits * u64(most))
   count = Int(digits.ceil_div(piece_digits))
   @pieces.grow_to(count, Piece {})
   for edit piece in @pieces[..count] {
     (piece.remainder, piece.from) = (@remainder, replace(edit @skipped, 0))
-    @remainder = @next_piece.divide_product(@remainder).1
+    for _ in 0..shorts { @remainder = @next_short.divide_product(@remainder).1 }
   }
 
   speller = @speller
@@ -107,7 +114,7 @@ type Speller {
   method: Method,
   block_digits: Size,
   next_block: FixedFactor,
-  piece_digits: Size,
+  short_digits: Size,  // in a short piece
 }
 
 type Method =
@@ -121,12 +128,13 @@ type Method =
 // `count` only keeps the tables from being larger than a short window needs.
 fn Speller.new(division: Division, count: u64) -> Speller {
   (method, block_digits) = choose_method(division.base, division.denominator, count)
+  least_digits = short_piece_bytes / notation.max_digit_bytes(division.base)
   Speller {
     base: division.base,
     method,
     block_digits,
     next_block: jump(division, u64(block_digits)),
-    piece_digits: (piece_bytes / notation.max_digit_bytes(division.base)).round_up(block_digits),
+    short_digits: least_digits.round_up(block_digits),
   }
 }
 

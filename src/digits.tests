@@ -62,15 +62,15 @@ test "blocks join up, whatever the digits" {
 
 test "pieces join up" {
   seventh = plain.division(1, 7, 10)
-  repeats = piece_bytes / 2
+  repeats = shorts_in_long_piece * short_piece_bytes / 2
   expect window(seventh, 6 * repeats) == "142857".repeat(repeats)
   expect window(Division { ..seventh, base: 60 }, 3 * repeats)
     == "8:34:17:".repeat(repeats).trim_suffix(":")
 }
 
-// No time passes in a test, so the first batch is spelled alone and the rest are shared.
+// No time passes in a test, so after two rounds alone, the cores share the rest.
 test "batches join up" {
-  repeats = (2 * batch_pieces + 3) * piece_bytes / 6
+  repeats = (2 * batch_pieces + 3) * shorts_in_long_piece * short_piece_bytes / 6
   expect window(plain.division(1, 7, 10), 6 * repeats) == "142857".repeat(repeats)
 }
 
@@ -82,11 +82,13 @@ test "numbers of one and two figures mix in every way" {
 test "the cores share the spelling for as long as the output keeps up" {
   var pace = Pace {}
   for _ in 0..batch_pieces { pace.record(1, 10us, 40us) }
-  expect not pace.is_shared
+  expect not pace.is_shared()
   for _ in 0..batch_pieces { pace.record(1, 10us, 1us) }
-  expect pace.is_shared
+  expect not pace.is_shared()
+  for _ in 0..batch_pieces { pace.record(1, 10us, 1us) }
+  expect pace.is_shared()
   pace.record(batch_pieces, 100us, 200us)
-  expect pace.is_shared
+  expect pace.is_shared()
   pace.record(batch_pieces, 100us, 2ms)
-  expect not pace.is_shared
+  expect not pace.is_shared()
 }

@@ -24,7 +24,7 @@ pub type Follower {
 pub fn Follower.guessed_from(start: [u8], base: Base) -> Follower? {
   guess = try guess_division(start.first_items(telling_bytes).utf8_lossy(), base)
   var expected = digits.Source(guess, u64.max_value())
-  _ = expected.advance(1)
+  _ = expected.advance()
   Follower { guess, expected }
 }
 
@@ -64,7 +64,7 @@ pub fn Follower.follow(edit self, text: [u8]) -> Size {
     done += same.size
     if same.size < size { break }
     if @at == piece.size {
-      _ = @expected.advance(1)
+      _ = @expected.advance()
       @at = 0
     }
   }
