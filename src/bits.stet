@@ -31,7 +31,7 @@ pub fn Reciprocal.new(denominator: Positive, block_words: Size) -> Reciprocal {
 // Works out the block that starts at this remainder. Its halves are done together, since each
 // has to wait for its own carries. Meanwhile it fetches the `text` that they'll be spelled into.
 pub fn Reciprocal.multiply(self, remainder: u64, edit block: [u64], text: [u8]) {
-  require block.size == 2 * @words.size
+  require remainder < @past_words.modulus, block.size == 2 * @words.size
 
   half = @words.size
   (first_carry, middle) = @past_words.divide_product(remainder)

@@ -60,7 +60,7 @@ pub type Source {
   next_short: FixedFactor,
   pieces: List<Piece> = [],
   skipped: Size,  // A separator comes before each digit, and the very first has to go.
-}
+} where remainder < next_short.modulus
 
 // `text[from..to]` is the text of the digits that follow from `remainder`.
 type Piece { remainder: u64 = 0, text: List<u8> = [], from: Size = 0, to: Size = 0 }
@@ -171,6 +171,8 @@ fn words_for(count: u64, word_digits: Size, most: Size) -> Size {
 }
 
 fn Speller.spell(self, count: Size, edit piece: Piece) {
+  require piece.remainder < @next_block.modulus
+
   most_bytes = count.round_up(@block_digits) * notation.max_digit_bytes(@base)
   piece.text.grow_to(most_bytes + small_numerals.spare_bytes, 0)
   var words = [u64(0); bits.max_block_words], estimates = [u32(0); tails.max_block_words + 1]

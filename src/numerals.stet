@@ -26,6 +26,8 @@ pub fn Words.new(base: Base, denominator: Positive) -> Words {
 
 // Spells the digits that follow from this remainder, and returns the size of their text.
 pub fn Words.spell(self, start: u64, count: Size, edit text: [u8]) -> Size {
+  require start < @scale.modulus
+
   (high, low) = @reciprocal
   var remainder = start, at = 0
   for done in 0..count by @word_digits {

@@ -72,6 +72,7 @@ fn has_no_divisor(number: u32) -> Bool {
     divisor += 1
   }
 
+  proof small_divisors_suffice(number, divisor)
   true
 }
 

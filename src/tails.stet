@@ -24,6 +24,7 @@ pub type Estimator {
   for_low_half: Ratios,
   for_high_half: Ratios,
 }
+  claim every power in @powers { power < @denominator }
 
 // What half of a remainder is multiplied by, in units of 2^-64.
 type Ratios { whole: List<u64>, top: List<u32> }

@@ -51,3 +51,19 @@ proof fn divisor_stays(division: Division, divisor: Int, early: Int, late: Int) 
 
   if early < late { divisor_stays(division, divisor, early, late - 1) }
 }
+
+// A divisor that's past the square root would leave a quotient that's below it.
+proof fn small_divisors_suffice(number: Int, limit: Int) {
+  require number >= 2, limit >= 2, limit * limit > number
+  require every divisor in 2..limit { number % divisor != 0 }
+  claim is_prime(number)
+
+  prove every divisor in 2..number { number % divisor != 0 } by {
+    if divisor >= limit and number % divisor == 0 {
+      quotient = number / divisor
+      prove number == divisor * quotient
+      prove 2 <= quotient < limit
+      prove number % quotient == 0
+    }
+  }
+}
