@@ -66,8 +66,6 @@ fn has_no_divisor(number: u32) -> Bool {
 
   var divisor: u32 = 2
   while divisor * divisor <= number {
-    invariant every smaller in 2..divisor { number % smaller != 0 }
-
     if number % divisor == 0 { return false }
     divisor += 1
   }

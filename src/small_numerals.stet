@@ -72,7 +72,7 @@ simd fn spell_groups(estimates: [u32], base: u16, groups: Size, edit text: [u8])
 
   var end: Size = 0
   for group in 0..groups {
-    invariant end <= 24 * group
+    invariant end <= 24 * group  // This shows that the stores are in bounds.
 
     mask = wide[group]
     var own = [u8(0); 16], layout = [u8(0); 32]

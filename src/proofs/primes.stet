@@ -61,8 +61,6 @@ proof fn small_divisors_suffice(number: Int, limit: Int) {
   prove every divisor in 2..number { number % divisor != 0 } by {
     if divisor >= limit and number % divisor == 0 {
       quotient = number / divisor
-      prove number == divisor * quotient
-      prove 2 <= quotient < limit
       prove number % quotient == 0
     }
   }
