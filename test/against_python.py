@@ -1,5 +1,6 @@
 #!/usr/bin/env python3
 """Compares the built program, $PROGRAM, with Python's integers on full-size random inputs."""
+import hashlib
 import math
 import os
 import random
@@ -13,9 +14,10 @@ if hasattr(sys, "set_int_max_str_digits"):
 rng = random.Random(1)
 
 
-def run(*arguments):
+def run(*arguments, input=None):
     command = [os.environ["PROGRAM"], *map(str, arguments)]
-    return subprocess.run(command, check=True, capture_output=True, text=True, timeout=60).stdout
+    done = subprocess.run(command, input=input, check=True, capture_output=True, text=True, timeout=60)
+    return done.stdout
 
 
 def describe(fraction, base):
@@ -57,14 +59,19 @@ def check_period(fraction, base):
     assert all(pow(base, length // prime, coprime) != 1 for prime in factors(length))
 
 
-def check_digits(fraction, base, position):
+def divide(fraction, base, position, count):
     denominator = fraction.denominator
     remainder = abs(fraction.numerator) * pow(base, position - 1, denominator) % denominator
     digits = []
-    for _ in range(300):
+    for _ in range(count):
         digit, remainder = divmod(remainder * base, denominator)
         digits.append(digit)
-    assert run("digits", fraction, "-b", base, "-f", position, "-n", 300) == spell(digits, base) + "\n"
+    return spell(digits, base)
+
+
+def check_digits(fraction, base, position, count=300):
+    found = run("digits", fraction, "-b", base, "-f", position, "-n", count)
+    assert found == divide(fraction, base, position, count) + "\n"
 
 
 def check_fraction(base):
@@ -91,3 +98,17 @@ for _ in range(300):
 
 # These are about as long as an argument can be.
 check_digits(Fraction(7**150_000, 2**64 - 59), 10, 10**130_000)
+
+# The built program spells with vectors, which the other tests only imitate. These fill whole blocks.
+for base in range(2, 103):
+    for denominator in (2**64 - 59, base ** int(math.log(2**63, base)) - 1):
+        check_digits(Fraction(rng.choice([1, rng.randrange(2**64)]), denominator), base, 10**18, 17_000)
+
+# This answer was checked with the slow gcd that the program first had.
+cycle = "".join(str(byte % 10) for byte in hashlib.shake_128(b"cycle").digest(10**6))
+found = run("fraction", "-", input=f"0.({cycle})")
+digest = hashlib.sha256(found.encode()).hexdigest()
+assert digest == "b7fb7f46daf6b6931a0c3a7bf4fa154903d81078ae32e9978ea750896511c073"
+
+# Writing that cycle twice gives a numerator and a denominator with a million digits in common.
+assert run("fraction", "-", input=f"0.({cycle * 2})") == found

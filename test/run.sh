@@ -25,6 +25,13 @@ expect "$window" 542101086242
 expect "$("$PROGRAM" digits 1/$largest_prime --count 1000000000 | tail -c 41)" \
   "$("$PROGRAM" digits 1/$largest_prime --from 999999961 --count 40)"
 
+# The cores share the spelling when it's slower than the output, as it is in the larger bases.
+for base in 2 10 16 60 1000; do
+  "$PROGRAM" digits 1/$largest_prime --base $base --count 30000000 > out
+  expect "$(STET_CORES=1 "$PROGRAM" digits 1/$largest_prime --base $base --count 30000000 | cksum)" \
+    "$(cksum < out)"
+done
+
 code=0
 "$PROGRAM" period 1/7 > /dev/full 2> err || code=$?
 expect $code 1
