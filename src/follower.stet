@@ -6,7 +6,7 @@ import ./notation { Unreadable }
 
 // In any base, this many digits fix a number to within 2^-130. That's close enough to tell apart
 // all the fractions with 64-bit denominators.
-const telling_digits = 130
+pub const telling_digits = 130
 
 // Enough text for that many digits and one more, in the largest base.
 pub const telling_bytes = 21 * (telling_digits + 1)

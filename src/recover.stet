@@ -1,6 +1,6 @@
 // Turns a written expansion, such as 0.1(6), back into a fraction.
 import ./division { Base, Division }
-import ./follower { Follower, telling_bytes }
+import ./follower { Follower, telling_bytes, telling_digits }
 import ./gcd { gcd }
 import ./huge { Huge }
 import ./huge_division { divide }
@@ -121,6 +121,12 @@ fn Ratio.over(take self, factor: Huge) -> Ratio? {
 // Returns 0.(cycle) in lowest terms. For 0.(27) that's 27/99, or 3/11.
 fn cycle_value(cycle: Str, base: Base) -> Ratio {
   if cycle.is_empty() { return Ratio { above: Huge.zero(), below: Huge.one() } }
+
+  // A fault in the first digits is the one to report, whatever comes later.
+  if notation.first_digits(cycle, telling_digits, base) is some(start) {
+    _ = notation.read_whole(start, base)
+  }
+
   if runs.read_halves(cycle, base) is some((high, low)) { return even_cycle_value(high, low) }
 
   Ratio.of_cycle(runs.read(cycle, base)).in_lowest_terms()

@@ -198,3 +198,9 @@ test "a missing digit is noticed wherever a long run is cut" {
   expect fraction_of("0.({cycle})", 60) fails :not_below_base
   expect fraction_of("0.{cycle}", 60) fails :not_below_base
 }
+
+test "of two faults in a long cycle, one in its first digits is reported" {
+  length = each(200, 3000)
+  expect fraction_of("0.(a{"3".repeat(length)}(3)", 10) fails :not_a_symbol
+  expect fraction_of("0.(:{"0:".repeat(length)}(0)", 61) fails :not_below_base
+}
