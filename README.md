@@ -49,32 +49,48 @@ It exits with 2 for input that it refuses, 1 if it can't read or write, and 141 
 stops early.
 
 ## Speed
-These were measured on a four-core Xeon.
+`python3 bench/load.py out/repetend` times these jobs. The figures are the medians of five runs on a
+shared four-core Xeon with AVX-512. The windows start at position 10^18, and their denominator is a
+64-bit prime.
 
-| Job | Time |
-|-|-|
-| `period`, for a product of two 32-bit primes | 1.3 ms |
-| `digits`, 100 billion in base 10, with the output discarded | 10 s, in 6 MB |
-| `digits`, 4 billion through a pipe | 2 s |
-| `fraction`, for the billion-digit cycle of 1/1000000007 | 2 s, in 1 GB, since it holds the text |
-| `fraction`, for a million random digits | 5 s, and that grows as the square of their number |
+| Job | Time | Memory |
+|-|-|-|
+| `digits`, 20 billion in base 10, with the output discarded | 0.70 s | 6.2 MB |
+| The same in base 2 | 0.35 s | 6.2 MB |
+| The same in base 12 | 0.76 s | 6.2 MB |
+| The same in base 16 | 0.65 s | 6.2 MB |
+| 2 billion in base 60 | 0.28 s | 6.6 MB |
+| 4 billion in base 10, through a pipe | 1.9 s | 1.8 MB |
+| `expand 1/1000000007`, a billion digits, piped into `fraction` | 0.52 s | 1.8 MB |
+| `fraction`, for a cycle of a million random digits | 0.10 s | 17 MB |
+| `period`, 3,000 runs on 64-bit denominators | 3.3 s | 1.7 MB |
+
+Most of a `period` run goes on starting the process. `fraction` checks a long cycle as it arrives,
+without holding it, so long as it's the cycle of a 64-bit denominator. It holds any other, and ten
+million random digits take about 1.5 s and 130 MB.
 
 ## What's proved
 These hold for every denominator and base, whenever the calculation returns an answer.
 - The digits repeat with the lead-in and the cycle that are found, and neither could be shorter.
 - An expansion is called terminating exactly when its reduced denominator divides some power of the
   base, and then every digit after the lead-in is 0.
-- A jump of any distance lands where ordinary long division would, so the same digits follow.
+- A jump of any distance lands where ordinary long division would. Printing the digits that follow
+  is only tested.
 - A step by a power of the base gives the same digits, as one number, and the same remainder as
-  that many steps of long division. The loop that takes those steps and spells them is only tested.
+  that many steps of long division. Only bases above 100 get their printed digits from such steps,
+  and the loop that takes the steps and spells them is only tested.
 - The factors that are found are primes, and they multiply to the denominator.
 
 The first two and the last rest on checks that are made on every call: that each proposed factor
-divides the number and passes Lucas's prime test, and that the remainders do come back. The program
-would stop if one failed. That they always pass, and that the search for factors ends, is only
-tested.
+divides the number and is prime, by trial division up to 2^20 and by Lucas's test above that, and
+that the remainders do come back. The program would stop if one failed. That they always pass, and
+that the search for factors ends, is only tested.
 
 ## What's only tested
-Reading and reducing a fraction, reading a position, spelling digits, wording the answers and all
-of `fraction` are tested and not proved. The tests compare them with plain long division, and the
-built program with Python's integers.
+- Working out the printed digits in bases up to 100, which is done many words at a time.
+- Spelling digits in any base, and joining the pieces that the cores make.
+- All of `fraction`, with its own multiplication, division and gcd of huge integers.
+- Reading and reducing a fraction, reading a position, and wording the answers.
+
+The tests compare them with plain long division and the library's integers, and the built program
+with Python's integers.
