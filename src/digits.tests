@@ -1,3 +1,4 @@
+import tasks
 import ./modular { Positive }
 import ./plain
 
@@ -91,4 +92,28 @@ test "the cores share the spelling for as long as the output keeps up" {
   expect pace.is_shared()
   pace.record(batch_pieces, 100us, 2ms)
   expect not pace.is_shared()
+}
+
+// Time passes only when the output sleeps, so the test decides when the cores share the work.
+test "the digits join up as a run goes from sharing back to one core, and then shares again" {
+  base = u64(each(2, 10, 60))
+  var state = plain.division(1, 1019, base)
+  start = copy state
+  cycle = List.filled_by(1018, _ => plain.next_digit(edit state))
+  expect state == start
+
+  times = (4 * batch_pieces + (batch_pieces + 3) * shorts_in_long_piece)
+    * Speller(start, 1 << 20).short_digits / cycle.size
+  var text = List<u8>(), are_long = List<Bool>()
+  write(start, u64(times * cycle.size), piece => {
+    text.extend(piece)
+    are_long.push(piece.size > 2 * short_piece_bytes)
+    if are_long.size == 2 * batch_pieces + 1 { _ = tasks.sleep(1s) }
+  })
+
+  _ = are_long.pop()  // The last piece is cut short.
+  are_long.dedup()
+  expect are_long == [false, true, false, true]
+  expect text
+    == List.filled(times, plain.spell(cycle, base)).join(if base > 36 { ":" } else { "" }).bytes
 }
