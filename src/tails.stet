@@ -6,6 +6,8 @@
 import cpu/simd512
 import ./modular { FixedFactor, Positive, mul_mod }
 
+part proofs/tails
+
 // The loops that spell a block take this many words at a time. Two vectors' worth keeps the
 // processor busy while each waits for its products.
 pub const row_words = 32
@@ -13,32 +15,57 @@ pub const row_words = 32
 // A block's tables have to stay in the first cache.
 pub const max_block_words = 512
 
-// An estimate is never too high, and is too low by less than 3. So one that's this high may belong
-// to a tail just above 0, and have wrapped around.
+// An estimate of remainder/denominator is never too high, and is too low by less than 3.
+pub spec fn is_estimate(tail: Int, remainder: Int, denominator: Int) -> Bool {
+  tail * denominator <= remainder * (1 << 32) < (tail + 3) * denominator
+}
+
+// So one that's this high may belong to a tail just above 0, and have wrapped around.
 const doubtful: u32 = 0xffff_fffe
 
 // The tables have an entry for each word of a block, and one for the word after it.
 pub type Estimator {
-  denominator: Positive,
-  powers: List<u64>,  // scale^j, modulo the denominator
+  pub readonly scale: u32,
+  pub readonly denominator: Positive,
+  powers: List<u64>,
   for_low_half: Ratios,
   for_high_half: Ratios,
 }
   claim every power in @powers { power < @denominator }
+  claim every j, power in @powers { power == Int(@scale).power(j) % @denominator }
+  claim @for_low_half.whole.size == @powers.size and @for_high_half.whole.size == @powers.size
+  claim every j, power in @powers {
+    @for_low_half.whole[j] == ratio(power, @denominator)
+      and @for_high_half.whole[j] == ratio(power * (1 << 32) % @denominator, @denominator)
+  }
 
 // What half of a remainder is multiplied by, in units of 2^-64.
 type Ratios { whole: List<u64>, top: List<u32> }
+  claim @top.size == @whole.size and every j, top in @top { top == @whole[j] / (1 << 32) }
 
 fn Ratios.new(numerators: [u64], denominator: Positive) -> Ratios {
+  claim result.whole.size == numerators.size
+  claim every j, numerator in numerators { result.whole[j] == ratio(numerator, denominator) }
+
   whole = numerators.map(numerator => numerator.div_wide(0, denominator).0)
   Ratios { top: whole.map(ratio => u32(ratio >> 32)), whole }
 }
 
 // `scale` is the power of the base that a word holds.
 pub fn Estimator.new(scale: u32, denominator: Positive, block_words: Size) -> Estimator {
+  claim result.scale == scale and result.denominator == denominator
+
   var powers: List<u64> = [1 % denominator]
-  for word in 0..block_words { powers.push(mul_mod(powers[word], scale, denominator)) }
+  for word in 0..block_words {
+    invariant powers.size == word + 1
+    invariant every j, power in powers { power == Int(scale).power(j) % denominator }
+
+    proof modular.reduce_factor(Int(scale).power(word), scale, denominator)
+    powers.push(mul_mod(powers[word], scale, denominator))
+  }
+
   Estimator {
+    scale,
     denominator,
     for_low_half: Ratios(powers, denominator),
     for_high_half: Ratios(powers.map(power => mul_mod(power, 1 << 32, denominator)), denominator),
@@ -48,12 +75,37 @@ pub fn Estimator.new(scale: u32, denominator: Positive, block_words: Size) -> Es
 
 // Estimates the tails of the block that starts at this remainder, and of the word after it.
 pub fn Estimator.estimate(self, remainder: u64, edit tails: [u32]) {
+  claim every j, tail in tails {
+    is_estimate(tail, remainder * Int(@scale).power(j) % @denominator, @denominator)
+  }
+
   (low, high) = (u32.wrap(remainder), u32(remainder >> 32))
-  if multiply(low, @for_low_half, high, @for_high_half, edit tails) < doubtful { return }
+  highest = multiply(low, @for_low_half, high, @for_high_half, edit tails)
+  prove tails.size == @powers.size and remainder == high * (1 << 32) + low
+  prove every j, tail in tails {
+    is_estimate_or_wrapped(tail, remainder * @powers[j] % @denominator, @denominator)
+  } by {
+    product_is_close(remainder, low, high, @powers[j], @denominator)
+  }
+
+  prove every j, power in @powers {
+    power * remainder % @denominator == remainder * Int(@scale).power(j) % @denominator
+  } by {
+    modular.reduce_factor(Int(@scale).power(j), remainder, @denominator)
+  }
+
+  if highest < doubtful { return }
 
   // That's rare, unless the digits have long runs of the lowest or the highest digit.
   start = FixedFactor(remainder, @denominator)
+  spec rough = tails
   for word, edit tail in tails {
+    invariant every j in 0..word {
+      is_estimate(tails[j], remainder * @powers[j] % @denominator, @denominator)
+    }
+
+    invariant every j in word..tails.size { tails[j] == rough[j] }
+
     if tail >= doubtful and start.divide_product(@powers[word]).1 <= @denominator / 2 { tail = 0 }
   }
 }
@@ -62,12 +114,21 @@ pub fn Estimator.estimate(self, remainder: u64, edit tails: [u32]) {
 simd fn multiply(low: u32, for_low: Ratios, high: u32, for_high: Ratios, edit tails: [u32]) -> u32 {
   require for_low.whole.size == tails.size, for_low.top.size == tails.size
   require for_high.whole.size == tails.size, for_high.top.size == tails.size
+  claim every j, tail in tails {
+    tail == top_of_sum(low, for_low.whole[j], high, for_high.whole[j]) and tail <= result
+  }
 
   simd512.enable()
   var highest: u32 = 0
   for word in 0..tails.size {
+    invariant every j in 0..word {
+      tails[j] == top_of_sum(low, for_low.whole[j], high, for_high.whole[j]) and tails[j] <= highest
+    }
+
     fine = u64(low) * u32.wrap(for_low.whole[word]) +% u64(high) * u32.wrap(for_high.whole[word])
     tail = low *% for_low.top[word] +% high *% for_high.top[word] +% u32(fine >> 32)
+    proof sum_by_halves(low, for_low.whole[word], high, for_high.whole[word])
+    prove tail == top_of_sum(low, for_low.whole[word], high, for_high.whole[word])
     tails[word] = tail
     highest = max(highest, tail)
   }
