@@ -4,9 +4,10 @@
 // in units of 2^-32. If a block starts at remainder r, the tail of its word j is the fractional
 // part of r * scale^j / denominator. So one table of scale^j / denominator serves every block.
 import cpu/simd512
+import ./division { Division, moves_by_power }
 import ./modular { FixedFactor, Positive, mul_mod }
 
-part proofs/tails
+part proofs/tails, proofs/halves
 
 // The loops that spell a block take this many words at a time. Two vectors' worth keeps the
 // processor busy while each waits for its products.
@@ -138,7 +139,10 @@ simd fn multiply(low: u32, for_low: Ratios, high: u32, for_high: Ratios, edit ta
 
 // Splits rows of words into halves, each of which is a 16-bit fraction that starts with exactly
 // that half's digits.
-pub type Splitter { half_scale: u32, word_shift: Shift, half_shift: Shift }
+pub type Splitter { pub readonly half_scale: u32, word_shift: Shift, half_shift: Shift }
+  claim @half_scale <= max_half_scale
+  claim @word_shift == (@half_scale * @half_scale).bit_width()
+  claim @half_shift == @half_scale.bit_width()
 
 type Shift = Int where 0 <= it < 32
 
@@ -148,6 +152,7 @@ pub const max_half_scale = 20_736
 // `half_scale` is the power of the base that half of a word holds.
 pub inline fn Splitter.new(half_scale: u32) -> Splitter {
   require half_scale <= max_half_scale
+  claim result.half_scale == half_scale
 
   Splitter {
     half_scale,
@@ -159,16 +164,30 @@ pub inline fn Splitter.new(half_scale: u32) -> Splitter {
 // Takes the tails of a row, and of the word after it.
 pub inline fn Splitter.split(self, tails: [u32]) -> [u16; 64] {
   require tails.size == row_words + 1
+  claim every k in 0..64 { result[k] == half_at(tails, @half_scale, k) }
 
   var words = [u32(0); 32], halves = [u16(0); 64]
   for k in 0..32 {
+    invariant every j in 0..k {
+      words[j] % (1 << 16) == first_half(tails[j], tails[j + 1], @half_scale)
+        and words[j] / (1 << 16) == second_half(tails[j], tails[j + 1], @half_scale)
+    }
+
     word = center(tails[k], tails[k + 1], @word_shift)
     second = word *% @half_scale
-    words[k] = (center(word, second, @half_shift) >> 16) | (second & 0xffff_0000)
+    prove word == centered(tails[k], tails[k + 1], width(@half_scale * @half_scale))
+    prove second == word * @half_scale % (1 << 32) and @half_shift == width(@half_scale)
+    words[k] = top_halves(center(word, second, @half_shift), second)
   }
 
   for k in 0..64 { halves[k] = u16.wrap(words[k / 2] >> (16 * (k % 2))) }
   halves
+}
+
+inline fn top_halves(low: u32, high: u32) -> u32 {
+  claim result % (1 << 16) == low / (1 << 16) and result / (1 << 16) == high / (1 << 16)
+
+  (low >> 16) | (high & 0xffff_0000)
 }
 
 // Returns a fraction that starts with exactly the word's digits, even if it's cut short a little.
@@ -177,7 +196,43 @@ pub inline fn Splitter.split(self, tails: [u32]) -> [u16; 64] {
 // The fractions that start with those digits span 2^32 / scale units. An estimate can fall below
 // that span only if the next tail is small, so this adds more the smaller that is. It never adds
 // enough to reach the top of the span, and leaves at least 2^(32 - shift) - 4 units below it.
-inline fn center(tail: u32, next_tail: u32, shift: Shift) -> u32 { tail +% (~next_tail >> shift) }
+inline fn center(tail: u32, next_tail: u32, shift: Shift) -> u32 {
+  claim result == centered(tail, next_tail, shift)
+
+  tail +% (~next_tail >> shift)
+}
 
 // Returns a half's leading digits as one number, where `scale` is their power of the base.
 pub inline fn leading(half: u16, scale: u16) -> u16 { u16((u32(half) * scale) >> 16) }
+
+// The digit that a spelling loop takes from a block's halves, counting from 0.
+pub spec fn estimated_digit(tails: [u32], base: Int, half_digits: Int, at: Int) -> Int {
+  require half_digits >= 1, at >= 0
+
+  digit_in(half_at(tails, base.power(half_digits), at / half_digits), base, at % half_digits)
+}
+
+pub spec fn digit_in(half: Int, base: Int, at: Int) -> Int {
+  half * base.power(at) % (1 << 16) * base / (1 << 16)
+}
+
+// Whatever the estimates' errors, the digits that are taken from them are long division's.
+pub proof fn estimates_give_digits(tails: [u32], division: Division, half_digits: Int, at: Int) {
+  require half_digits >= 1, Int(division.base).power(half_digits) <= max_half_scale
+  require 0 <= at, at / half_digits / 2 + 1 < tails.size
+  require every j, tail in tails {
+    is_estimate(tail, division.remainder_after(2 * half_digits * j), division.denominator)
+  }
+
+  claim estimated_digit(tails, division.base, half_digits, at) == division.digit_at(at + 1)
+
+  half = at / half_digits
+  half_is_exact(tails, division, half_digits, half)
+  digit_is_exact(
+    half_at(tails, Int(division.base).power(half_digits), half),
+    division,
+    half_digits * half,
+    half_digits,
+    at % half_digits,
+  )
+}

@@ -35,3 +35,13 @@ pub proof fn same_from_here(division: Division, one: Int, other: Int, more: Int)
 
   if more > 0 { same_from_here(division, one, other, more - 1) }
 }
+
+pub proof fn moves_by_power(division: Division, place: Int, more: Int) {
+  require place >= 0, more >= 0
+  claim division.remainder_after(place + more)
+    == division.remainder_after(place) * Int(division.base).power(more) % division.denominator
+
+  later = Division { ..division, remainder: u64(division.remainder_after(place)) }
+  carries_on(division, later, place, more)
+  remainder_by_power(later, more)
+}
