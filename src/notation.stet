@@ -14,6 +14,17 @@ pub table Unreadable | message: LogLine {
 
 pub fn has_symbols(base: Base) -> Bool { base <= symbols.size }
 
+// The character for a digit below 36, as the claims have it.
+pub spec fn symbol(digit: Int) -> u8 {
+  if 0 <= digit < 10 {
+    u8('0' + digit)
+  } else if 10 <= digit < 36 {
+    u8('a' + digit - 10)
+  } else {
+    '?'
+  }
+}
+
 // The most bytes that a digit can take, with its separator.
 pub fn max_digit_bytes(base: Base) -> Size {
   if has_symbols(base) { 1 } else { (base - 1).ilog10() + 2 }
