@@ -1,6 +1,7 @@
 // Long division, and jumping ahead in it.
 import big { Nat }
 import ./modular { FixedFactor, Positive, mul_mod, pow_mod }
+import ./numbers { digits_split }
 
 part proofs/division
 

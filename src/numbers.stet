@@ -63,3 +63,22 @@ proof fn divides_scaled_gcd(divisor: Int, a: Int, b: Int, scale: Int) {
 
   if b > 0 { divides_scaled_gcd(divisor, b, a % b, scale) }
 }
+
+// The digits that a product of two scales holds are those of the first, and then of the second.
+pub proof fn digits_split(above: Int, below: Int, early: Int, late: Int) {
+  require above >= 0, below >= 1, early >= 1, late >= 1
+
+  spec digits = above * (early * late) / below
+  spec rest = above * early % below
+  claim digits / late == above * early / below and digits % late == rest * late / below
+  claim above * (early * late) % below == rest * late % below
+
+  prove rest * late / below < late
+  division_is_unique(
+    above * (early * late),
+    below,
+    above * early / below * late + rest * late / below,
+    rest * late % below,
+  )
+  index_splits(above * early / below, rest * late / below, late)
+}

@@ -6,6 +6,7 @@
 import cpu/simd512
 import ./division { Division, moves_by_power }
 import ./modular { FixedFactor, Positive, mul_mod }
+import ./numbers { digits_split }
 
 part proofs/tails, proofs/halves
 

@@ -45,3 +45,19 @@ pub proof fn moves_by_power(division: Division, place: Int, more: Int) {
   carries_on(division, later, place, more)
   remainder_by_power(later, more)
 }
+
+// The digits that one step by a power of the base gives are that word's own, from the highest down.
+pub proof fn digit_of_word(division: Division, place: Int, count: Int, at: Int) {
+  spec base = Int(division.base)
+  spec word = division.remainder_after(place) * base.power(count) / division.denominator
+
+  require place >= 0, 0 <= at < count
+
+  claim word / base.power(count - 1 - at) % base == division.digit_at(place + at + 1)
+
+  remainder = division.remainder_after(place)
+  power_of_sum(base, at + 1, count - 1 - at)
+  digits_split(remainder, division.denominator, base.power(at + 1), base.power(count - 1 - at))
+  digits_split(remainder, division.denominator, base.power(at), base)
+  moves_by_power(division, place, at)
+}

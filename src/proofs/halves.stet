@@ -143,25 +143,6 @@ proof fn halves_are_exact(tail: u32, next_tail: u32, remainder: Int, denominator
   half_is_centered(word, scale)
 }
 
-// The digits that a product of two scales holds are those of the first, and then of the second.
-proof fn digits_split(above: Int, below: Int, early: Int, late: Int) {
-  require above >= 0, below >= 1, early >= 1, late >= 1
-
-  spec digits = above * (early * late) / below
-  spec rest = above * early % below
-  claim digits / late == above * early / below and digits % late == rest * late / below
-  claim above * (early * late) % below == rest * late % below
-
-  prove rest * late / below < late
-  division_is_unique(
-    above * (early * late),
-    below,
-    above * early / below * late + rest * late / below,
-    rest * late % below,
-  )
-  index_splits(above * early / below, rest * late / below, late)
-}
-
 proof fn cutting_keeps_digits(fraction: Int, scale: Int) {
   require fraction >= 0, scale >= 1, fraction * scale % (1 << 32) >= ((1 << 16) - 1) * scale
   claim fraction / (1 << 16) * scale / (1 << 16) == fraction * scale / (1 << 32)
