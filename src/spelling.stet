@@ -1,0 +1,27 @@
+// The text of a division's digits, as the claims have it. None of this is built into the program.
+import ./division { Division, carries_on }
+import ./notation { symbol }
+
+// The first digits of ordinary long division, one by one. Above base 36, each has a colon before
+// it.
+pub spec fn text_of(division: Division, count: Int) -> [u8] {
+  claim result.size >= count
+
+  if count <= 0 { return [] }
+
+  digit = max(division.digit_at(count), 0)
+  text_of(division, count - 1)
+    + if division.base <= 36 { [symbol(digit)] } else { [':'] + decimal(digit) }
+}
+
+// Digits that are spelled from a later remainder join on to the earlier ones.
+pub proof fn texts_join(division: Division, later: Division, count: Int, more: Int) {
+  require count >= 0, more >= 0, later.remainder == division.remainder_after(count)
+  require later.denominator == division.denominator, later.base == division.base
+  claim text_of(division, count + more) == text_of(division, count) + text_of(later, more)
+
+  if more > 0 {
+    texts_join(division, later, count, more - 1)
+    carries_on(division, later, count, more - 1)
+  }
+}
