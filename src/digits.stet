@@ -1,13 +1,16 @@
 // Writes out a division's digits. Each step of the division is by a power of the base that fills a
 // word, and so gives a whole word of digits.
 import ./bits
-import ./division { Base, Division }
+import ./division { Base, Division, moves_by_power, remainder_by_power }
 import ./modular { FixedFactor, Positive, pow_mod }
 import ./notation
 import ./numerals
 import ./small_numerals
+import ./spelling { symbols_make_text, text_of, texts_join }
 import ./symbols
 import ./tails { Estimator }
+
+part proofs/digits
 
 // Text is made a piece at a time, so memory doesn't grow with the number of digits. A core that
 // works alone makes short pieces, which lets a pipe's reader keep pace with it.
@@ -105,6 +108,8 @@ pub fn Source.text(self, index: Size) -> [u8] {
 
 // What a remainder is multiplied by to move this many places on.
 fn jump(division: Division, places: u64) -> FixedFactor {
+  claim is_jump(result, division.base, places) and result.modulus == division.denominator
+
   FixedFactor(pow_mod(division.base, places, division.denominator), division.denominator)
 }
 
@@ -116,6 +121,8 @@ type Speller {
   next_block: FixedFactor,
   short_digits: Size,  // in a short piece
 }
+  claim is_jump(@next_block, @base, @block_digits)
+  claim suits(@method, @base, @next_block.modulus, @block_digits)
 
 type Method =
   | binary(bits.Reciprocal)
@@ -127,6 +134,8 @@ type Method =
 
 // `count` only keeps the tables from being larger than a short window needs.
 fn Speller.new(division: Division, count: u64) -> Speller {
+  claim result.base == division.base and result.next_block.modulus == division.denominator
+
   (method, block_digits) = choose_method(division.base, division.denominator, count)
   least_digits = short_piece_bytes / notation.max_digit_bytes(division.base)
   Speller {
@@ -140,6 +149,8 @@ fn Speller.new(division: Division, count: u64) -> Speller {
 
 // Also returns the number of digits in a block.
 fn choose_method(base: Base, denominator: Positive, count: u64) -> (Method, Size) {
+  claim suits(result.0, base, denominator, result.1)
+
   if base == 2 or base == 16 {
     word_digits = 64 / base.trailing_zeros()
     words = words_for(count, word_digits, bits.max_block_words).round_up(bits.row_words)
@@ -171,50 +182,77 @@ fn words_for(count: u64, word_digits: Size, most: Size) -> Size {
 }
 
 fn Speller.spell(self, count: Size, edit piece: Piece) {
+  spec division = @division_at(old piece.remainder)
   require piece.remainder < @next_block.modulus
+  claim piece.to <= piece.text.size and piece.text[..piece.to] == text_of(division, count)
+  claim piece.from == old piece.from
 
   most_bytes = count.round_up(@block_digits) * notation.max_digit_bytes(@base)
   piece.text.grow_to(most_bytes + small_numerals.spare_bytes, 0)
   var words = [u64(0); bits.max_block_words], estimates = [u32(0); tails.max_block_words + 1]
   var remainder = piece.remainder, at = 0
   for done in 0..count by @block_digits {
-    wanted = min(count - done, @block_digits)
-    edit text = piece.text[at..]
-    at += match @method {
-      :binary(reciprocal) => {
-        edit block = words[..@block_digits / 64]
-        reciprocal.multiply(remainder, edit block, text)
-        bits.spell_binary(block, edit text[..@block_digits])
-        wanted
-      }
-      :hexadecimal(reciprocal) => {
-        edit block = words[..@block_digits / 16]
-        reciprocal.multiply(remainder, edit block, text)
-        bits.spell_hexadecimal(block, edit text[..@block_digits])
-        wanted
-      }
-      :eights(estimator) => {
-        edit block = estimates[..@block_digits / 8 + 1]
-        estimator.estimate(remainder, edit block)
-        symbols.spell_eights(block, u16(@base), edit text[..@block_digits])
-        wanted
-      }
-      :fours(estimator) => {
-        edit block = estimates[..@block_digits / 4 + 1]
-        estimator.estimate(remainder, edit block)
-        symbols.spell_fours(block, u16(@base), edit text[..@block_digits])
-        wanted
-      }
-      :small_numbers(estimator) => {
-        edit block = estimates[..@block_digits / 4 + 1]
-        estimator.estimate(remainder, edit block)
-        small_numerals.spell(block, u16(@base), wanted, edit text)
-      }
-      :numbers(numbers) => numbers.spell(remainder, wanted, edit text)
-    }
+    invariant remainder == division.remainder_after(done)
+    invariant 0 <= at <= piece.text.size and piece.text[..at] == text_of(division, min(done, count))
 
+    wanted = min(count - done, @block_digits)
+    proof texts_join(division, @division_at(remainder), done, wanted)
+    proof jump_lands(division, @next_block, done, @block_digits)
+    at += @spell_block(remainder, wanted, edit words, edit estimates, edit piece.text[at..])
     remainder = @next_block.divide_product(remainder).1
   }
 
   piece.to = at
+}
+
+// Spells a whole block, and returns the size of the text of the digits that are wanted.
+inline fn Speller.spell_block(
+  self,
+  remainder: u64,
+  wanted: Size,
+  edit words: [u64],
+  edit estimates: [u32],
+  edit text: [u8],
+) -> Size {
+  spec division = @division_at(remainder)
+  proved require remainder < @next_block.modulus, wanted <= @block_digits
+  claim result <= text.size and text[..result] == text_of(division, wanted)
+
+  match @method {
+    :binary(reciprocal) => {
+      edit block = words[..@block_digits / 64]
+      reciprocal.multiply(remainder, edit block, text)
+      bits.spell_binary(block, edit text[..@block_digits])
+      proof bits_are_spelled(text, block, division, 1, wanted)
+      wanted
+    }
+    :hexadecimal(reciprocal) => {
+      edit block = words[..@block_digits / 16]
+      reciprocal.multiply(remainder, edit block, text)
+      bits.spell_hexadecimal(block, edit text[..@block_digits])
+      proof bits_are_spelled(text, block, division, 4, wanted)
+      wanted
+    }
+    :eights(estimator) => {
+      edit block = estimates[..@block_digits / 8 + 1]
+      estimator.estimate(remainder, edit block)
+      symbols.spell_eights(block, u16(@base), edit text[..@block_digits])
+      proof symbols_are_spelled(text, block, division, estimator.scale, 4, wanted)
+      wanted
+    }
+    :fours(estimator) => {
+      edit block = estimates[..@block_digits / 4 + 1]
+      estimator.estimate(remainder, edit block)
+      symbols.spell_fours(block, u16(@base), edit text[..@block_digits])
+      proof symbols_are_spelled(text, block, division, estimator.scale, 2, wanted)
+      wanted
+    }
+    :small_numbers(estimator) => {
+      edit block = estimates[..@block_digits / 4 + 1]
+      estimator.estimate(remainder, edit block)
+      proof numerals_are_spelled(block, division, estimator.scale, wanted)
+      small_numerals.spell(block, u16(@base), wanted, edit text)
+    }
+    :numbers(numbers) => numbers.spell(remainder, wanted, edit text)
+  }
 }

@@ -25,3 +25,11 @@ pub proof fn texts_join(division: Division, later: Division, count: Int, more: I
     carries_on(division, later, count, more - 1)
   }
 }
+
+pub proof fn symbols_make_text(text: [u8], division: Division, count: Int) {
+  require division.base <= 36, 0 <= count <= text.size
+  require every i in 0..count { text[i] == symbol(division.digit_at(i + 1)) }
+  claim text[..count] == text_of(division, count)
+
+  if count > 0 { symbols_make_text(text, division, count - 1) }
+}
