@@ -6,7 +6,7 @@ import ./modular { FixedFactor, Positive, pow_mod }
 import ./notation
 import ./numerals
 import ./small_numerals
-import ./spelling { symbols_make_text, text_of, texts_join }
+import ./spelling { symbols_make_text, text_of, texts_join, window }
 import ./symbols
 import ./tails { Estimator }
 
@@ -57,54 +57,100 @@ fn Pace.record(edit self, pieces: Size, spelling: Duration, writing: Duration) {
 
 // The text of a run of digits, which is spelled as it's asked for.
 pub type Source {
+  pub readonly division: Division,
+  pub readonly count: u64,
   pub readonly left: u64,  // the digits that are still to be spelled
   speller: Speller,
   remainder: u64,
   next_short: FixedFactor,
   pieces: List<Piece> = [],
-  skipped: Size,  // A separator comes before each digit, and the very first has to go.
 } where remainder < next_short.modulus
+  claim @left <= @count and (@left == 0 or @remainder == @division.remainder_after(@count - @left))
+  claim @speller.base == @division.base and @speller.next_block.modulus == @division.denominator
+  claim is_jump(@next_short, @division.base, @speller.short_digits)
+  claim @next_short.modulus == @division.denominator
 
 // `text[from..to]` is the text of the digits that follow from `remainder`.
 type Piece { remainder: u64 = 0, text: List<u8> = [], from: Size = 0, to: Size = 0 }
 
 pub fn Source.new(division: Division, count: u64) -> Source {
+  claim result.division == division and result.count == count and result.left == count
+
   speller = Speller(division, max(count, 1))
   Source {
+    division,
+    count,
     left: count,
     remainder: division.remainder,
     next_short: jump(division, u64(speller.short_digits)),
-    skipped: Int(not notation.has_symbols(division.base)),
     speller,
   }
 }
 
 // Spells one more piece, or a batch if the cores are to share it. Returns the number of pieces.
 pub fn Source.advance(edit self, is_shared: Bool = false) -> Size {
+  claim @division == old @division and @count == old @count and @left <= old @left
+  claim (result == 0) == (old @left == 0)
+  claim window(@division, @count - @left) == window(@division, @count - old @left) + @texts(result)
+
+  spec done = @count - @left
   (most, shorts) = if is_shared { (batch_pieces, shorts_in_long_piece) } else { (1, 1) }
   piece_digits = u64(shorts * @speller.short_digits)
   digits = min(@left, piece_digits * u64(most))
   count = Int(digits.ceil_div(piece_digits))
   @pieces.grow_to(count, Piece {})
-  for edit piece in @pieces[..count] {
-    (piece.remainder, piece.from) = (@remainder, replace(edit @skipped, 0))
-    for _ in 0..shorts { @remainder = @next_short.divide_product(@remainder).1 }
+  for index, edit piece in @pieces[..count] {
+    invariant @left == 0 or @remainder == @division.remainder_after(done + index * piece_digits)
+    invariant every i in 0..index { is_placed(@pieces[i], @division, done + i * piece_digits) }
+
+    // A separator comes before each digit, and the very first has to go.
+    is_first = index == 0 and @left == @count
+    piece.from = Int(is_first and not notation.has_symbols(@division.base))
+    piece.remainder = @remainder
+    for short in 0..shorts {
+      invariant @remainder
+        == @division.remainder_after(done + index * piece_digits + short * @speller.short_digits)
+
+      proof jump_lands(
+        @division,
+        @next_short,
+        done + index * piece_digits + short * @speller.short_digits,
+        @speller.short_digits,
+      )
+      @remainder = @next_short.divide_product(@remainder).1
+    }
   }
 
   speller = @speller
   @pieces[..count].parallel_each((index, edit piece) => {
+    invariant every i in index..count { is_placed(@pieces[i], @division, done + i * piece_digits) }
+    invariant every i in 0..index {
+      is_spelled(
+        @pieces[i],
+        @division,
+        done + i * piece_digits,
+        min(digits - i * piece_digits, piece_digits),
+      )
+    }
+
     speller.spell(Int(min(digits - u64(index) * piece_digits, piece_digits)), edit piece)
   })
 
+  proof pieces_join(@pieces, @division, done, digits, piece_digits, count)
   @left -= digits
   count
 }
 
 // Returns the text of one of the pieces that were spelled last.
 pub fn Source.text(self, index: Size) -> [u8] {
+  claim @texts(index + 1) == @texts(index) + result
+
   piece = @pieces[index]
   piece.text[piece.from..piece.to]
 }
+
+// The text of the first few of them.
+pub spec fn Source.texts(self, count: Int) -> [u8] { joined(@pieces, count) }
 
 // What a remainder is multiplied by to move this many places on.
 fn jump(division: Division, places: u64) -> FixedFactor {
@@ -185,7 +231,7 @@ fn Speller.spell(self, count: Size, edit piece: Piece) {
   spec division = @division_at(old piece.remainder)
   require piece.remainder < @next_block.modulus
   claim piece.to <= piece.text.size and piece.text[..piece.to] == text_of(division, count)
-  claim piece.from == old piece.from
+  claim piece.from == old piece.from and piece.remainder == old piece.remainder
 
   most_bytes = count.round_up(@block_digits) * notation.max_digit_bytes(@base)
   piece.text.grow_to(most_bytes + small_numerals.spare_bytes, 0)

@@ -4,7 +4,7 @@ import ./plain
 
 const largest_prime: u64 = 18_446_744_073_709_551_557
 
-fn window(division: Division, count: Int) -> Text {
+fn printed(division: Division, count: Int) -> Text {
   var text = List<u8>()
   write(division, u64(count), piece => text.extend(piece))
   text.into_text() else panic("digits are ASCII")
@@ -17,7 +17,7 @@ test "words of digits match long division" (
   count: u8,
 ) {
   division = plain.division(numerator, denominator, base)
-  expect window(division, count) == plain.window(division, count)
+  expect printed(division, count) == plain.window(division, count)
 }
 
 // The first and last remainders give words of the lowest and highest digit, and a fraction that
@@ -33,7 +33,7 @@ test "every small base and the edges of the large ones, on the most delicate wor
     for denominator in [1, 7, base - 1, base, u64(1) << 63, largest_prime, u64.max_value()] {
       for numerator in [1, denominator / 2, denominator / 3, denominator - 1] {
         division = plain.division(numerator, denominator, base)
-        expect window(division, 130) == plain.window(division, 130)
+        expect printed(division, 130) == plain.window(division, 130)
       }
     }
   }
@@ -42,7 +42,7 @@ test "every small base and the edges of the large ones, on the most delicate wor
 test "a window may end anywhere in a word" {
   division = plain.division(largest_prime / 7, largest_prime, u64(each(2, 10, 36, 60)))
   for count in 0..130 {
-    expect window(division, count) == plain.window(division, count)
+    expect printed(division, count) == plain.window(division, count)
   }
 }
 
@@ -57,27 +57,27 @@ test "blocks join up, whatever the digits" {
     (u64(1), power + 1),
   ] {
     division = plain.division(numerator, denominator, base)
-    expect window(division, 9000) == plain.window(division, 9000)
+    expect printed(division, 9000) == plain.window(division, 9000)
   }
 }
 
 test "pieces join up" {
   seventh = plain.division(1, 7, 10)
   repeats = shorts_in_long_piece * short_piece_bytes / 2
-  expect window(seventh, 6 * repeats) == "142857".repeat(repeats)
-  expect window(Division { ..seventh, base: 60 }, 3 * repeats)
+  expect printed(seventh, 6 * repeats) == "142857".repeat(repeats)
+  expect printed(Division { ..seventh, base: 60 }, 3 * repeats)
     == "8:34:17:".repeat(repeats).trim_suffix(":")
 }
 
 // No time passes in a test, so after two rounds alone, the cores share the rest.
 test "batches join up" {
   repeats = (2 * batch_pieces + 3) * shorts_in_long_piece * short_piece_bytes / 6
-  expect window(plain.division(1, 7, 10), 6 * repeats) == "142857".repeat(repeats)
+  expect printed(plain.division(1, 7, 10), 6 * repeats) == "142857".repeat(repeats)
 }
 
 test "numbers of one and two figures mix in every way" {
   division = plain.division(largest_prime / 7, largest_prime, u64(each(37, 99, 100)))
-  expect window(division, 20_000) == plain.window(division, 20_000)
+  expect printed(division, 20_000) == plain.window(division, 20_000)
 }
 
 test "the cores share the spelling for as long as the output keeps up" {

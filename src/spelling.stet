@@ -14,6 +14,11 @@ pub spec fn text_of(division: Division, count: Int) -> [u8] {
     + if division.base <= 36 { [symbol(digit)] } else { [':'] + decimal(digit) }
 }
 
+// The same digits as they're printed, with colons only between them.
+pub spec fn window(division: Division, count: Int) -> [u8] {
+  text_of(division, count)[Int(division.base > 36 and count > 0)..]
+}
+
 // Digits that are spelled from a later remainder join on to the earlier ones.
 pub proof fn texts_join(division: Division, later: Division, count: Int, more: Int) {
   require count >= 0, more >= 0, later.remainder == division.remainder_after(count)

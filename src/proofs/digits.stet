@@ -143,3 +143,63 @@ proof fn numerals_are_spelled(estimates: [u32], division: Division, scale: Int, 
     digit_is_estimated(estimates, division, scale, 2, count - 1)
   }
 }
+
+spec fn joined(pieces: [Piece], count: Int) -> [u8] {
+  if count <= 0 or count > pieces.size { return [] }
+
+  piece = pieces[count - 1]
+  joined(pieces, count - 1)
+    + if piece.from <= piece.to <= piece.text.size { piece.text[piece.from..piece.to] } else { [] }
+}
+
+// Whether a piece is set to start after this many digits.
+spec fn is_placed(piece: Piece, division: Division, place: Int) -> Bool {
+  place >= 0
+    and piece.remainder == division.remainder_after(place)
+    and piece.from == Int(place == 0 and division.base > 36)
+}
+
+spec fn is_spelled(piece: Piece, division: Division, place: Int, count: Int) -> Bool {
+  is_placed(piece, division, place)
+    and piece.to <= piece.text.size
+    and piece.text[..piece.to]
+      == text_of(Division { ..division, remainder: piece.remainder }, count)
+}
+
+proof fn pieces_join(
+  pieces: [Piece],
+  division: Division,
+  done: Int,
+  digits: Int,
+  piece_digits: Int,
+  count: Int,
+) {
+  require done >= 0,
+    digits >= 0,
+    piece_digits >= 1,
+    0 <= count <= pieces.size,
+    (count - 1) * piece_digits < digits
+  require every i in 0..count {
+    is_spelled(
+      pieces[i],
+      division,
+      done + i * piece_digits,
+      min(digits - i * piece_digits, piece_digits),
+    )
+  }
+
+  claim window(division, done + min(count * piece_digits, digits))
+    == window(division, done) + joined(pieces, count)
+
+  if count > 0 {
+    pieces_join(pieces, division, done, digits, piece_digits, count - 1)
+    (piece, earlier) = (pieces[count - 1], (count - 1) * piece_digits)
+    prove is_spelled(piece, division, done + earlier, min(digits - earlier, piece_digits))
+    texts_join(
+      division,
+      Division { ..division, remainder: piece.remainder },
+      done + earlier,
+      min(digits - earlier, piece_digits),
+    )
+  }
+}
