@@ -1,5 +1,6 @@
 // Writes out a division's digits. Each step of the division is by a power of the base that fills a
 // word, and so gives a whole word of digits.
+import io
 import ./bits
 import ./division { Base, Division, moves_by_power, remainder_by_power }
 import ./modular { FixedFactor, Positive, pow_mod }
@@ -20,14 +21,26 @@ const short_piece_bytes = 1 << 15
 const shorts_in_long_piece = 4
 const batch_pieces = 32
 
-// Passes the text of the division's next `count` digits to `output`, a piece at a time.
-pub fn write<E>(division: Division, count: u64, output: fn([u8]) fails E) fails E {
+// Prints the division's next `count` digits, a piece at a time.
+pub fn print(division: Division, count: u64) {
+  // That's whatever the clock says, and so however the work is shared.
+  claim if succeeds { io.printed() == window(division, count) }
+
   var source = Source(division, count), pace = Pace {}
   while source.left > 0 {
+    invariant source.division == division and source.count == count
+    invariant io.printed() == window(division, count - source.left)
+
+    spec earlier = window(division, count - source.left)
     started = Clock.monotonic()
     pieces = source.advance(pace.is_shared())
     spelled = Clock.monotonic()
-    for index in 0..pieces { output(source.text(index)) }
+    for index in 0..pieces {
+      invariant io.printed() == earlier + source.texts(index)
+
+      io.write_stdout(source.text(index))
+    }
+
     pace.record(pieces, spelled - started, Clock.monotonic() - spelled)
   }
 }

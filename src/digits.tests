@@ -1,13 +1,14 @@
-import tasks
+import sim
+import system { FakeStdout, Stdout }
 import ./modular { Positive }
 import ./plain
 
 const largest_prime: u64 = 18_446_744_073_709_551_557
 
 fn printed(division: Division, count: Int) -> Text {
-  var text = List<u8>()
-  write(division, u64(count), piece => text.extend(piece))
-  text.into_text() else panic("digits are ASCII")
+  var output = FakeStdout.new()
+  with Stdout = edit output { print(division, u64(count)) }
+  output.out.utf8_lossy()
 }
 
 test "words of digits match long division" (
@@ -69,10 +70,35 @@ test "pieces join up" {
     == "8:34:17:".repeat(repeats).trim_suffix(":")
 }
 
-// No time passes in a test, so after two rounds alone, the cores share the rest.
+// Notes the size of each piece. It takes no time, unless it's told to stall after some pieces.
+shared type Output { stalls_after: Size? = none, text: List<u8> = [], sizes: List<Size> = [] }
+
+Output is Stdout {
+  forward write, flush
+
+  fn write_unbuffered(edit self, data: [u8], _more_ms: Int) -> Stdout.write_unbuffered {
+    @text.extend(data)
+    @sizes.push(data.size)
+    if @stalls_after == @sizes.size { Sim.delay(1000) }
+    :done
+  }
+}
+
+// Whether each stretch of the run was shared. The last piece is cut short, so it doesn't tell.
+fn Output.stretches(self) -> List<Bool> {
+  var are_long = @sizes[..@sizes.size - 1].map(size => size > 2 * short_piece_bytes)
+  are_long.dedup()
+  are_long
+}
+
+// After two rounds alone, the cores share the rest.
 test "batches join up" {
+  sim.set_max_delay(0ms)
   repeats = (2 * batch_pieces + 3) * shorts_in_long_piece * short_piece_bytes / 6
-  expect printed(plain.division(1, 7, 10), 6 * repeats) == "142857".repeat(repeats)
+  var output = Output {}
+  with Stdout = edit output { print(plain.division(1, 7, 10), u64(6 * repeats)) }
+  expect output.stretches() == [false, true]
+  expect output.text == "142857".repeat(repeats).bytes
 }
 
 test "numbers of one and two figures mix in every way" {
@@ -94,26 +120,19 @@ test "the cores share the spelling for as long as the output keeps up" {
   expect not pace.is_shared()
 }
 
-// Time passes only when the output sleeps, so the test decides when the cores share the work.
 test "the digits join up as a run goes from sharing back to one core, and then shares again" {
+  sim.set_max_delay(0ms)
   base = u64(each(2, 10, 60))
   var state = plain.division(1, 1019, base)
   start = copy state
   cycle = List.filled_by(1018, _ => plain.next_digit(edit state))
   expect state == start
 
-  times = (4 * batch_pieces + (batch_pieces + 3) * shorts_in_long_piece)
-    * Speller(start, 1 << 20).short_digits / cycle.size
-  var text = List<u8>(), are_long = List<Bool>()
-  write(start, u64(times * cycle.size), piece => {
-    text.extend(piece)
-    are_long.push(piece.size > 2 * short_piece_bytes)
-    if are_long.size == 2 * batch_pieces + 1 { _ = tasks.sleep(1s) }
-  })
-
-  _ = are_long.pop()  // The last piece is cut short.
-  are_long.dedup()
-  expect are_long == [false, true, false, true]
-  expect text
+  shorts = 4 * batch_pieces + (batch_pieces + 3) * shorts_in_long_piece
+  times = shorts * Speller(start, 1 << 20).short_digits / cycle.size
+  var output = Output { stalls_after: 2 * batch_pieces + 1 }
+  with Stdout = edit output { print(start, u64(times * cycle.size)) }
+  expect output.stretches() == [false, true, false, true]
+  expect output.text
     == List.filled(times, plain.spell(cycle, base)).join(if base > 36 { ":" } else { "" }).bytes
 }

@@ -1,7 +1,9 @@
+import system { FakeStdout, Stdout }
+
 fn expanded(text: Str, base: Base) -> Text {
-  var written = List<u8>()
-  write(fraction.parse(text), base, piece => written.extend(piece))
-  written.into_text() else panic("an expansion is ASCII")
+  var output = FakeStdout.new()
+  with Stdout = edit output { print(fraction.parse(text), base) }
+  output.out.utf8_lossy()
 }
 
 test expanded {
@@ -18,11 +20,7 @@ test expanded {
   "1/2", 18_446_744_073_709_551_615 => "0.(9223372036854775807)"
 }
 
-test "nothing is written for a denominator that's too large" {
-  var pieces = 0
-  expect write(fraction.parse("1/18446744073709551616"), 10, _ => {
-    pieces += 1
-  }) fails :denominator_too_large
-
-  expect pieces == 0
+test "nothing is written for a denominator that's too large" with Stdout = FakeStdout.new() {
+  expect print(fraction.parse("1/18446744073709551616"), 10) fails :denominator_too_large
+  expect Stdout.out.is_empty()
 }

@@ -89,7 +89,8 @@ pub fn Follower.has_come_around(self) -> Bool {
 // Spells the text so far again, in lower case.
 pub fn Follower.add_matched(self, edit text: List<u8>) {
   end = text.size + @matched_bytes
-  digits.write(@guess, @digits_begun(), piece => text.extend(piece))
+  var source = digits.Source(@guess, @digits_begun())
+  while source.advance() > 0 { text.extend(source.text(0)) }
   text.truncate(end)
 }
 

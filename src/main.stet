@@ -1,4 +1,4 @@
-// The command line. It's the only module that reads or writes.
+// The command line.
 import big { Nat }
 import cli
 import io
@@ -41,7 +41,7 @@ fn places_before(position: Str) -> Nat? {
 
 fn print_window(division: Division, window: Window) {
   places = places_before(window.from) else panic("the position was checked as it was read")
-  digits.write(division.skip_far(places), window.count, piece => io.write_stdout(piece))
+  digits.print(division.skip_far(places), window.count)
   io.write_stdout("\n")
 }
 
@@ -63,7 +63,7 @@ fn run(command: Command, base: Base) {
     :period(text) => io.write_stdout(report.describe(fraction.parse(text), base))
     :digits(text, window) => print_window(fraction.parse(text).division(base), window)
     :expand(text) => {
-      expand.write(fraction.parse(text), base, piece => io.write_stdout(piece))
+      expand.print(fraction.parse(text), base)
       io.write_stdout("\n")
     }
     :fraction(operand) => {

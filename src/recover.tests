@@ -1,5 +1,6 @@
 import big { Nat }
 import random
+import system { FakeStdout, Stdout }
 import ./expand
 import ./fraction { Fraction }
 import ./plain
@@ -52,6 +53,12 @@ test "a digit has to be one of the base's" {
   ) fails :not_below_base
 }
 
+fn expanded(original: Fraction, base: Base) -> Text {
+  var output = FakeStdout.new()
+  with Stdout = edit output { expand.print(original, base) }
+  output.out.utf8_lossy()
+}
+
 type Small = u64 where 1 <= it <= 500
 
 test "expanding a fraction and recovering it gives it back" (
@@ -60,9 +67,7 @@ test "expanding a fraction and recovering it gives it back" (
   base: Base,
 ) {
   original = fraction.parse("{numerator}/{denominator}")
-  var written = List<u8>()
-  expand.write(original, base, piece => written.extend(piece))
-  expect fraction_of(written.utf8_lossy(), base) == "{original}"
+  expect fraction_of(expanded(original, base), base) == "{original}"
 }
 
 // Long division never ends in the highest digit repeated, so the cycle here ends with a 0.
@@ -124,11 +129,8 @@ test "a long cycle that isn't quite a small fraction's keeps its own value" {
 test "a long cycle isn't held while it's a small fraction's" {
   base = u64(each(10, 16, 60))
   var reader = Reader(base)
-  expand.write(
-    fraction.parse("-1000000/{8 * 300_007}"),
-    base,
-    piece => reader.add(piece.upper_ascii()),
-  )
+  text = expanded(fraction.parse("-1000000/{8 * 300_007}"), base).upper_ascii()
+  for piece in text.bytes.chunks(30_000) { reader.add(piece) }
   expect reader.head.size + reader.rest.size < 20
   expect reader.finish() == "-125000/300007"
 }
