@@ -34,6 +34,37 @@ pub proof fn product_with(factors: [u64], at: Int, factor: u64) {
   if at > 0 { product_with(factors[1..], at - 1, factor) }
 }
 
+// Dividing by the gcd leaves no common factor.
+pub proof fn lowest_terms(a: Int, b: Int) {
+  require a >= 0, b >= 1
+
+  spec common = gcd(a, b)
+  claim common >= 1 and a == a / common * common and b == b / common * common
+  claim b / common >= 1 and gcd(a / common, b / common) == 1
+
+  gcd_divides(a, b)
+  gcd_scales(a / common, b / common, common)
+}
+
+proof fn gcd_scales(a: Int, b: Int, scale: Int) {
+  require a >= 0, b >= 0, scale >= 1
+  decreases b
+  claim gcd(a * scale, b * scale) == gcd(a, b) * scale
+
+  if b > 0 {
+    division_is_unique(a * scale, b * scale, a / b, a % b * scale)
+    gcd_scales(b, a % b, scale)
+  }
+}
+
+// Euclid's algorithm does find the greatest: every other common divisor divides what it finds.
+pub proof fn gcd_is_greatest(a: Int, b: Int, divisor: Int) {
+  require a >= 0, b >= 0, divisor >= 1, a % divisor == 0, b % divisor == 0
+  claim gcd(a, b) % divisor == 0
+
+  divides_scaled_gcd(divisor, a, b, 1)
+}
+
 // A fraction times a number is whole just if its reduced denominator divides that number.
 pub proof fn cancel_gcd(numerator: Int, denominator: Int, scale: Int) {
   require numerator >= 0, denominator >= 1, scale >= 0

@@ -43,6 +43,13 @@ pub fn value(digits: [u64], base: Base) -> Nat {
   total
 }
 
+pub fn lowest_terms(above: Nat, below: Nat) -> Text {
+  common = above.gcd(below)
+  [above, below]
+    .map(part => "{part.div_rem(common)?.quotient else panic("a gcd isn't 0")}")
+    .join("/")
+}
+
 pub fn integer(digits: Str) -> Integer {
   Integer.parse_decimal("0{digits}", system.no_limit) else panic("they're decimal digits")
 }

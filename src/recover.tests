@@ -118,10 +118,10 @@ test "a long cycle that isn't quite a small fraction's keeps its own value" {
 
   for cycle in cycles {
     nines = plain.value(List.filled(cycle.size, base - 1), base)
-    expected = Fraction(false, plain.value(cycle, base), nines)
+    expected = plain.lowest_terms(plain.value(cycle, base), nines)
     text = "0.({plain.spell(cycle, base).upper_ascii()})\n"
     for piece_size in [1, 1000, text.size] {
-      expect read_in_pieces(text, piece_size, base) == "{expected}"
+      expect read_in_pieces(text, piece_size, base) == expected
     }
   }
 }
@@ -139,7 +139,7 @@ test "a cycle may stop in the middle of an expected digit" {
   cycle = [u64(20)].repeat(1000) + [u64(each(2, 20))]
   nines = plain.value(List.filled(cycle.size, u64(60)), 61)
   expect fraction_of("0.({plain.spell(cycle, 61)})", 61)
-    == "{Fraction(false, plain.value(cycle, 61), nines)}"
+    == plain.lowest_terms(plain.value(cycle, 61), nines)
 }
 
 test "the end of a long cycle is read as strictly as its start" {
@@ -157,7 +157,7 @@ fn plain_fraction(whole: [u64], lead_in: [u64], cycle: [u64], base: Base) -> Tex
   shift = Nat.from_u64(base).pow(lead_in.size)
   nines = plain.value(List.filled(cycle.size, base - 1), base)
   numerator = plain.value(whole + lead_in, base).mul(nines).add(plain.value(cycle, base))
-  "{Fraction(false, numerator, shift.mul(nines))}"
+  plain.lowest_terms(numerator, shift.mul(nines))
 }
 
 // Zeros, repeats and highest digits give the numerator large factors in common with the
