@@ -44,6 +44,17 @@ spec fn divides_power(divisor: Int, base: Int, exponent: Int) -> Bool {
   divisor >= 1 and exponent >= 0 and base.power(exponent) % divisor == 0
 }
 
+// All that `find` claims, for the claims about what's printed.
+pub spec fn Cycle.is_of(self, division: Division) -> Bool {
+  opaque
+  repeats(division, @lead_in, @length)
+    and is_shortest(division, self)
+    and (not @terminates or is_all_zeros_after(division, @lead_in))
+    and @terminates == any exponent: Count {
+      divides_power(reduced_denominator(division), division.base, exponent.value)
+    }
+}
+
 pub fn find(division: Division, edit known: primes.Known) -> Cycle {
   // The digits repeat like this, and in no way that has a shorter lead-in or a shorter cycle.
   claim repeats(division, result.lead_in, result.length)
@@ -55,6 +66,7 @@ pub fn find(division: Division, edit known: primes.Known) -> Cycle {
 
   // Calling it terminating never hides a digit.
   claim if result.terminates { is_all_zeros_after(division, result.lead_in) }
+  claim result.is_of(division)
 
   // By Euler's theorem, the cycle's length divides the totient of the denominator.
   multiple = totient(division.denominator, edit known)

@@ -23,6 +23,11 @@ pub spec fn Division.digit_at(self, place: Int) -> Int {
   @remainder_after(place - 1) * @base / @denominator
 }
 
+// The long division as it stands after this many digits.
+pub spec fn Division.after(self, places: Int) -> Division {
+  Division { ..self, remainder: u64(@remainder_after(places)) }
+}
+
 // The first digits, read as one whole number.
 spec fn Division.word_of(self, places: Int) -> Int {
   if places <= 0 { 0 } else { @word_of(places - 1) * @base + @digit_at(places) }

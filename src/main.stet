@@ -6,10 +6,11 @@ import system
 import ./digits
 import ./division { Base, Division }
 import ./expand
-import ./fraction
+import ./fraction { Fraction }
 import ./notation
 import ./recover
 import ./report
+import ./spelling
 
 // Explores the repeating digits of a fraction, such as 22/7.
 data Options {
@@ -39,7 +40,14 @@ fn places_before(position: Str) -> Nat? {
   (try Nat.parse_decimal(position, system.no_limit)).checked_sub(Nat.from_u64(1))
 }
 
+// The digits that ordinary long division gives from the position on.
+spec fn window_text(division: Division, window: Window) -> [u8] {
+  spelling.window(division.after(value_of_digits(window.from, 10) - 1), window.count)
+}
+
 fn print_window(division: Division, window: Window) {
+  claim if succeeds { io.printed() == window_text(division, window) + "\n" }
+
   places = places_before(window.from) else panic("the position was checked as it was read")
   digits.print(division.skip_far(places), window.count)
   io.write_stdout("\n")
@@ -59,6 +67,26 @@ fn read_fraction(operand: Str, base: Base) -> Text {
 }
 
 fn run(command: Command, base: Base) {
+  claim if succeeds and command is :period(text) {
+    io.printed() is some(out) and any typed: Fraction {
+      typed.is_typed_as(text) and report.describes(out, typed, base)
+    }
+  }
+
+  claim if succeeds and command is :digits(text, window) {
+    any typed: Fraction {
+      typed.is_typed_as(text) and any division: Division {
+        typed.has_division(division, base) and io.printed() == window_text(division, window) + "\n"
+      }
+    }
+  }
+
+  claim if succeeds and command is :expand(text) {
+    io.printed() is some(out) and out.strip_suffix("\n") is some(line) and any typed: Fraction {
+      typed.is_typed_as(text) and expand.is_expansion(line, typed, base)
+    }
+  }
+
   match command {
     :period(text) => io.write_stdout(report.describe(fraction.parse(text), base))
     :digits(text, window) => print_window(fraction.parse(text).division(base), window)
