@@ -48,7 +48,7 @@ fn shrink(edit pair: Pair, budget: Size, edit multiplier: Multiplier) -> Matrix?
     is_loaded = budget > least_budget and found is not none
     steps = found else divide_once(edit pair)
     if total is some(earlier) {
-      if not is_loaded { multiplier.load(steps, earlier.left.larger_size()) }
+      if not is_loaded { multiplier.load(steps, earlier.size()) }
       total = multiplier.after(earlier)
     } else {
       total = steps

@@ -39,3 +39,14 @@ test "quotients of every size" (seed: u64) {
 
   expect gcd(Huge.from_nat(larger), Huge.from_nat(smaller)).magnitude() == common
 }
+
+// The second quotient all but fills a transform, and the first is multiplied by it in parts. If
+// those were short, hundreds of them would add up in one limb, and take it out of range.
+test "two long quotients in a row, each of one limb over and over" {
+  limb = each("4999", "4321", "3777")
+  (first, second) = (plain.integer(limb.repeat(720)), plain.integer(limb.repeat(1023)))
+  common = Nat.from_u64(5)
+  remainder = random_number(60_000, 1).mul(common)
+  smaller = remainder.mul(second.magnitude).add(random_number(59_000, 2).mul(common))
+  check(smaller.mul(first.magnitude).add(remainder), smaller)
+}

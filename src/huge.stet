@@ -10,21 +10,41 @@ import ./fourier { Spectrum }
 // Limbs have signs, and may be up to 5,100 either way. That slack means that a carry never travels
 // past the next limb, so vectors can do it. The top limb still outweighs all the rest.
 pub type Huge { pub readonly limbs: List<F32> = [] }
+  // The transform's bound on rounding depends on this.
+  claim every limb in @limbs { limb.abs() <= max_limb }
 
 pub const limb_digits = 4
 
+const max_limb: F32 = 5100.0
+
 // Takes limbs of up to a million either way.
 pub fn Huge.from_uncarried(take limbs: List<F32>) -> Huge {
-  limbs.grow_to((limbs.size + 1).round_up(16), 0.0)
-  carry(edit limbs)
+  if not carry(edit limbs) { panic("one carry brings every limb into range") }
   limbs.truncate(significant_size(limbs))
   Huge { limbs }
 }
 
-simd fn carry(edit limbs: [F32]) {
+// Returns whether that was enough to bring every limb into range.
+fn carry(edit limbs: List<F32>) -> Bool {
+  claim if result {
+    every limb in limbs { limb.abs() <= max_limb }
+  }
+
+  limbs.grow_to((limbs.size + 1).round_up(16), 0.0)
+  carry_rows(edit limbs)
+}
+
+simd fn carry_rows(edit limbs: [F32]) -> Bool {
+  proved require limbs.size % 16 == 0
+  claim if result {
+    every limb in limbs { limb.abs() <= max_limb }
+  }
+
   simd512.enable()
-  var earlier = [F32(0); 16]
+  var earlier = [F32(0); 16], strays = [u32(0); 16]
   for row in 0..limbs.size / 16 {
+    invariant every i in 0..16 * row { strays[i % 16] != 0 or limbs[i].abs() <= max_limb }
+
     var kept = [F32(0); 16], carried = [F32(0); 16]
     for k in 0..16 {
       // A float this large has no fraction, so this rounds.
@@ -37,8 +57,14 @@ simd fn carry(edit limbs: [F32]) {
     }
 
     for k in 0..16 { limbs[16 * row + k] = kept[k] }
+    for k in 0..16 {
+      strays[k] = if kept[k].abs() <= max_limb { strays[k] } else { 1 }
+    }
+
     earlier = carried
   }
+
+  strays.all(stray => stray == 0)
 }
 
 fn significant_size(limbs: [F32]) -> Size {
@@ -51,7 +77,7 @@ pub fn Huge.one() -> Huge { Huge { limbs: [1.0] } }
 
 pub fn Huge.power_of_ten(exponent: Size) -> Huge {
   var limbs = List.filled(exponent / limb_digits + 1, F32(0))
-  limbs[exponent / limb_digits] = F32(10.pow(exponent % limb_digits))
+  limbs[exponent / limb_digits] = [F32(1), 10.0, 100.0, 1000.0][exponent % limb_digits]
   Huge { limbs }
 }
 
@@ -64,7 +90,7 @@ pub fn Huge.from_float(number: F64) -> Huge {
     left = above
   }
 
-  Huge { limbs }
+  Huge.from_uncarried(limbs)
 }
 
 // Takes only the digits 0 to 9.
@@ -139,13 +165,15 @@ pub fn Huge.add(take self, other: Huge, place: Size = 0) -> Huge { @add_times(ot
 
 pub fn Huge.sub(take self, other: Huge) -> Huge { @add_times(other, -1.0, 0) }
 
-simd fn Huge.add_times(take self, other: Huge, factor: F32, place: Size) -> Huge {
+fn Huge.add_times(take self, other: Huge, factor: F32, place: Size) -> Huge {
   if other.is_zero() { return self }
+  Huge.from_uncarried(add_limbs(take @limbs, other, factor, place))
+}
 
-  var limbs = take @limbs
+simd fn add_limbs(take limbs: List<F32>, other: Huge, factor: F32, place: Size) -> List<F32> {
   limbs.grow_to(place + other.size(), 0.0)
   for at, edit limb in limbs[place..place + other.size()] { limb += factor * other.limbs[at] }
-  Huge.from_uncarried(limbs)
+  limbs
 }
 
 pub fn Huge.mul(self, other: Huge) -> Huge {
@@ -153,8 +181,9 @@ pub fn Huge.mul(self, other: Huge) -> Huge {
   if @is_one() { return copy other }
   if @is_round() {
     // The limbs reach 5 million, which takes a second carry.
-    once = Huge.zero().add_times(other, @limbs[@size() - 1], @size() - 1)
-    return Huge.from_uncarried(take once.limbs)
+    var limbs = add_limbs([], other, @limbs[@size() - 1], @size() - 1)
+    _ = carry(edit limbs)
+    return Huge.from_uncarried(limbs)
   }
 
   if @size() > other.size() or other.is_round() { return other.mul(self) }

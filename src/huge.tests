@@ -40,3 +40,23 @@ test "a power of ten adds zeros" (bytes: List<u8>, exponent: u8) {
   expect plain.signed(Huge.from_digits(digits).mul(Huge.power_of_ten(exponent)))
     == plain.integer(digits + "0".repeat(exponent))
 }
+
+test "every limb of up to a million is carried exactly, and comes into range" {
+  var limbs = List<F32>()
+  for limb in -1_000_000..=1_000_000 { limbs += [F32(limb), 0.0] }
+  expect carry(edit limbs)
+  expect every i in 0..2_000_001 {
+    (kept, carried) = (limbs[2 * i], limbs[2 * i + 1])
+    F64(carried) * 10_000.0 + F64(kept) == F64(i - 1_000_000)
+      and carried == carried.round()
+      and kept.abs() <= 5000.0
+      and carried.abs() <= 100.0
+  }
+}
+
+test "a limb that one carry leaves out of range is noticed, in any lane" {
+  var limbs = List.filled(40, F32(0))
+  at = each(0..39)
+  limbs[at] = F32(each(51_010_000, -51_010_000))
+  expect not carry(edit limbs)
+}

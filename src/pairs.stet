@@ -16,6 +16,8 @@ pub fn Pair.high(self, place: Size) -> Pair {
 // turns (1, 0) and (0, 1) into.
 pub data Matrix { left: Pair, right: Pair }
 
+pub fn Matrix.size(self) -> Size { max(@left.larger_size(), @right.larger_size()) }
+
 // Multiplies pairs by the matrix that it was last loaded with. One serves a whole gcd, so that its
 // memory is only allocated once.
 pub type Multiplier {
@@ -28,10 +30,11 @@ pub type Multiplier {
 
 pub fn Multiplier.new() -> Multiplier { Multiplier {} }
 
-// `pair_size` is the size of the longest pair that it's meant for.
+// `pair_size` is the size of the longest pair that it's meant for. A longer one could take so many
+// parts that their sums in one limb would no longer be exact.
 pub fn Multiplier.load(edit self, matrix: Matrix, pair_size: Size) {
   Matrix { left, right } = matrix
-  @size = max(left.larger_size(), right.larger_size())
+  @size = matrix.size()
   @length = huge.transform_length(@size, pair_size)
   @factors[0].load(left.first.limbs, @length)
   @factors[1].load(right.first.limbs, @length)
