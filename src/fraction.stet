@@ -65,7 +65,7 @@ pub fn Fraction.new(is_negative: Bool, numerator: Nat, denominator: Nat) -> Frac
 }
 
 // The library's gcd is only tested.
-fn euclid(a: Nat, b: Nat) -> Nat {
+pub fn euclid(a: Nat, b: Nat) -> Nat {
   claim result.value() == gcd(a.value(), b.value())
 
   var larger = copy a, smaller = copy b

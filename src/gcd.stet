@@ -3,10 +3,12 @@
 // The steps that take n limbs off a pair depend only on its top 2n limbs. So they're found from
 // those, in two halves, and applied to the rest as one matrix.
 import ./fourier
+import ./fraction
 import ./huge { Huge }
 import ./huge_division { divide }
 import ./lehmer
 import ./pairs { Matrix, Multiplier, Pair }
+import ./residues { Residues }
 
 // A budget is a number of limbs to take off. Lehmer's method takes this one, and the others are it
 // times powers of two. It's a little under one itself, so that products just fit their transforms.
@@ -15,18 +17,23 @@ const least_budget = lehmer.max_size / 2 - 8
 // The top of a pair has this many limbs to spare, so that the ones below it don't matter.
 const guard_limbs = 4
 
+// A fault in a step would most likely lose a common factor, which no later division would notice.
+// So each pass is checked to leave sums of multiples of the two numbers, which keep every one.
 pub fn gcd(take a: Huge, take b: Huge) -> Huge {
   var pair = Pair { first: a, second: b }, multiplier = Multiplier()
+  var residues = Residues.of(pair)
   while pair.smaller_size() > 0 {
     size = pair.larger_size()
     if size <= lehmer.max_size {
-      return Huge.from_nat(pair.first.magnitude().gcd(pair.second.magnitude()))
+      return Huge.from_nat(fraction.euclid(pair.first.magnitude(), pair.second.magnitude()))
     }
 
     // A larger share would save passes, but its transforms would miss the cache.
     var budget = least_budget
     while 16 * budget <= size and 4 * budget <= fourier.max_length { budget *= 2 }
-    if shrink_top(edit pair, budget, edit multiplier) is none { _ = divide_once(edit pair) }
+    steps = shrink_top(edit pair, budget, edit multiplier) else divide_once(edit pair)
+    residues = residues.after(steps)
+    if Residues.of(pair) != residues { panic("a pass of the gcd does what its matrix says") }
   }
 
   last = if pair.first.is_zero() { pair.second } else { pair.first }
