@@ -2,6 +2,7 @@
 // is a decimal number, with colons between them, as in a time of day.
 import big { Nat }
 import ./division { Base }
+import ./numbers { library_power, number_of, numbers_join, symbols_fit, symbols_join }
 
 const symbols = "0123456789abcdefghijklmnopqrstuvwxyz"
 pub const separator: u8 = ':'
@@ -52,7 +53,38 @@ fn digits_of(number: Nat, base: Base) -> List<u64> {
   digits_of(halves.quotient, base) + List.filled(low_count - low.size, u64(0)) + low
 }
 
+// Whether the text is a run of this base's digits. It may be empty.
+pub spec fn is_run(text: [u8], base: Int) -> Bool {
+  if base <= 36 {
+    return every byte in text { digit_of(byte) < base }
+  }
+
+  text.size == 0 or every part in text.parts(':') { is_numeral(part, base) }
+}
+
+pub spec fn is_numeral(text: [u8], base: Int) -> Bool {
+  text.size > 0
+    and (every byte in text { digit_of(byte) < 10 })
+    and value_of_digits(text, 10) < base
+}
+
+pub spec fn numerals_in(text: [u8]) -> [Int] {
+  if text.size == 0 { [] } else { text.parts(':').map(part => value_of_digits(part, 10)) }
+}
+
+// How many digits a run has.
+pub spec fn length_of(text: [u8], base: Int) -> Int {
+  if base <= 36 { text.size } else { numerals_in(text).size }
+}
+
+// The whole number that a run spells.
+pub spec fn number_in(text: [u8], base: Int) -> Int {
+  if base <= 36 { value_of_digits(text, base) } else { number_of(numerals_in(text), base) }
+}
+
 pub fn digit_count(text: Str, base: Base) -> Size {
+  claim result == length_of(text, base)
+
   if has_symbols(base) or text.is_empty() { text.size } else { text.count(":") + 1 }
 }
 
@@ -77,33 +109,110 @@ const digit_characters = ascii_set_where(c => c is '0'..='9' | 'a'..='z' | 'A'..
 
 // Refuses text that couldn't be a run of digits in any base.
 pub fn check_characters(text: Str) {
+  claim succeeds == every byte in text.bytes { digit_of(byte) < 36 or byte == ':' }
+
   if text.skip(0, digit_characters) < text.size { fail Unreadable.malformed }
 }
 
-// Reads a run of digits as a whole number. An empty run is 0.
-pub fn read_whole(text: Str, base: Base) -> Nat {
-  if text.is_empty() { return Nat.zero() }
-  check_characters(text)
-  if has_symbols(base) {
-    return Nat.parse_radix(text, Int(base), text.size) else fail Unreadable.not_a_symbol
+// This many symbols fit in a word, in any base.
+pub const word_symbols = 12
+
+// Reads a few symbols, and also returns the base to the power of their number.
+pub inline fn read_word(text: [u8], base: Base) -> (u64, u64)? {
+  require base <= 36, 1 <= text.size <= word_symbols
+  claim (result is not none) == is_run(text, base)
+  claim if result is some((value, scale)) {
+    value == value_of_digits(text, base) and scale == Int(base).power(text.size)
   }
 
+  proof if is_run(text, base) { symbols_fit(text, base) }
+  proof power_grows_with_base(base, 36, text.size)
+  proof power_grows_with_exponent(36, text.size, word_symbols)
+  (try text.parse_digits_u64(Int(base)), base.pow(text.size))
+}
+
+// Reads a run of digits as a whole number. An empty run is 0. A long run of symbols is slow.
+pub fn read_whole(text: Str, base: Base) -> Nat {
+  claim succeeds == is_run(text, base)
+  claim if succeeds { result.value() == number_in(text, base) }
+
+  if text.is_empty() { return Nat.zero() }
+  proof if base > 36 and is_run(text, base) { numerals_have_digit_characters(text) }
+  check_characters(text)
+  if has_symbols(base) { read_symbols(text, base) } else { read_numerals(text, base) }
+}
+
+fn read_symbols(text: [u8], base: Base) -> Nat {
+  require base <= 36
+  claim succeeds == is_run(text, base)
+  claim if succeeds { result.value() == value_of_digits(text, base) }
+
+  var total = Nat.zero()
+  for at in 0..text.size by word_symbols {
+    spec done = text[..min(at, text.size)]
+
+    invariant is_run(done, base) and total.value() == value_of_digits(done, base)
+
+    word = text[at..min(at + word_symbols, text.size)]
+    (value, scale) = read_word(word, base) else fail Unreadable.not_a_symbol
+    proof symbols_join(done, word, base)
+    total = total.mul(Nat.from_u64(scale)).add(Nat.from_u64(value))
+  }
+
+  total
+}
+
+fn read_numerals(text: Str, base: Base) -> Nat {
+  require not text.is_empty(), base > 36
+  claim succeeds == is_run(text, base)
+  claim if succeeds { result.value() == number_in(text, base) }
+
+  spec parts = text.bytes.parts(':')
   var digits = List<u64>()
   for part in text.split(separator) {
+    invariant digits.size <= parts.size and _rest.remaining() == parts[digits.size..]
+    invariant every i, digit in digits {
+      is_numeral(parts[i], base) and digit == value_of_digits(parts[i], 10)
+    }
+
     digit = part.to_u64() else fail Unreadable.not_below_base
     if digit >= base { fail Unreadable.not_below_base }
     digits.push(digit)
   }
 
+  prove digits.map(digit => Int(digit)) == numerals_in(text)
   value_of(digits, base)
 }
 
 // This undoes `digits_of`, and also works in halves.
 fn value_of(digits: [u64], base: Base) -> Nat {
   require digits.size > 0
+  claim result.value() == number_of(digits.map(digit => Int(digit)), base)
 
   if digits is [digit] { return Nat.from_u64(digit) }
 
   (high, low) = (digits[..digits.size / 2], digits[digits.size / 2..])
+  proof numbers_join(high.map(digit => Int(digit)), low.map(digit => Int(digit)), base)
+  proof library_power(base, low.size)
+  prove digits.map(digit => Int(digit))
+    == high.map(digit => Int(digit)) + low.map(digit => Int(digit))
   value_of(high, base).mul(Nat.from_u64(base).pow(low.size)).add(value_of(low, base))
+}
+
+proof fn numerals_have_digit_characters(text: [u8]) {
+  require every part in text.parts(':') {
+    every byte in part { digit_of(byte) < 10 }
+  }
+
+  decreases text.size
+  claim every byte in text { digit_of(byte) < 10 or byte == ':' }
+
+  (first, after) = text.cut(':')
+  if after is some(rest) {
+    parts_join(first, ':', rest)
+    prove text.parts(':')[0] == first
+    numerals_have_digit_characters(rest)
+  } else {
+    parts_one(text, ':')
+  }
 }

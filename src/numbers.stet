@@ -1,4 +1,5 @@
 // The terms from number theory that the claims use. None of this is built into the program.
+import big
 
 // A whole number with no upper limit, for a claim about every place or exponent, however large.
 pub spec data Count { value: Int }
@@ -11,6 +12,37 @@ pub spec fn product(factors: [u64]) -> Int {
   claim result >= 0
 
   if factors.size == 0 { 1 } else { factors[0] * product(factors[1..]) }
+}
+
+// The number that these digits make, from the highest down.
+pub spec fn number_of(digits: [Int], base: Int) -> Int {
+  if digits.size == 0 { return 0 }
+  number_of(digits[..digits.size - 1], base) * base + digits[digits.size - 1]
+}
+
+pub proof fn numbers_join(high: [Int], low: [Int], base: Int) {
+  claim number_of(high + low, base)
+    == number_of(high, base) * base.power(low.size) + number_of(low, base)
+
+  if low.size > 0 { numbers_join(high, low[..low.size - 1], base) }
+}
+
+pub proof fn symbols_join(high: [u8], low: [u8], base: Int) {
+  claim value_of_digits(high + low, base)
+    == value_of_digits(high, base) * base.power(low.size) + value_of_digits(low, base)
+
+  if low.size > 0 { symbols_join(high, low[..low.size - 1], base) }
+}
+
+pub proof fn symbols_fit(text: [u8], base: Int) {
+  require base >= 1, every byte in text { digit_of(byte) < base }
+  claim value_of_digits(text, base) < base.power(text.size)
+
+  if text.size > 0 { symbols_fit(text[..text.size - 1], base) }
+}
+
+pub proof fn library_power(base: Int, exponent: Int) {
+  claim big.power(base, exponent) == base.power(exponent)
 }
 
 pub spec fn gcd(a: Int, b: Int) -> Int {
