@@ -1,11 +1,13 @@
 // Turns a written expansion, such as 0.1(6), back into a fraction.
 import ./division { Base, Division }
-import ./follower { Follower, telling_bytes, telling_digits }
+import ./follower { Follower, telling_bytes }
+import ./fraction { Fraction }
 import ./gcd { gcd }
 import ./huge { Huge }
 import ./huge_division { divide }
 import ./notation { Unreadable }
 import ./runs { Run }
+import ./written { Written }
 
 // Takes an expansion a piece at a time.
 //
@@ -44,36 +46,20 @@ pub fn Reader.add(edit self, piece: [u8]) {
 // Returns the fraction as N/D, in lowest terms.
 pub fn Reader.finish(take self) -> Text {
   Reader { base, head, follower: followed, rest, .. } = take self
-  var text = head, known: Division? = none
+  var text = head
   if followed is some(following) {
     if rest.trim_end() == ")".bytes and following.has_come_around() {
-      // This digit only stands in for the cycle, so that the rest is read as usual.
-      text.push('0')
-      known = following.guess
-    } else {
-      following.add_matched(edit text)
+      return answer(
+        written.with_cycle(as_text(text[..text.size - 1]), :known(following.guess)),
+        base,
+      )
     }
+
+    following.add_matched(edit text)
   }
 
   text.append(rest)
-  written = split((text.utf8() else fail Unreadable.malformed).trim())
-  whole = runs.read(written.whole, base).value
-  lead_in = runs.read(written.lead_in, base)
-  cycle = if known is some(division) {
-    Ratio { above: from_word(division.remainder), below: from_word(division.denominator) }
-  } else {
-    cycle_value(written.cycle, base)
-  }
-
-  // Moving the point past the lead-in leaves a whole number, plus the cycle's value. That's in
-  // lowest terms, so only the move can bring in a common factor.
-  Ratio { above: cycle_above, below: cycle_below } = take cycle
-  moved = cycle_above.add(whole.mul(lead_in.scale).add(lead_in.value).mul(cycle_below))
-  Ratio { above, below } = Ratio { above: moved, below: lead_in.scale }.in_lowest_terms()
-  (numerator, denominator) =
-    huge.both(above.size(), () => above.digits(), () => below.mul(cycle_below).digits())
-  sign = if written.is_negative and not above.is_zero() { "-" } else { "" }
-  "{sign}{numerator}/{denominator}"
+  answer(written.read(as_text(text)), base)
 }
 
 pub fn fraction_of(text: Str, base: Base) -> Text {
@@ -82,21 +68,46 @@ pub fn fraction_of(text: Str, base: Base) -> Text {
   reader.finish()
 }
 
-// The text of each run of digits. Any of them may be empty.
-data Written { is_negative: Bool, whole: Str, lead_in: Str, cycle: Str }
+fn as_text(bytes: [u8]) -> Str { bytes.utf8() else fail Unreadable.malformed }
 
-fn split(text: Str) -> Written {
-  is_negative = text.starts_with("-")
-  (whole, after_point) = text.trim_prefix(if is_negative { "-" } else { "+" }).cut('.')
-  (lead_in, after_opening) = (after_point else "").cut('(')
-  var cycle: Str = ""
-  if after_opening is some(rest) {
-    cycle = rest.strip_suffix(")") else fail Unreadable.malformed
-    if cycle.is_empty() { fail Unreadable.malformed }
+// Up to this many bytes of digits, the proved arithmetic takes only a moment.
+const max_short_size = 1000
+
+spec fn is_exact(text: [u8], parts: Written, base: Base) -> Bool {
+  parts.has_only_digits(base)
+    and any found: Fraction { parts.stands_for(found, base) and text == found.text_of() }
+}
+
+fn answer(parts: Written, base: Base) -> Text {
+  claim if succeeds and parts.size() <= max_short_size { is_exact(result, parts, base) }
+
+  if parts.size() <= max_short_size {
+    parts.fraction(base).spelled()
+  } else {
+    long_answer(parts, base)
+  }
+}
+
+fn long_answer(parts: Written, base: Base) -> Text {
+  whole = runs.read(parts.whole, base).value
+  lead_in = runs.read(parts.lead_in, base)
+  Ratio { above: cycle_above, below: cycle_below } = match parts.cycle {
+    :absent => Ratio { above: Huge.zero(), below: Huge.one() }
+    :digits(cycle) => cycle_value(cycle, base)
+    :known(division) => Ratio {
+      above: from_word(division.remainder),
+      below: from_word(division.denominator),
+    }
   }
 
-  if whole.is_empty() and lead_in.is_empty() and cycle.is_empty() { fail Unreadable.malformed }
-  Written { is_negative, whole, lead_in, cycle }
+  // Moving the point past the lead-in leaves a whole number, plus the cycle's value. That's in
+  // lowest terms, so only the move can bring in a common factor.
+  moved = cycle_above.add(whole.mul(lead_in.scale).add(lead_in.value).mul(cycle_below))
+  Ratio { above, below } = Ratio { above: moved, below: lead_in.scale }.in_lowest_terms()
+  (numerator, denominator) =
+    huge.both(above.size(), () => above.digits(), () => below.mul(cycle_below).digits())
+  sign = if parts.is_negative and not above.is_zero() { "-" } else { "" }
+  "{sign}{numerator}/{denominator}"
 }
 
 data Ratio { above: Huge, below: Huge }
@@ -120,13 +131,7 @@ fn Ratio.over(take self, factor: Huge) -> Ratio? {
 
 // Returns 0.(cycle) in lowest terms. For 0.(27) that's 27/99, or 3/11.
 fn cycle_value(cycle: Str, base: Base) -> Ratio {
-  if cycle.is_empty() { return Ratio { above: Huge.zero(), below: Huge.one() } }
-
-  // A fault in the first digits is the one to report, whatever comes later.
-  if notation.first_digits(cycle, telling_digits, base) is some(start) {
-    _ = notation.read_whole(start, base)
-  }
-
+  written.check_first_digits(cycle, base)
   if runs.read_halves(cycle, base) is some((high, low)) { return even_cycle_value(high, low) }
 
   Ratio.of_cycle(runs.read(cycle, base)).in_lowest_terms()

@@ -2,7 +2,6 @@ import big { Nat }
 import random
 import system { FakeStdout, Stdout }
 import ./expand
-import ./fraction { Fraction }
 import ./plain
 
 test fraction_of {
@@ -205,4 +204,26 @@ test "of two faults in a long cycle, one in its first digits is reported" {
   length = each(200, 3000)
   expect fraction_of("0.(a{"3".repeat(length)}(3)", 10) fails :not_a_symbol
   expect fraction_of("0.(:{"0:".repeat(length)}(0)", 61) fails :not_below_base
+}
+
+// A short expansion doesn't go the long way, but a short part of a long one does.
+test "the long way agrees with the proved one" (
+  numbers: [List<u64>; 3],
+  base: Base,
+  is_negative: Bool,
+) {
+  texts = numbers.map(run => plain.spell(run.map(number => number % base), base))
+  cycle: written.Cycle = if texts[2].is_empty() { :absent } else { :digits(texts[2]) }
+  parts = Written { is_negative, whole: texts[0], lead_in: texts[1], cycle }
+  expect long_answer(parts, base) == "{parts.fraction(base)}"
+}
+
+test "a followed cycle may come after a long whole part and a long lead-in" {
+  base = u64(each(10, 16, 60))
+  var rng = random.new(1), state = plain.division(1, prime, base)
+  cycle = List.filled_by(2886, _ => plain.next_digit(edit state))
+  whole = List.filled_by(each(0, 1200), _ => u64(rng.below(Int(base))))
+  lead_in = List.filled_by(each(0, 1200), _ => u64(rng.below(Int(base))))
+  text = " {plain.spell(whole, base)}.{plain.spell(lead_in, base)}({plain.spell(cycle, base)}) "
+  expect fraction_of(text, base) == plain_fraction(whole, lead_in, cycle, base)
 }

@@ -1,0 +1,163 @@
+// The parts of a written expansion, such as -3.1(6), and the number that they stand for.
+import big { Nat }
+import ./division { Base, Division }
+import ./follower { telling_digits }
+import ./fraction { Fraction }
+import ./notation { Unreadable, is_run, length_of, number_in }
+import ./numbers { Count, gcd, library_power }
+import ./order { comes_back }
+import ./spelling { window }
+
+// The whole part and the lead-in may be empty. Their digits haven't been checked yet.
+pub data Written { is_negative: Bool, whole: Str, lead_in: Str, cycle: Cycle }
+
+pub type Cycle =
+  | absent
+  | digits(Str)
+  | known(Division)  // Its text was this division's digits, up to where the remainder came back.
+
+// Whether these are the parts of this text.
+pub spec fn Written.is_read_from(self, text: [u8], base: Base) -> Bool {
+  match @cycle {
+    :absent => @has_start(text.trim(), ".") or (@lead_in.size == 0 and @has_start(text.trim(), ""))
+    :digits(cycle) => @has_cycle(text, cycle)
+    :known(division) => division.base == base
+      and gcd(division.remainder, division.denominator) == 1
+      and any length: Count {
+        comes_back(division, length.value) and @has_cycle(text, window(division, length.value))
+      }
+  }
+}
+
+spec fn Written.has_start(self, text: [u8], point: [u8]) -> Bool {
+  unsigned = @whole + point + @lead_in
+  if @is_negative { text == "-" + unsigned } else { text == unsigned or text == "+" + unsigned }
+}
+
+pub spec fn Written.has_cycle(self, text: [u8], cycle: [u8]) -> Bool {
+  (start, rest) = text.cut('(')
+  cycle.size > 0
+    and @has_start(start.trim_start(), ".")
+    and rest is some(closed)
+    and closed.trim_end() == cycle + ")"
+}
+
+// What its digits are worth, before the sign and before reducing.
+pub spec data Value { above: Int, below: Int }
+
+// A cycle repeated forever is its own digits over as many of the highest, as 0.(27) is 27/99.
+pub spec fn Cycle.value(self, base: Base) -> Value {
+  match self {
+    :absent => Value { above: 0, below: 1 }
+    :digits(text) => Value {
+      above: number_in(text, base),
+      below: Int(base).power(length_of(text, base)) - 1,
+    }
+    :known(division) => Value { above: division.remainder, below: division.denominator }
+  }
+}
+
+// Moving the point past the lead-in leaves a whole number, plus the cycle's value.
+pub spec fn Written.value(self, base: Base) -> Value {
+  (scale, cycle) = (Int(base).power(length_of(@lead_in, base)), @cycle.value(base))
+  moved = number_in(@whole, base) * scale + number_in(@lead_in, base)
+  Value { above: moved * cycle.below + cycle.above, below: scale * cycle.below }
+}
+
+pub spec fn Written.has_only_digits(self, base: Base) -> Bool {
+  is_run(@whole, base) and is_run(@lead_in, base) and @cycle.has_only_digits(base)
+}
+
+spec fn Cycle.has_only_digits(self, base: Base) -> Bool {
+  if self is :digits(text) { is_run(text, base) } else { true }
+}
+
+pub spec fn Written.stands_for(self, fraction: Fraction, base: Base) -> Bool {
+  Value { above, below } = @value(base)
+  fraction.equals(if @is_negative { -above } else { above }, below)
+}
+
+pub fn read(text: Str) -> Written {
+  claim if succeeds {
+    every base: Base { result.is_read_from(text, base) }
+  }
+
+  claim if succeeds { result.cycle is not :known(_) }
+
+  (start, rest) = text.cut('(')
+  if rest is some(closed) {
+    cycle = closed.trim_end().strip_suffix(")") else fail Unreadable.malformed
+    if cycle.is_empty() { fail Unreadable.malformed }
+    return with_cycle(start, :digits(cycle))
+  }
+
+  (written, _) = read_start(text.trim(), :absent)
+  if written.whole.is_empty() and written.lead_in.is_empty() { fail Unreadable.malformed }
+  written
+}
+
+// Takes the text before the opening parenthesis.
+pub fn with_cycle(start: Str, cycle: Cycle) -> Written {
+  claim if succeeds {
+    result.has_start(start.bytes.trim_start(), ".") and result.cycle == cycle
+  }
+
+  (written, true) = read_start(start.trim_start(), cycle) else fail Unreadable.malformed
+  written
+}
+
+// Also returns whether there's a point.
+fn read_start(text: Str, cycle: Cycle) -> (Written, Bool) {
+  claim result.0.cycle == cycle and (result.1 or result.0.lead_in.size == 0)
+  claim result.0.has_start(text, if result.1 { "." } else { "" })
+
+  is_negative = text.starts_with("-")
+  (whole, lead_in) = text.trim_prefix(if is_negative { "-" } else { "+" }).cut('.')
+  (Written { is_negative, whole, lead_in: lead_in else "", cycle }, lead_in is not none)
+}
+
+// The bytes of digits that it holds.
+pub fn Written.size(self) -> Int {
+  @whole.size + @lead_in.size + if @cycle is :digits(cycle) { cycle.size } else { 0 }
+}
+
+// Works it out with the library's integers. The time grows as the square of the size.
+pub fn Written.fraction(self, base: Base) -> Fraction {
+  claim if succeeds { @has_only_digits(base) and @stands_for(result, base) }
+
+  scale = scale_of(@lead_in, base)
+  moved = notation.read_whole(@whole, base).mul(scale).add(notation.read_whole(@lead_in, base))
+  (above, below) = @cycle.ratio(base)
+  Fraction(@is_negative, moved.mul(below).add(above), scale.mul(below))
+}
+
+fn Cycle.ratio(self, base: Base) -> (Nat, Nat) {
+  claim if succeeds { @has_only_digits(base) }
+  claim if succeeds {
+    Value { above: result.0.value(), below: result.1.value() } == @value(base)
+  }
+
+  match self {
+    :absent => (Nat.zero(), Nat.from_u64(1))
+    :digits(text) => {
+      check_first_digits(text, base)
+      nines = scale_of(text, base).checked_sub(Nat.from_u64(1)) else panic("a power isn't 0")
+      (notation.read_whole(text, base), nines)
+    }
+    :known(division) => (Nat.from_u64(division.remainder), Nat.from_u64(division.denominator))
+  }
+}
+
+// A fault in a cycle's first digits is the one to report, whatever comes later.
+pub fn check_first_digits(cycle: Str, base: Base) {
+  if notation.first_digits(cycle, telling_digits, base) is some(start) {
+    _ = notation.read_whole(start, base)
+  }
+}
+
+fn scale_of(run: Str, base: Base) -> Nat {
+  claim result.value() == Int(base).power(length_of(run, base))
+
+  proof library_power(base, length_of(run, base))
+  Nat.from_u64(base).pow(notation.digit_count(run, base))
+}
