@@ -1,4 +1,5 @@
 // Turns a written expansion, such as 0.1(6), back into a fraction.
+import ./checksum
 import ./division { Base, Division }
 import ./follower { Follower, telling_bytes }
 import ./fraction { Fraction }
@@ -6,6 +7,7 @@ import ./gcd { gcd }
 import ./huge { Huge }
 import ./huge_division { divide }
 import ./notation { Unreadable }
+import ./numbers { Count }
 import ./runs { Run }
 import ./written { Written }
 
@@ -78,8 +80,30 @@ spec fn is_exact(text: [u8], parts: Written, base: Base) -> Bool {
     and any found: Fraction { parts.stands_for(found, base) and text == found.text_of() }
 }
 
+spec fn is_checked(text: [u8], parts: Written, base: Base) -> Bool {
+  any above: Count {
+    any below: Count {
+      above.value >= 0
+        and below.value >= 0
+        and checksum.agrees(parts, base, above.value, below.value)
+        and text
+          == signed_decimal(if parts.is_negative { -above.value } else { above.value })
+            + "/"
+            + decimal(below.value)
+    }
+  }
+}
+
+spec fn is_answer(text: [u8], parts: Written, base: Base) -> Bool {
+  if parts.size() <= max_short_size {
+    is_exact(text, parts, base)
+  } else {
+    is_checked(text, parts, base)
+  }
+}
+
 fn answer(parts: Written, base: Base) -> Text {
-  claim if succeeds and parts.size() <= max_short_size { is_exact(result, parts, base) }
+  claim if succeeds { is_answer(result, parts, base) }
 
   if parts.size() <= max_short_size {
     parts.fraction(base).spelled()
@@ -89,6 +113,31 @@ fn answer(parts: Written, base: Base) -> Text {
 }
 
 fn long_answer(parts: Written, base: Base) -> Text {
+  claim if succeeds { is_checked(result, parts, base) }
+
+  (numerator, denominator) = long_magnitude(parts, base)
+  if not (is_plain(numerator)
+      and is_plain(denominator)
+      and checksum.confirms(parts, base, numerator, denominator)) {
+    panic("the huge integers' arithmetic is exact")
+  }
+
+  spec above = Count { value: value_of_digits(numerator, 10) }
+  spec below = Count { value: value_of_digits(denominator, 10) }
+  proof one_decimal(numerator)
+  proof one_decimal(denominator)
+  prove numerator == decimal(above.value) and denominator == decimal(below.value)
+  sign = if parts.is_negative and numerator != "0" { "-" } else { "" }
+  prove sign + numerator
+    == signed_decimal(if parts.is_negative { -above.value } else { above.value })
+  "{sign}{numerator}/{denominator}"
+}
+
+// Whether a number is written with no zero to spare.
+fn is_plain(digits: Str) -> Bool { digits.size == 1 or (digits.size > 1 and digits[0] != '0') }
+
+// Returns the decimal digits of the numerator and the denominator. Nothing here is proved.
+fn long_magnitude(parts: Written, base: Base) -> (Text, Text) {
   whole = runs.read(parts.whole, base).value
   lead_in = runs.read(parts.lead_in, base)
   Ratio { above: cycle_above, below: cycle_below } = match parts.cycle {
@@ -104,10 +153,7 @@ fn long_answer(parts: Written, base: Base) -> Text {
   // lowest terms, so only the move can bring in a common factor.
   moved = cycle_above.add(whole.mul(lead_in.scale).add(lead_in.value).mul(cycle_below))
   Ratio { above, below } = Ratio { above: moved, below: lead_in.scale }.in_lowest_terms()
-  (numerator, denominator) =
-    huge.both(above.size(), () => above.digits(), () => below.mul(cycle_below).digits())
-  sign = if parts.is_negative and not above.is_zero() { "-" } else { "" }
-  "{sign}{numerator}/{denominator}"
+  huge.both(above.size(), () => above.digits(), () => below.mul(cycle_below).digits())
 }
 
 data Ratio { above: Huge, below: Huge }

@@ -68,7 +68,7 @@ pub spec fn Written.has_only_digits(self, base: Base) -> Bool {
   is_run(@whole, base) and is_run(@lead_in, base) and @cycle.has_only_digits(base)
 }
 
-spec fn Cycle.has_only_digits(self, base: Base) -> Bool {
+pub spec fn Cycle.has_only_digits(self, base: Base) -> Bool {
   if self is :digits(text) { is_run(text, base) } else { true }
 }
 
