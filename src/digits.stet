@@ -29,9 +29,9 @@ pub fn print(division: Division, count: u64) {
   var source = Source(division, count), pace = Pace {}
   while source.left > 0 {
     invariant source.division == division and source.count == count
-    invariant io.printed() == window(division, count - source.left)
+    invariant io.printed() == source.spelled()
 
-    spec earlier = window(division, count - source.left)
+    spec earlier = source.spelled()
     started = Clock.monotonic()
     pieces = source.advance(pace.is_shared())
     spelled = Clock.monotonic()
@@ -103,8 +103,8 @@ pub fn Source.new(division: Division, count: u64) -> Source {
 // Spells one more piece, or a batch if the cores are to share it. Returns the number of pieces.
 pub fn Source.advance(edit self, is_shared: Bool = false) -> Size {
   claim @division == old @division and @count == old @count and @left <= old @left
-  claim (result == 0) == (old @left == 0)
-  claim window(@division, @count - @left) == window(@division, @count - old @left) + @texts(result)
+  claim (result == 0) == (old @left == 0) and (is_shared or result <= 1)
+  claim @spelled() == (old self).spelled() + @texts(result)
 
   spec done = @count - @left
   (most, shorts) = if is_shared { (batch_pieces, shorts_in_long_piece) } else { (1, 1) }
@@ -164,6 +164,9 @@ pub fn Source.text(self, index: Size) -> [u8] {
 
 // The text of the first few of them.
 pub spec fn Source.texts(self, count: Int) -> [u8] { joined(@pieces, count) }
+
+// The text of all the digits that have been spelled so far.
+pub spec fn Source.spelled(self) -> [u8] { window(@division, @count - @left) }
 
 // What a remainder is multiplied by to move this many places on.
 fn jump(division: Division, places: u64) -> FixedFactor {

@@ -38,3 +38,68 @@ pub proof fn symbols_make_text(text: [u8], division: Division, count: Int) {
 
   if count > 0 { symbols_make_text(text, division, count - 1) }
 }
+
+// The first bytes of a window are those of the digits that they've begun. If they stop between two
+// digits, they're all of those.
+pub proof fn start_of_window(division: Division, count: Int, size: Int, begun: Int) {
+  spec whole = window(division, count)
+
+  require count >= 0, 0 <= size <= whole.size
+  require begun == if division.base <= 36 { size } else { whole[..size].count_of(':') + 1 }
+
+  claim whole[..size].is_prefix_of(window(division, begun))
+  claim if division.base <= 36 or whole.get(size) == ':' {
+    whole[..size] == window(division, begun)
+  }
+
+  if division.base <= 36 {
+    symbols_are_bytes(division, count)
+    symbols_are_bytes(division, size)
+    texts_join(division, division.after(size), size, count - size)
+  } else if count > 0 {
+    starts_with_colon(division, count)
+    starts_with_colon(division, begun)
+    prove text_of(division, count)[..size + 1] == [':'] + whole[..size]
+    start_of_numerals(division, count, size + 1)
+  }
+}
+
+proof fn symbols_are_bytes(division: Division, count: Int) {
+  require division.base <= 36, count >= 0
+  claim text_of(division, count).size == count
+}
+
+proof fn starts_with_colon(division: Division, count: Int) {
+  require division.base > 36, count >= 0
+  claim count == 0 or text_of(division, count)[0] == ':'
+  claim text_of(division, count).count_of(':') == count
+
+  if count > 0 {
+    starts_with_colon(division, count - 1)
+    prove decimal(max(division.digit_at(count), 0)).count_of(':') == 0
+  }
+}
+
+proof fn start_of_numerals(division: Division, count: Int, size: Int) {
+  spec whole = text_of(division, count)
+
+  require division.base > 36, count >= 0, 0 <= size <= whole.size
+
+  spec begun = text_of(division, whole[..size].count_of(':'))
+  claim whole[..size].is_prefix_of(begun)
+  claim if size == whole.size or whole[size] == ':' { whole[..size] == begun }
+
+  if count > 0 {
+    earlier = text_of(division, count - 1)
+    figures = decimal(max(division.digit_at(count), 0))
+    if size <= earlier.size {
+      start_of_numerals(division, count - 1, size)
+      prove whole[..size] == earlier[..size]
+    } else {
+      starts_with_colon(division, count - 1)
+      prove whole[..size] == earlier + [':'] + figures[..size - earlier.size - 1]
+      prove figures[..size - earlier.size - 1].count_of(':') == 0
+      prove whole[..size].count_of(':') == count
+    }
+  }
+}
