@@ -55,12 +55,42 @@ fn print_window(division: Division, window: Window) {
 
 // An expansion can be longer than a command line allows.
 fn read_fraction(operand: Str, base: Base) -> Text {
+  claim if succeeds and operand != "-" { recover.is_fraction_of(result, operand, base) }
+  claim if succeeds and operand == "-" {
+    any io.stdin() returned input {
+      every contents: List<u8> {
+        if io.holds(input.name, contents) { recover.is_fraction_of(result, contents, base) }
+      }
+    }
+  }
+
   if operand != "-" { return recover.fraction_of(operand, base) }
 
   var reader = recover.Reader(base), input = io.stdin()
+  spec name = input.name
   while input.fill(1) > 0 {
+    invariant reader.base == base and input.name == name and input.end == system.no_limit
+    invariant every contents: List<u8> {
+      if io.holds(name, contents) {
+        input.position() <= contents.size
+          and reader.text().lower_ascii() == contents[..input.position()].lower_ascii()
+      }
+    }
+
     reader.add(input.buffered())
     input.skip(input.buffered().size)
+  }
+
+  prove every contents: List<u8> {
+    if io.holds(name, contents) {
+      every text: Text {
+        if recover.is_answer_to(text, reader.text(), base) {
+          recover.is_fraction_of(text, contents, base)
+        }
+      }
+    }
+  } by {
+    recover.case_is_ignored(reader.text(), contents, base)
   }
 
   reader.finish()
@@ -84,6 +114,12 @@ fn run(command: Command, base: Base) {
   claim if succeeds and command is :expand(text) {
     io.printed() is some(out) and out.strip_suffix("\n") is some(line) and any typed: Fraction {
       typed.is_typed_as(text) and expand.is_expansion(line, typed, base)
+    }
+  }
+
+  claim if succeeds and command is :fraction(operand) {
+    any read_fraction(from, in_base) returned text {
+      from == operand.text() and in_base == base and io.printed() == text + "\n"
     }
   }
 

@@ -16,16 +16,30 @@ import ./written { Written }
 // A long cycle usually comes from a 64-bit denominator, and then its first digits give that away.
 // The text that bears the guess out isn't kept, since it can be spelled again.
 pub type Reader {
-  base: Base,
+  pub readonly base: Base,
   head: List<u8> = [],  // all up to the first opening parenthesis, and that too
   has_guessed: Bool = false,
   follower: Follower? = none,
   rest: List<u8> = [],  // all after the head, and after what the follower matched
 }
+  claim every i in 0..@head.size - 1 { @head[i] != '(' }
+  claim @head.ends_with("(") or (@follower is none and @rest.is_empty())
+  claim if @follower is some(following) { @has_guessed and following.guess.base == @base }
 
-pub fn Reader.new(base: Base) -> Reader { Reader { base } }
+// All the text so far, apart from the case of its letters.
+pub spec fn Reader.text(self) -> [u8] {
+  @head + (if @follower is some(following) { following.matched() } else { [] }) + @rest
+}
+
+pub fn Reader.new(base: Base) -> Reader {
+  claim result.base == base and result.text().size == 0
+
+  Reader { base }
+}
 
 pub fn Reader.add(edit self, piece: [u8]) {
+  claim @base == old @base and @text().lower_ascii() == ((old self).text() + piece).lower_ascii()
+
   if not @head.ends_with("(") {
     (before, after) = piece.cut('(')
     @head.extend(before)
@@ -45,29 +59,67 @@ pub fn Reader.add(edit self, piece: [u8]) {
   }
 }
 
+pub spec fn is_answer_to(fraction_text: [u8], expansion: [u8], base: Base) -> Bool {
+  any parts: Written {
+    parts.is_read_from(expansion, base) and is_answer(fraction_text, parts, base)
+  }
+}
+
+spec data AnyBytes { bytes: List<u8> }
+
+// The same, where the case of a letter doesn't matter.
+pub spec fn is_fraction_of(fraction_text: [u8], expansion: [u8], base: Base) -> Bool {
+  opaque
+  any same: AnyBytes {
+    same.bytes.lower_ascii() == expansion.lower_ascii()
+      and is_answer_to(fraction_text, same.bytes, base)
+  }
+}
+
 // Returns the fraction as N/D, in lowest terms.
 pub fn Reader.finish(take self) -> Text {
+  spec whole = (old self).text()
+  claim if succeeds { is_answer_to(result, whole, old @base) }
+
   Reader { base, head, follower: followed, rest, .. } = take self
   var text = head
   if followed is some(following) {
     if rest.trim_end() == ")".bytes and following.has_come_around() {
-      return answer(
-        written.with_cycle(as_text(text[..text.size - 1]), :known(following.guess)),
-        base,
-      )
+      start = as_text(text[..text.size - 1])
+      parts = written.with_cycle(start, :known(following.guess))
+      proof written.cycle_is_followed(parts, start, following.matched(), rest)
+      prove whole == start.bytes + "(" + following.matched() + rest
+      prove parts.is_read_from(whole, base)
+      return answer(parts, base)
     }
 
     following.add_matched(edit text)
   }
 
   text.append(rest)
-  answer(written.read(as_text(text)), base)
+  parts = written.read(as_text(text))
+  prove parts.is_read_from(whole, base)
+  answer(parts, base)
 }
 
 pub fn fraction_of(text: Str, base: Base) -> Text {
+  claim if succeeds { is_fraction_of(result, text, base) }
+
   var reader = Reader(base)
   reader.add(text)
+  proof case_is_ignored(reader.text(), text, base)
   reader.finish()
+}
+
+pub proof fn case_is_ignored(held: [u8], expansion: [u8], base: Base) {
+  require held.lower_ascii() == expansion.lower_ascii()
+  claim every text: Text {
+    if is_answer_to(text, held, base) { is_fraction_of(text, expansion, base) }
+  } by {
+    same = AnyBytes { bytes: held }
+    prove is_answer_to(text, same.bytes, base)
+    unfold is_fraction_of(text, expansion, base)
+  }
 }
 
 fn as_text(bytes: [u8]) -> Str { bytes.utf8() else fail Unreadable.malformed }
@@ -94,7 +146,8 @@ spec fn is_checked(text: [u8], parts: Written, base: Base) -> Bool {
   }
 }
 
-spec fn is_answer(text: [u8], parts: Written, base: Base) -> Bool {
+pub spec fn is_answer(text: [u8], parts: Written, base: Base) -> Bool {
+  opaque
   if parts.size() <= max_short_size {
     is_exact(text, parts, base)
   } else {

@@ -8,6 +8,9 @@ import ./numbers { Count, gcd, library_power }
 import ./order { comes_back }
 import ./spelling { window }
 
+// What `trim` takes off.
+const spaces = ascii_set(" \t\n\r\u{c}")
+
 // The whole part and the lead-in may be empty. Their digits haven't been checked yet.
 pub data Written { is_negative: Bool, whole: Str, lead_in: Str, cycle: Cycle }
 
@@ -37,9 +40,9 @@ spec fn Written.has_start(self, text: [u8], point: [u8]) -> Bool {
 pub spec fn Written.has_cycle(self, text: [u8], cycle: [u8]) -> Bool {
   (start, rest) = text.cut('(')
   cycle.size > 0
-    and @has_start(start.trim_start(), ".")
+    and @has_start(start.trim_start_chars(spaces), ".")
     and rest is some(closed)
-    and closed.trim_end() == cycle + ")"
+    and closed.trim_end_chars(spaces) == cycle + ")"
 }
 
 // What its digits are worth, before the sign and before reducing.
@@ -99,7 +102,7 @@ pub fn read(text: Str) -> Written {
 // Takes the text before the opening parenthesis.
 pub fn with_cycle(start: Str, cycle: Cycle) -> Written {
   claim if succeeds {
-    result.has_start(start.bytes.trim_start(), ".") and result.cycle == cycle
+    result.has_start(start.bytes.trim_start_chars(spaces), ".") and result.cycle == cycle
   }
 
   (written, true) = read_start(start.trim_start(), cycle) else fail Unreadable.malformed
@@ -160,4 +163,13 @@ fn scale_of(run: Str, base: Base) -> Nat {
 
   proof library_power(base, length_of(run, base))
   Nat.from_u64(base).pow(notation.digit_count(run, base))
+}
+
+pub proof fn cycle_is_followed(parts: Written, start: [u8], cycle: [u8], rest: [u8]) {
+  require not start.has('('), parts.has_start(start.trim_start_chars(spaces), ".")
+  require cycle.size > 0, rest.trim_end_chars(spaces) == ")"
+  claim parts.has_cycle(start + "(" + cycle + rest, cycle)
+
+  prove (start + "(" + cycle + rest).cut('(') == (start, some(cycle + rest))
+  prove (cycle + rest).trim_end_chars(spaces) == cycle + ")"
 }
