@@ -1,6 +1,6 @@
 // The text of a division's digits, as the claims have it. None of this is built into the program.
 import ./division { Division, carries_on }
-import ./notation { symbol }
+import ./notation { is_run, length_of, number_in, numerals_in, symbol }
 
 // The first digits of ordinary long division, one by one. Above base 36, each has a colon before
 // it.
@@ -101,5 +101,30 @@ proof fn start_of_numerals(division: Division, count: Int, size: Int) {
       prove figures[..size - earlier.size - 1].count_of(':') == 0
       prove whole[..size].count_of(':') == count
     }
+  }
+}
+
+// Reading a window gives back the digits that were spelled.
+pub proof fn window_reads_back(division: Division, count: Int) {
+  spec (text, base) = (window(division, count), Int(division.base))
+
+  require count >= 0
+
+  claim is_run(text, base) and length_of(text, base) == count
+  claim division.remainder * base.power(count)
+    == number_in(text, base) * division.denominator + division.remainder_after(count)
+
+  if count > 0 {
+    window_reads_back(division, count - 1)
+    (earlier, digit) = (window(division, count - 1), division.digit_at(count))
+    prove 0 <= digit < base
+    if base > 36 {
+      decimal_back(digit)
+      parts_join(earlier, ':', decimal(digit))
+      prove text == if count == 1 { decimal(digit) } else { earlier + [':'] + decimal(digit) }
+      prove numerals_in(text) == numerals_in(earlier) + [digit]
+    }
+
+    prove number_in(text, base) == number_in(earlier, base) * base + digit
   }
 }

@@ -1,12 +1,12 @@
 // The parts of a written expansion, such as -3.1(6), and the number that they stand for.
 import big { Nat }
-import ./division { Base, Division }
+import ./division { Base, Division, carries_on }
 import ./follower { telling_digits }
 import ./fraction { Fraction }
 import ./notation { Unreadable, is_run, length_of, number_in }
 import ./numbers { Count, gcd, library_power }
 import ./order { comes_back }
-import ./spelling { window }
+import ./spelling { window, window_reads_back }
 
 // What `trim` takes off.
 const spaces = ascii_set(" \t\n\r\u{c}")
@@ -78,6 +78,35 @@ pub spec fn Cycle.has_only_digits(self, base: Base) -> Bool {
 pub spec fn Written.stands_for(self, fraction: Fraction, base: Base) -> Bool {
   Value { above, below } = @value(base)
   fraction.equals(if @is_negative { -above } else { above }, below)
+}
+
+// A slip in those formulas would hand back another number than was divided. This says that the
+// digits of a long division, with any cycle that they have, stand for the fraction that gave them.
+pub proof fn long_division_reads_back(
+  parts: Written,
+  division: Division,
+  lead_in: Int,
+  length: Int,
+) {
+  require lead_in >= 0, length >= 1, parts.lead_in == window(division, lead_in)
+  require comes_back(division.after(lead_in), length)
+  require match parts.cycle {
+    :absent => division.remainder_after(lead_in) == 0
+    :digits(cycle) => cycle == window(division.after(lead_in), length)
+    :known(repeating) => repeating == division.after(lead_in)
+  }
+
+  spec value = parts.value(division.base)
+  spec whole = number_in(parts.whole, division.base)
+  claim value.below > 0
+  claim value.above * division.denominator
+    == (whole * division.denominator + division.remainder) * value.below
+
+  window_reads_back(division, lead_in)
+  window_reads_back(division.after(lead_in), length)
+  turn = parts.cycle.value(division.base)
+  prove turn.below > 0
+  prove turn.above * division.denominator == division.remainder_after(lead_in) * turn.below
 }
 
 pub fn read(text: Str) -> Written {
