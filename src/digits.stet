@@ -82,6 +82,8 @@ pub type Source {
   claim @speller.base == @division.base and @speller.next_block.modulus == @division.denominator
   claim is_jump(@next_short, @division.base, @speller.short_digits)
   claim @next_short.modulus == @division.denominator
+  // However many digits there are, it holds under 12 MB of text.
+  claim @pieces.size <= 32 and every piece in @pieces { piece.text.size <= 350_000 }
 
 // `text[from..to]` is the text of the digits that follow from `remainder`.
 type Piece { remainder: u64 = 0, text: List<u8> = [], from: Size = 0, to: Size = 0 }
@@ -185,6 +187,8 @@ type Speller {
 }
   claim is_jump(@next_block, @base, @block_digits)
   claim suits(@method, @base, @next_block.modulus, @block_digits)
+  claim is_small(@block_digits, @base)
+  claim @short_digits * notation.max_digit_bytes(@base) <= short_piece_bytes + max_block_bytes
 
 type Method =
   | binary(bits.Reciprocal)
@@ -211,7 +215,7 @@ fn Speller.new(division: Division, count: u64) -> Speller {
 
 // Also returns the number of digits in a block.
 fn choose_method(base: Base, denominator: Positive, count: u64) -> (Method, Size) {
-  claim suits(result.0, base, denominator, result.1)
+  claim suits(result.0, base, denominator, result.1) and is_small(result.1, base)
 
   if base == 2 or base == 16 {
     word_digits = 64 / base.trailing_zeros()
@@ -246,10 +250,14 @@ fn words_for(count: u64, word_digits: Size, most: Size) -> Size {
 fn Speller.spell(self, count: Size, edit piece: Piece) {
   spec division = @division_at(old piece.remainder)
   require piece.remainder < @next_block.modulus
+  proved require count <= shorts_in_long_piece * @short_digits
+  claim piece.text.size <= max(old piece.text.size, 350_000)
   claim piece.to <= piece.text.size and piece.text[..piece.to] == text_of(division, count)
   claim piece.from == old piece.from and piece.remainder == old piece.remainder
 
   most_bytes = count.round_up(@block_digits) * notation.max_digit_bytes(@base)
+  prove most_bytes
+    <= (shorts_in_long_piece * @short_digits + @block_digits) * notation.max_digit_bytes(@base)
   piece.text.grow_to(most_bytes + small_numerals.spare_bytes, 0)
   var words = [u64(0); bits.max_block_words], estimates = [u32(0); tails.max_block_words + 1]
   var remainder = piece.remainder, at = 0

@@ -203,3 +203,10 @@ proof fn pieces_join(
     )
   }
 }
+
+// A digit takes at most 21 bytes, and then a block has 4 digits to each word.
+const max_block_bytes = 21 * 4 * tails.max_block_words
+
+spec fn is_small(block_digits: Int, base: Base) -> Bool {
+  block_digits * notation.max_digit_bytes(base) <= max_block_bytes
+}
