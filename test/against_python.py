@@ -1,5 +1,6 @@
 #!/usr/bin/env python3
 """Compares the built program, $PROGRAM, with Python's integers on full-size random inputs."""
+import decimal
 import hashlib
 import math
 import os
@@ -74,15 +75,17 @@ def check_digits(fraction, base, position, count=300):
     assert found == divide(fraction, base, position, count) + "\n"
 
 
-def check_fraction(base):
+def check_fraction(base, sizes=(3, 20, 200)):
     whole, lead_in, cycle = (
-        [rng.randrange(base) for _ in range(rng.randint(1, size))] for size in (3, 20, 200)
+        [rng.randrange(base) for _ in range(rng.randint(1, size))] for size in sizes
     )
     value = lambda digits: sum(digit * base**i for i, digit in enumerate(reversed(digits)))
     tail = Fraction(value(cycle), base ** len(cycle) - 1)
     expected = (value(whole + lead_in) + tail) / base ** len(lead_in)
     written = f"{spell(whole, base)}.{spell(lead_in, base)}({spell(cycle, base)})"
-    assert Fraction(run("fraction", written, "-b", base)) == expected
+    found = run("fraction", "-", "-b", base, input=written)
+    assert found == run("fraction", written, "-b", base)
+    assert found == f"{expected.numerator}/{expected.denominator}\n"
 
 
 for _ in range(300):
@@ -95,6 +98,10 @@ for _ in range(300):
     check_period(fraction, base)
     check_digits(fraction, base, rng.randrange(1, 10 ** rng.choice([1, 19, 100])))
     check_fraction(base)
+
+# These are too long for the proved arithmetic, so they get the vector code's huge integers.
+for base in (2, 3, 10, 10, 10, 16, 36, 60):
+    check_fraction(base, sizes=(1500, 3000, 3000))
 
 # These are about as long as an argument can be.
 check_digits(Fraction(7**150_000, 2**64 - 59), 10, 10**130_000)
@@ -112,3 +119,14 @@ assert digest == "b7fb7f46daf6b6931a0c3a7bf4fa154903d81078ae32e9978ea750896511c0
 
 # Writing that cycle twice gives a numerator and a denominator with a million digits in common.
 assert run("fraction", "-", input=f"0.({cycle * 2})") == found
+
+# A cycle this long, with an odd length, takes the gcd to the longest transform. Its digits add up to
+# a multiple of 9, and so do its denominator's, which leaves at least that factor to cancel.
+cycle = "".join(str(byte % 10) for byte in hashlib.shake_128(b"long").digest(4_200_000))
+cycle += str(-sum(map(int, cycle)) % 9)
+numerator, denominator = run("fraction", "-", input=f"0.({cycle})").split("/")
+with decimal.localcontext(decimal.Context(prec=10**7, Emax=10**8)):
+    nines = decimal.Decimal("9" * len(cycle))
+    common, left = divmod(nines, decimal.Decimal(denominator))
+    assert left == 0 and common % 9 == 0
+    assert decimal.Decimal(numerator) * common == decimal.Decimal(cycle)
