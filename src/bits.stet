@@ -53,6 +53,7 @@ pub fn Reciprocal.multiply(self, remainder: u64, edit block: [u64], text: [u8]) 
   (first_carry, middle) = @past_words.divide_product(remainder)
   var carries = (first_carry, @past_words.divide_product(middle).0)
   for row in reverse 0..half / 4 {
+    // Each half is right from here to its end, and has the carry that those words give.
     invariant is_done_from(4 * row, block[..half], carries.0, remainder, denominator)
     invariant is_done_from(4 * row, block[half..], carries.1, middle, denominator)
 
@@ -93,11 +94,7 @@ pub simd fn spell_binary(words: [u64], edit text: [u8]) {
 
   simd512.enable()
   for at, word in words {
-    invariant every i in 0..64 * at { text[i] == symbol(digit_in(words, 1, i)) }
-
     for k in 0..64 {
-      invariant every i in 0..64 * at + k { text[i] == symbol(digit_in(words, 1, i)) }
-
       text[64 * at + k] = if ((word >> (63 - k)) & 1) == 1 { '1' } else { '0' }
     }
   }
@@ -109,8 +106,6 @@ pub simd fn spell_hexadecimal(words: [u64], edit text: [u8]) {
 
   simd512.enable()
   for row in 0..words.size / row_words {
-    invariant every i in 0..128 * row { text[i] == symbol(digit_in(words, 4, i)) }
-
     var block = [u64(0); 8], bytes = [u8(0); 64]
     for k in 0..8 { block[k] = words[8 * row + k] }
     for k in 0..64 { bytes[k] = u8.wrap(block[k / 8] >> (8 * (k % 8))) }
@@ -134,8 +129,6 @@ inline fn spell_bytes(bytes: [u8; 64], from: Int, edit text: [u8]) {
     digits[k] = if k % 2 == 0 { twice[k] >> 4 } else { twice[k] }
   }
 
-  prove every k in 0..64 { digits[k] & 15 == nibble(bytes, from, k) }
-  prove every digit in 0..16 { symbols[digit] == symbol(digit) }
   for k in 0..64 { text[k] = symbols[Int(digits[k] & 15)] }
 }
 
@@ -159,9 +152,7 @@ pub proof fn words_give_digits(words: [u64], division: Division, width: Int, at:
 
   count = 64 / width
   later_digits = count - 1 - at % count
-  power_of_two(division.base, width, count)
   power_of_two(division.base, width, later_digits)
   left_matches_long_division(division, count, at / count)
   digit_of_word(division, count * (at / count), count, at % count)
-  cases width
 }

@@ -111,7 +111,6 @@ fn symbols_residue(run: [u8], base: Base) -> u64? {
     word = run[at..min(at + notation.word_symbols, run.size)]
     (value, scale) = try notation.read_word(word, base)
     proof symbols_join(done, word, base)
-    proof shift_of_residue(value_of_digits(done, base), scale, value)
     total = mul_add(total, scale, value)
   }
 
@@ -133,7 +132,6 @@ fn numerals_residue(run: Str, base: Base) -> u64? {
 
     digit = try part.to_u64()
     if digit >= base { return none }
-    proof shift_of_residue(number_of(numerals_in(run)[..count], base), base, digit)
     total = mul_add(total, base, digit)
     spec count += 1
   }

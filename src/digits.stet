@@ -7,7 +7,7 @@ import ./modular { FixedFactor, Positive, pow_mod }
 import ./notation
 import ./numerals
 import ./small_numerals
-import ./spelling { symbols_make_text, text_of, texts_join, window }
+import ./spelling { text_of, texts_join, window }
 import ./symbols
 import ./tails { Estimator }
 
@@ -123,31 +123,17 @@ pub fn Source.advance(edit self, is_shared: Bool = false) -> Size {
     piece.from = Int(is_first and not notation.has_symbols(@division.base))
     piece.remainder = @remainder
     for short in 0..shorts {
-      invariant @remainder
-        == @division.remainder_after(done + index * piece_digits + short * @speller.short_digits)
+      spec place = done + index * piece_digits + short * @speller.short_digits
 
-      proof jump_lands(
-        @division,
-        @next_short,
-        done + index * piece_digits + short * @speller.short_digits,
-        @speller.short_digits,
-      )
+      invariant @remainder == @division.remainder_after(place)
+
+      proof jump_lands(@division, @next_short, place, @speller.short_digits)
       @remainder = @next_short.divide_product(@remainder).1
     }
   }
 
   speller = @speller
   @pieces[..count].parallel_each((index, edit piece) => {
-    invariant every i in index..count { is_placed(@pieces[i], @division, done + i * piece_digits) }
-    invariant every i in 0..index {
-      is_spelled(
-        @pieces[i],
-        @division,
-        done + i * piece_digits,
-        min(digits - i * piece_digits, piece_digits),
-      )
-    }
-
     speller.spell(Int(min(digits - u64(index) * piece_digits, piece_digits)), edit piece)
   })
 

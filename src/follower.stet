@@ -79,7 +79,7 @@ pub fn Follower.follow(edit self, text: [u8]) -> Size {
 
   var done = 0
   while done < text.size {
-    invariant 0 <= done <= text.size and @guess == old @guess
+    // What has matched has grown by just the text that's been passed.
     invariant @matched().lower_ascii() == ((old self).matched() + text[..done]).lower_ascii()
 
     next = @expected.text(0)[@at..].first_items(text.size - done)
@@ -90,7 +90,6 @@ pub fn Follower.follow(edit self, text: [u8]) -> Size {
       next[..same],
       text[done..done + same],
     )
-    prove text[..done + same] == text[..done] + text[done..done + same]
     @move_past(same)
     done += same
     if same < size { break }
@@ -119,8 +118,6 @@ fn Follower.move_past(edit self, size: Size) {
     if @expected.advance() == 0 { panic("no cycle has as many as 2^64 digits") }
     @at = 0
   }
-
-  prove @expected.spelled()[..@matched_bytes] == matched
 }
 
 fn matching_size(expected: [u8], written: [u8]) -> Size {
@@ -165,7 +162,6 @@ pub fn Follower.add_matched(self, edit text: List<u8>) {
   end = text.size + @matched_bytes
   var source = digits.Source(@guess, @digits_begun())
   while source.left > 0 {
-    invariant source.division == @guess and source.count == @digits_begun()
     invariant text == old text + source.spelled()
 
     _ = source.advance()

@@ -69,11 +69,7 @@ pub fn euclid(a: Nat, b: Nat) -> Nat {
   claim result.value() == gcd(a.value(), b.value())
 
   var larger = copy a, smaller = copy b
-  while larger.div_rem(smaller) is some(step) {
-    invariant gcd(larger.value(), smaller.value()) == gcd(a.value(), b.value())
-
-    larger = replace(edit smaller, step.remainder)
-  }
+  while larger.div_rem(smaller) is some(step) { larger = replace(edit smaller, step.remainder) }
 
   larger
 }

@@ -127,7 +127,6 @@ pub inline fn read_word(text: [u8], base: Base) -> (u64, u64)? {
 
   proof if is_run(text, base) { symbols_fit(text, base) }
   proof power_grows_with_base(base, 36, text.size)
-  proof power_grows_with_exponent(36, text.size, word_symbols)
   (try text.parse_digits_u64(Int(base)), base.pow(text.size))
 }
 
@@ -150,8 +149,6 @@ fn read_symbols(text: [u8], base: Base) -> Nat {
   var total = Nat.zero()
   for at in 0..text.size by word_symbols {
     spec done = text[..min(at, text.size)]
-
-    invariant is_run(done, base) and total.value() == value_of_digits(done, base)
 
     word = text[at..min(at + word_symbols, text.size)]
     (value, scale) = read_word(word, base) else fail Unreadable.not_a_symbol
@@ -194,8 +191,6 @@ fn value_of(digits: [u64], base: Base) -> Nat {
   (high, low) = (digits[..digits.size / 2], digits[digits.size / 2..])
   proof numbers_join(high.map(digit => Int(digit)), low.map(digit => Int(digit)), base)
   proof library_power(base, low.size)
-  prove digits.map(digit => Int(digit))
-    == high.map(digit => Int(digit)) + low.map(digit => Int(digit))
   value_of(high, base).mul(Nat.from_u64(base).pow(low.size)).add(value_of(low, base))
 }
 
@@ -208,11 +203,5 @@ proof fn numerals_have_digit_characters(text: [u8]) {
   claim every byte in text { digit_of(byte) < 10 or byte == ':' }
 
   (first, after) = text.cut(':')
-  if after is some(rest) {
-    parts_join(first, ':', rest)
-    prove text.parts(':')[0] == first
-    numerals_have_digit_characters(rest)
-  } else {
-    parts_one(text, ':')
-  }
+  if after is some(rest) { numerals_have_digit_characters(rest) }
 }

@@ -83,10 +83,7 @@ proof fn gcd_scales(a: Int, b: Int, scale: Int) {
   decreases b
   claim gcd(a * scale, b * scale) == gcd(a, b) * scale
 
-  if b > 0 {
-    division_is_unique(a * scale, b * scale, a / b, a % b * scale)
-    gcd_scales(b, a % b, scale)
-  }
+  if b > 0 { gcd_scales(b, a % b, scale) }
 }
 
 // Euclid's algorithm does find the greatest: every other common divisor divides what it finds.
@@ -136,12 +133,10 @@ pub proof fn digits_split(above: Int, below: Int, early: Int, late: Int) {
   claim digits / late == above * early / below and digits % late == rest * late / below
   claim above * (early * late) % below == rest * late % below
 
-  prove rest * late / below < late
   division_is_unique(
     above * (early * late),
     below,
     above * early / below * late + rest * late / below,
     rest * late % below,
   )
-  index_splits(above * early / below, rest * late / below, late)
 }

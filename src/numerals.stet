@@ -83,7 +83,6 @@ inline fn put_digit(digit: u64, at: Size, edit text: [u8]) -> Size {
   end = at + 2 + max(digit, 1).ilog10()
   var left = digit
   for place in reverse at + 1..end {
-    invariant text[..at + 1] == (old text)[..at] + [':']
     invariant place == end or end <= text.size
     invariant if place == at + 1 {
       text[place..end] == decimal(digit)

@@ -45,8 +45,6 @@ pub fn describe(fraction: Fraction, base: Base) -> Text {
   var known = primes.Known()
   found = cycle.find(division, edit known)
   factors = known.factors(division.denominator)
-  spec text = fraction_lines(fraction, base, factored(factors)) + cycle_lines(found)
-  prove describes(text, fraction, base) by { unfold describes(text, fraction, base) }
   describe_fraction(fraction, base, factored(factors)) + describe_cycle(found)
 }
 

@@ -77,7 +77,6 @@ simd fn spell_groups(estimates: [u32], base: u16, groups: Size, edit text: [u8])
     skips[k] = if k % 2 == 0 { 1 } else { base }
   }
 
-  prove splitter.half_scale == Int(base).power(2)
   for row in 0..(estimates.size - 1) / row_words {
     invariant are_spelled(figures, wide, estimates, base, 128 * row)
 
@@ -98,17 +97,13 @@ simd fn spell_groups(estimates: [u32], base: u16, groups: Size, edit text: [u8])
       }
 
       for k in 0..32 { spelled[k] = two_figures(digits[k]) }
-      prove every k in 0..32 { digits[k] < 100 } by {
-        digit_of_half(halves[16 * part + k / 2], base, k % 2)
-      }
+      prove every k in 0..32 { digits[k] < 100 }
 
       prove every k in 0..32 {
         spelled[k] % 256 == '0' + digits[k] / 10 and spelled[k] / 256 == '0' + digits[k] % 10
       }
 
-      spec earlier_figures = figures
       for k in 0..64 {
-        invariant figures[..64 * at] == earlier_figures[..64 * at]
         invariant every j in 0..k {
           figures[64 * at + j]
             == if j % 2 == 0 { spelled[j / 2] % 256 } else { spelled[j / 2] / 256 }
@@ -117,23 +112,16 @@ simd fn spell_groups(estimates: [u32], base: u16, groups: Size, edit text: [u8])
         figures[64 * at + k] = u8.wrap(spelled[k / 2] >> (8 * (k % 2)))
       }
 
-      prove every k in 0..32 { has_figures(figures, 32 * at + k, digits[k]) }
-      prove every i in 0..32 * at + 32 { has_figures(figures, i, digit_at(estimates, base, i)) }
       are_wide = masks.bitmask_x32(k => digits[k] >= 10)
-      spec earlier = wide
       wide.store_le32(4 * at, are_wide)
-      prove every j in 0..4 { wide[4 * at + j] == u8.wrap(are_wide >> (8 * j)) }
-      prove every k in 0..32 { is_wide(wide[4 * at + k / 8], k % 8) == (digits[k] >= 10) } by {
-        bit_of_byte(are_wide, k)
-      }
-
-      prove wide[..4 * at] == earlier[..4 * at]
     }
   }
 
   var end: Size = 0
   for group in 0..groups {
     invariant end <= 24 * group  // This shows that the stores are in bounds.
+
+    // A store's spare bytes only land past the text so far.
     invariant text[..end] == numerals_of(estimates, base, 8 * group)
 
     mask = wide[group]

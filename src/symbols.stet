@@ -24,8 +24,6 @@ pub simd fn spell_eights(estimates: [u32], base: u16, edit text: [u8]) {
 
   prove splitter.half_scale == Int(base).power(4)
   for row in 0..(estimates.size - 1) / row_words {
-    invariant every i in 0..256 * row { text[i] == symbol(estimated_digit(estimates, base, 4, i)) }
-
     at = row * row_words
     halves = splitter.split(estimates[at..at + row_words + 1])
     prove every k in 0..64 {
@@ -71,9 +69,6 @@ pub simd fn spell_fours(estimates: [u32], base: u16, edit text: [u8]) {
 
     at = row * row_words
     halves = splitter.split(estimates[at..at + row_words + 1])
-    prove every k in 0..128 {
-      digit_in(halves[k / 2], base, k % 2) == estimated_digit(estimates, base, 2, 4 * at + k)
-    }
 
     spell_pairs(halves, base, edit text[4 * at..4 * at + 128])
   }
@@ -95,7 +90,6 @@ inline fn spell_pairs(fractions: [u16; 64], base: u16, edit text: [u8]) {
         and seconds[j] / 256 < 36
     }
 
-    proof pair_of_digits(fractions[k], base)
     firsts[k] = leading(fractions[k], base)
     seconds[k] = leading(fractions[k] *% base, base <<% 8)
   }
@@ -104,21 +98,8 @@ inline fn spell_pairs(fractions: [u16; 64], base: u16, edit text: [u8]) {
     digits[k] = if k % 2 == 0 { u8.wrap(firsts[k / 2]) } else { u8(seconds[k / 2] >> 8) }
   }
 
-  prove every k in 0..128 {
-    digits[k] == digit_in(fractions[k / 2], base, k % 2) and digits[k] < 36
-  }
-
   prove every digit in 0..36 { symbols[digit] == symbol(digit) }
   for k in 0..128 { text[k] = symbols[Int(digits[k] & 63)] }
-}
-
-proof fn pair_of_digits(fraction: u16, base: u16) {
-  require 2 <= base <= 36
-  claim leading(fraction, base) == digit_in(fraction, base, 0) and leading(fraction, base) < 36
-  claim leading(fraction *% base, base <<% 8) / 256 == digit_in(fraction, base, 1)
-  claim digit_in(fraction, base, 1) < 36
-
-  prove base <<% 8 == base * 256
 }
 
 proof fn skipping_a_pair(half: u16, pair: u16, base: u16, at: Int) {
@@ -127,5 +108,4 @@ proof fn skipping_a_pair(half: u16, pair: u16, base: u16, at: Int) {
   claim digit_in(pair, base, at % 2) == digit_in(half, base, at)
 
   modular.reduce_factor(half * (base * base), base, 1 << 16)
-  cases at
 }

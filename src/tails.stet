@@ -58,13 +58,7 @@ pub fn Estimator.new(scale: u32, denominator: Positive, block_words: Size) -> Es
   claim result.scale == scale and result.denominator == denominator
 
   var powers: List<u64> = [1 % denominator]
-  for word in 0..block_words {
-    invariant powers.size == word + 1
-    invariant every j, power in powers { power == Int(scale).power(j) % denominator }
-
-    proof modular.reduce_factor(Int(scale).power(word), scale, denominator)
-    powers.push(mul_mod(powers[word], scale, denominator))
-  }
+  for word in 0..block_words { powers.push(mul_mod(powers[word], scale, denominator)) }
 
   Estimator {
     scale,
@@ -83,7 +77,6 @@ pub fn Estimator.estimate(self, remainder: u64, edit tails: [u32]) {
 
   (low, high) = (u32.wrap(remainder), u32(remainder >> 32))
   highest = multiply(low, @for_low_half, high, @for_high_half, edit tails)
-  prove tails.size == @powers.size and remainder == high * (1 << 32) + low
   prove every j, tail in tails {
     is_estimate_or_wrapped(tail, remainder * @powers[j] % @denominator, @denominator)
   } by {
@@ -92,8 +85,6 @@ pub fn Estimator.estimate(self, remainder: u64, edit tails: [u32]) {
 
   prove every j, power in @powers {
     power * remainder % @denominator == remainder * Int(@scale).power(j) % @denominator
-  } by {
-    modular.reduce_factor(Int(@scale).power(j), remainder, @denominator)
   }
 
   if highest < doubtful { return }
@@ -123,14 +114,8 @@ simd fn multiply(low: u32, for_low: Ratios, high: u32, for_high: Ratios, edit ta
   simd512.enable()
   var highest: u32 = 0
   for word in 0..tails.size {
-    invariant every j in 0..word {
-      tails[j] == top_of_sum(low, for_low.whole[j], high, for_high.whole[j]) and tails[j] <= highest
-    }
-
     fine = u64(low) * u32.wrap(for_low.whole[word]) +% u64(high) * u32.wrap(for_high.whole[word])
     tail = low *% for_low.top[word] +% high *% for_high.top[word] +% u32(fine >> 32)
-    proof sum_by_halves(low, for_low.whole[word], high, for_high.whole[word])
-    prove tail == top_of_sum(low, for_low.whole[word], high, for_high.whole[word])
     tails[word] = tail
     highest = max(highest, tail)
   }
@@ -176,7 +161,6 @@ pub inline fn Splitter.split(self, tails: [u32]) -> [u16; 64] {
 
     word = center(tails[k], tails[k + 1], @word_shift)
     second = word *% @half_scale
-    prove word == centered(tails[k], tails[k + 1], width(@half_scale * @half_scale))
     prove second == word * @half_scale % (1 << 32) and @half_shift == width(@half_scale)
     words[k] = top_halves(center(word, second, @half_shift), second)
   }

@@ -198,7 +198,4 @@ pub proof fn cycle_is_followed(parts: Written, start: [u8], cycle: [u8], rest: [
   require not start.has('('), parts.has_start(start.trim_start_chars(spaces), ".")
   require cycle.size > 0, rest.trim_end_chars(spaces) == ")"
   claim parts.has_cycle(start + "(" + cycle + rest, cycle)
-
-  prove (start + "(" + cycle + rest).cut('(') == (start, some(cycle + rest))
-  prove (cycle + rest).trim_end_chars(spaces) == cycle + ")"
 }

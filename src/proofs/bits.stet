@@ -37,12 +37,7 @@ proof fn left_is_a_multiple(numerator: Int, denominator: Positive, words: Int) {
   claim left_after(numerator, denominator, words)
     == numerator * left_after(1, denominator, words) % denominator
 
-  if words > 0 {
-    left_is_a_multiple(numerator, denominator, words - 1)
-    earlier = left_after(1, denominator, words - 1)
-    modular.reduce_factor(numerator * earlier, 1 << 64, denominator)
-    modular.reduce_factor(earlier * (1 << 64), numerator, denominator)
-  }
+  if words > 0 { left_is_a_multiple(numerator, denominator, words - 1) }
 }
 
 proof fn carry_moves_up(numerator: Int, denominator: Positive, at: Int) {
@@ -56,7 +51,6 @@ proof fn carry_moves_up(numerator: Int, denominator: Positive, at: Int) {
   digits_split(numerator, denominator, max(unit, 1), 1 << 64)
   scaled = numerator * unit * (1 << 64)
   next = numerator * left_after(1, denominator, at + 1)
-  prove scaled == word_at(1, denominator, at) * numerator * denominator + next
   division_is_unique(
     scaled,
     denominator,
@@ -88,7 +82,6 @@ proof fn power_of_two(base: Int, width: Int, exponent: Int) {
   require width >= 0, exponent >= 0, base == 1 << width
   claim base.power(exponent) == 1 << (width * exponent)
 
-  shift_is_power(width)
   shift_is_power(width * exponent)
   power_of_power(2, width, exponent)
 }
@@ -104,6 +97,4 @@ proof fn nibble_of_byte(word: u64, at: Int) {
 
   spec byte = u8.wrap(word >> (8 * (7 - at / 2)))
   claim (if at % 2 == 0 { byte / 16 } else { byte % 16 }) == (word >> (4 * (15 - at))) % 16
-
-  cases at
 }

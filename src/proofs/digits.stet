@@ -11,11 +11,6 @@ proof fn jump_lands(division: Division, jump: FixedFactor, place: Int, places: I
     == division.remainder_after(place + places)
 
   moves_by_power(division, place, places)
-  modular.reduce_factor(
-    Int(division.base).power(places),
-    division.remainder_after(place),
-    jump.modulus,
-  )
 }
 
 // Whether a method was set up for this base, denominator and size of block.
@@ -69,8 +64,6 @@ proof fn bits_are_spelled(text: [u8], words: [u64], division: Division, width: I
   prove every i in 0..count { text[i] == notation.symbol(division.digit_at(i + 1)) } by {
     bits.words_give_digits(words, division, width, i)
   }
-
-  symbols_make_text(text, division, count)
 }
 
 spec fn are_estimated(estimates: [u32], division: Division, scale: Int) -> Bool {
@@ -129,8 +122,6 @@ proof fn symbols_are_spelled(
   prove every i in 0..count { text[i] == notation.symbol(division.digit_at(i + 1)) } by {
     digit_is_estimated(estimates, division, scale, half_digits, i)
   }
-
-  symbols_make_text(text, division, count)
 }
 
 proof fn numerals_are_spelled(estimates: [u32], division: Division, scale: Int, count: Int) {

@@ -42,7 +42,6 @@ pub proof fn moves_by_power(division: Division, place: Int, more: Int) {
     == division.remainder_after(place) * Int(division.base).power(more) % division.denominator
 
   later = Division { ..division, remainder: u64(division.remainder_after(place)) }
-  carries_on(division, later, place, more)
   remainder_by_power(later, more)
 }
 

@@ -43,11 +43,6 @@ proof fn centering_stays_inside(next_tail: Int, scale: Int, step: Int, all_steps
   spec steps = ((1 << 32) - 1 - next_tail) / step
   claim steps >= 0 and next_tail + steps * scale >= (all_steps - 1) * scale
   claim steps == 0 or next_tail + steps * scale < (1 << 32) - (step - scale)
-
-  prove steps < all_steps
-  prove next_tail >= (all_steps - 1 - steps) * step
-  prove (all_steps - 1 - steps) * step >= (all_steps - 1 - steps) * scale
-  prove steps == 0 or steps * (step - scale) >= step - scale
 }
 
 // A square is never one less than a multiple of 4, which leaves room for the next tail's error.
@@ -58,17 +53,7 @@ proof fn word_has_room(scale: Int) {
   claim scale * scale + 2 <= step and step * ((1 << 32) / step) == 1 << 32
   claim ((1 << 32) / step - 4) * scale >= 1 << 16
 
-  prove scale * scale % 4 <= 1 by { cases scale % 2 }
-  cases width(scale * scale)
-}
-
-proof fn half_has_room(scale: Int) {
-  require 2 <= scale <= max_half_scale
-
-  spec step = 1 << width(scale)
-  claim scale < step and step * ((1 << 32) / step) == 1 << 32 and (1 << 32) / step > 1 << 16
-
-  cases width(scale)
+  prove scale * scale % 4 <= 1
 }
 
 // The centered tail starts with the word's digits, and goes on to nearly 2^16 of a half's units.
@@ -95,7 +80,6 @@ proof fn word_is_centered(
   word_has_room(half_scale)
   centering_stays_inside(next_tail, scale, step, all_steps)
   tails_agree(tail, next_tail, remainder, denominator, scale)
-  prove (all_steps - 4) * scale >= (1 << 16) * half_scale
   prove (1 << 16) * half_scale <= (tail + steps) * scale - digits * (1 << 32) < 1 << 32
   prove digits < scale
   prove tail + steps < 1 << 32
@@ -109,12 +93,6 @@ proof fn tails_agree(tail: Int, next_tail: Int, remainder: Int, denominator: Int
   spec digits = remainder * scale / denominator
   spec beyond = tail * scale - digits * (1 << 32)
   claim next_tail - 3 * scale < beyond < min(next_tail + 3, 1 << 32)
-
-  next = remainder * scale % denominator
-  prove tail * denominator * scale
-    <= remainder * (1 << 32) * scale
-    < (tail + 3) * denominator * scale
-  prove beyond * denominator <= next * (1 << 32) < (beyond + 3 * scale) * denominator
 }
 
 proof fn halves_are_exact(tail: u32, next_tail: u32, remainder: Int, denominator: Int, scale: Int) {
@@ -136,8 +114,8 @@ proof fn halves_are_exact(tail: u32, next_tail: u32, remainder: Int, denominator
   prove word * (scale * scale) / (1 << 32) == digits
   digits_split(word, 1 << 32, scale, scale)
   digits_split(remainder, denominator, scale, scale)
-  prove word * scale / (1 << 32) == remainder * scale / denominator
-  prove second * scale / (1 << 32) == remainder * scale % denominator * scale / denominator
+
+  // The second half has room to lose its low 16 bits.
   prove second * scale % (1 << 32) >= (1 << 16) * scale
   cutting_keeps_digits(second, scale)
   half_is_centered(word, scale)
@@ -146,9 +124,6 @@ proof fn halves_are_exact(tail: u32, next_tail: u32, remainder: Int, denominator
 proof fn cutting_keeps_digits(fraction: Int, scale: Int) {
   require fraction >= 0, scale >= 1, fraction * scale % (1 << 32) >= ((1 << 16) - 1) * scale
   claim fraction / (1 << 16) * scale / (1 << 16) == fraction * scale / (1 << 32)
-
-  prove 0 <= fraction % (1 << 16) * scale <= ((1 << 16) - 1) * scale
-  prove fraction * scale == fraction / (1 << 16) * scale * (1 << 16) + fraction % (1 << 16) * scale
 }
 
 proof fn half_is_centered(word: Int, scale: Int) {
@@ -160,16 +135,12 @@ proof fn half_is_centered(word: Int, scale: Int) {
 
   step = 1 << width(scale)
   steps = ((1 << 32) - 1 - second) / step
-  half_has_room(scale)
-  centering_stays_inside(second, scale, step, (1 << 32) / step)
-  prove (1 << 16) * scale <= second + steps * scale < 1 << 32
   division_is_unique(
     (word + steps) * scale,
     1 << 32,
     word * scale / (1 << 32),
     second + steps * scale,
   )
-  prove word + steps < 1 << 32
   cutting_keeps_digits(word + steps, scale)
 }
 
@@ -193,7 +164,6 @@ proof fn half_is_exact(tails: [u32], division: Division, half_digits: Int, at: I
   power_of_sum(division.base, half_digits, half_digits)
   moves_by_power(division, place, half_digits)
   moves_by_power(division, place, 2 * half_digits)
-  prove 2 * half_digits * (word + 1) == place + 2 * half_digits
   halves_are_exact(
     tails[word],
     tails[word + 1],
@@ -201,7 +171,6 @@ proof fn half_is_exact(tails: [u32], division: Division, half_digits: Int, at: I
     division.denominator,
     scale,
   )
-  prove half_digits * at == if at % 2 == 0 { place } else { place + half_digits }
 }
 
 proof fn digit_is_exact(half: Int, division: Division, place: Int, half_digits: Int, at: Int) {
@@ -221,8 +190,6 @@ proof fn digit_is_exact(half: Int, division: Division, place: Int, half_digits: 
     base.power(at + 1),
     base.power(half_digits - at - 1),
   )
-  prove half * (base.power(at) * base) / (1 << 16)
-    == remainder * (base.power(at) * base) / division.denominator
   digits_split(half, 1 << 16, base.power(at), base)
   digits_split(remainder, division.denominator, base.power(at), base)
   moves_by_power(division, place, at)

@@ -24,10 +24,11 @@ proof fn fraction_has_word(word: Int, scale: Int, high: u64, low: u64) {
 
   dropped = word * low % (1 << 64)
   error = (1 << 128) % scale
+
+  // Before the 2 is added, it's short by what the two roundings lost.
   prove ((fraction - 2) * scale - word * (1 << 64)) * (1 << 64) == -(word * error) - dropped * scale
   prove 0 <= word * error < scale * (1 << 64)
   prove 0 <= dropped * scale < scale * (1 << 64)
-  prove 0 <= fraction * scale - word * (1 << 64) <= 2 * scale
 }
 
 proof fn figures_of(number: u64) {

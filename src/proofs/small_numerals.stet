@@ -30,11 +30,6 @@ proof fn digit_of_half(half: u16, base: u16, at: Int) {
   claim 0 <= digit_in(half, base, at) < 100
 }
 
-proof fn bit_of_byte(word: u32, at: Int) {
-  require 0 <= at < 32
-  claim is_wide(u8.wrap(word >> (8 * (at / 8))), at % 8) == ((u64(word) >> at) & 1 == 1)
-}
-
 // Where a digit's text starts in its group.
 fn start_of(mask: u8, digit: u8) -> Int {
   2 * Int(digit) + (u32(mask) & ((u32(1) << min(digit, 8)) - 1)).count_ones()

@@ -8,14 +8,6 @@ spec fn top_of_sum(low: Int, for_low: Int, high: Int, for_high: Int) -> Int {
   (low * for_low + high * for_high) / (1 << 32) % (1 << 32)
 }
 
-proof fn sum_by_halves(low: u32, for_low: u64, high: u32, for_high: u64) {
-  spec fine = low * (for_low % (1 << 32)) + high * (for_high % (1 << 32))
-  spec coarse = low * (for_low / (1 << 32)) + high * (for_high / (1 << 32))
-  claim top_of_sum(low, for_low, high, for_high) == (coarse + fine / (1 << 32)) % (1 << 32)
-
-  prove low * for_low + high * for_high == coarse * (1 << 32) + fine
-}
-
 spec fn is_estimate_or_wrapped(tail: Int, remainder: Int, denominator: Int) -> Bool {
   opaque
   if tail >= doubtful and remainder <= denominator / 2 {
@@ -39,12 +31,12 @@ proof fn product_is_close(start: u64, low: u32, high: u32, power: Int, denominat
   sum = low * ratio(power, denominator) + high * ratio(shifted, denominator)
   lost = low * (power * (1 << 64) % denominator) + high * (shifted * (1 << 64) % denominator)
   prove exact % denominator == remainder
+
+  // The sum is the exact one, less what the ratios lost in rounding.
   prove sum * denominator + lost == exact * (1 << 64)
   prove 0 <= lost < (1 << 33) * denominator
   unwrapped = sum / (1 << 32) - exact / denominator * (1 << 32)
-  prove (unwrapped * (1 << 32) + sum % (1 << 32)) * denominator + lost == remainder * (1 << 64)
   prove 0 <= sum % (1 << 32) * denominator <= ((1 << 32) - 1) * denominator
-  prove is_estimate(unwrapped, remainder, denominator)
   wrapping_shows(unwrapped, tail, remainder, denominator)
 }
 
@@ -52,6 +44,4 @@ proof fn wrapping_shows(unwrapped: Int, tail: Int, remainder: Int, denominator: 
   require 0 <= remainder < denominator, is_estimate(unwrapped, remainder, denominator)
   require 0 <= tail < 1 << 32, (tail - unwrapped) % (1 << 32) == 0
   claim is_estimate_or_wrapped(tail, remainder, denominator)
-
-  prove -3 < unwrapped < 1 << 32
 }
