@@ -147,6 +147,12 @@ pub spec fn is_answer(text: [u8], parts: Written, base: Base) -> Bool {
   }
 }
 
+// An expansion of up to 1,000 bytes never rests on the check by remainders.
+pub proof fn short_ones_are_exact(text: [u8], expansion: [u8], parts: Written, base: Base) {
+  require expansion.size <= 1000, parts.is_read_from(expansion, base), is_answer(text, parts, base)
+  claim is_exact(text, parts, base)
+}
+
 fn answer(parts: Written, base: Base) -> Text {
   claim if succeeds { is_answer(result, parts, base) }
 
