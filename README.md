@@ -46,7 +46,7 @@ expansion starts with a minus sign and a letter, put `--` before it.
     -23/2
 
 It exits with 2 for input that it refuses, 1 if it can't read or write, and 141 if its reader
-stops early.
+stops early. If one of its own checks were to fail, it would exit with 101.
 
 ## Speed
 `python3 bench/load.py out/repetend` times these jobs. The figures are the medians of five runs on a
@@ -70,27 +70,58 @@ without holding it, so long as it's the cycle of a 64-bit denominator. It holds 
 million random digits take about 1.5 s and 130 MB.
 
 ## What's proved
-These hold for every denominator and base, whenever the calculation returns an answer.
-- The digits repeat with the lead-in and the cycle that are found, and neither could be shorter.
-- An expansion is called terminating exactly when its reduced denominator divides some power of the
-  base, and then every digit after the lead-in is 0.
-- A jump of any distance lands where ordinary long division would. Printing the digits that follow
-  is only tested.
-- A step by a power of the base gives the same digits, as one number, and the same remainder as
-  that many steps of long division. Only bases above 100 get their printed digits from such steps,
-  and the loop that takes the steps and spells them is only tested.
-- The factors that are found are primes, and they multiply to the denominator.
+These are about the text that's printed, for every input and base, whenever a command succeeds. They
+start from the options as they've been read from the command line, and they take as given what
+Stet's libraries claim.
 
-The first two and the last rest on checks that are made on every call: that each proposed factor
-divides the number and is prime, by trial division up to 2^20 and by Lucas's test above that, and
-that the remainders do come back. The program would stop if one failed. That they always pass, and
-that the search for factors ends, is only tested.
+**The fraction.** `period`, `digits` and `expand` work on the number that was typed, in lowest
+terms. A fraction is refused only if it's malformed, or its denominator is 0 or has more than 64
+bits once it's reduced.
+
+**`digits`** prints exactly the digits that ordinary long division gives from that position on. That
+covers the jump, the estimates in vector lanes, the spelling, and the joining of blocks and pieces,
+whenever the cores start or stop sharing the work. The pieces that it holds come to under 12 MB,
+however many digits it prints.
+
+**`period`**
+- The digits repeat with the lead-in and the cycle that it reports, and neither could be shorter.
+- It says "terminating" exactly when the reduced denominator divides some power of the base, and
+  then every digit after the lead-in is 0.
+- The factors are primes, and they multiply to the denominator. Wording them as powers, as in
+  `2^2 * 7`, is only tested.
+
+**`expand`** prints the sign, the whole part, long division's digits for that shortest lead-in, and
+then one turn of that shortest cycle unless the expansion terminates. Spelling the whole part is
+only tested.
+
+**`fraction`**
+- An expansion of up to 1,000 bytes turns into exactly the fraction that it stands for, in lowest
+  terms. A longer one's fraction is checked, as the next section says.
+- It answers for the whole of its input, however that's cut into pieces. It takes a long cycle for a
+  64-bit denominator's only if every digit matches and the remainder has come back, so a wrong guess
+  can't change the answer.
+- Long division's digits, with any cycle that they have, stand for the fraction that gave them.
+
+## What's checked on every call
+The program stops if one of these fails, and prints no answer. That they always pass is only tested.
+- **Factors and cycles.** Each proposed factor divides the number and is prime, by trial division up
+  to 2^20 and by Lucas's test above that, and the remainders do come back. The proofs of `period`
+  and `expand` rest on this.
+- **A long expansion's value.** With more than 1,000 bytes of digits to hold, `fraction` uses huge
+  integers of its own, whose products are in floating point. Their arithmetic isn't proved. What's
+  proved is that an answer is printed only if it agrees with the expansion modulo a 64-bit number,
+  and has no common factor up to 13. A fault would get past that by chance less than once in 10^14.
+- **Its lowest terms.** Each pass of the huge gcd is done again modulo a 40-bit prime, so a fault in
+  one is very unlikely to lose a common factor. That check is itself only tested.
+- **The limbs' range.** It's proved that no huge integer has a limb beyond 5,100, since each carry
+  checks for one. The bound on a product's rounding assumes that range.
 
 ## What's only tested
-- Working out the printed digits in bases up to 100, which is done many words at a time.
-- Spelling digits in any base, and joining the pieces that the cores make.
-- All of `fraction`, with its own multiplication, division and gcd of huge integers.
-- Reading and reducing a fraction, reading a position, and wording the answers.
+- That a long expansion's fraction is exact and in lowest terms, beyond those checks. The bound on
+  rounding is tried on a sum of two products, at the longest transform and with the largest limbs.
+- That `fraction` accepts every valid expansion, and doesn't hold a 64-bit denominator's long cycle.
+- That every command ends, and how soon. That includes the search for factors.
+- Reading the command line, the error messages and the exit codes.
 
-The tests compare them with plain long division and the library's integers, and the built program
+The tests compare these with plain long division and the library's integers, and the built program
 with Python's integers.
