@@ -75,12 +75,12 @@ start from the options as they've been read from the command line, and they take
 Stet's libraries claim.
 
 **The fraction.** `period`, `digits` and `expand` work on the number that was typed, in lowest
-terms. A fraction is refused only if it's malformed, or its denominator is 0 or has more than 64
-bits once it's reduced.
+terms. Reading it fails only if it's malformed, or its denominator is 0 or has more than 64 bits
+once it's reduced.
 
 **`digits`** prints exactly the digits that ordinary long division gives from that position on. That
 covers the jump, the estimates in vector lanes, the spelling, and the joining of blocks and pieces,
-whenever the cores start or stop sharing the work. The pieces that it holds come to under 12 MB,
+whenever the cores start or stop sharing the work. It holds under 12 MB of text at a time,
 however many digits it prints.
 
 **`period`**
