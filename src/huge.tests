@@ -1,4 +1,5 @@
 import big { Integer }
+import tasks
 import ./plain
 
 test "digits are read and written back" (bytes: List<u8>) {
@@ -59,4 +60,13 @@ test "a limb that one carry leaves out of range is noticed, in any lane" {
   at = each(0..39)
   limbs[at] = F32(each(51_010_000, -51_010_000))
   expect not carry(edit limbs)
+}
+
+// A part that's all zeros takes no transform, which keeps this quick.
+test "a product that's many transforms long isn't held many times over" {
+  place = 16 * fourier.max_length
+  number = Huge.one().add(Huge.from_digits("2345"), place)
+  square = tasks.isolated(limits: tasks.Limits { memory: 100 << 20 }, () => number.mul(number))
+  zeros = "0".repeat(limb_digits * place - 4)
+  expect square.digits() == "5499025{zeros}4690{zeros}0001"
 }
