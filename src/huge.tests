@@ -1,4 +1,5 @@
 import big { Integer }
+import random
 import tasks
 import ./plain
 
@@ -69,4 +70,35 @@ test "a product that's many transforms long isn't held many times over" {
   square = tasks.isolated(limits: tasks.Limits { memory: 100 << 20 }, () => number.mul(number))
   zeros = "0".repeat(limb_digits * place - 4)
   expect square.digits() == "5499025{zeros}4690{zeros}0001"
+}
+
+type Operation = sum | difference | product | spelling
+
+fn size_of(operation: Operation, a: Huge, b: Huge) -> Size {
+  match operation {
+    :sum => a.add(b).size()
+    :difference => a.sub(b).size()
+    :product => a.mul(b).size()
+    :spelling => a.digits().size
+  }
+}
+
+// The limbs' signs and places are drawn, but few of them aren't 0.
+fn long_sparse(edit rng: random.Rng) -> Huge {
+  size = fourier.max_length * (12 + rng.below(8))
+  var number = Huge.zero()
+  for place in [rng.below(size), size] {
+    number = number.add(Huge.from_float(F64(rng.below(1 << 30) - (1 << 29))), place)
+  }
+
+  number
+}
+
+test "arithmetic takes memory in proportion to its numbers, however long they are" {
+  var rng = random.new(u64(each(0..12)))
+  (a, b) = (long_sparse(edit rng), long_sparse(edit rng))
+  limits = tasks.Limits { memory: 20 * (a.size() + b.size()) }
+  for operation in Operation.all {
+    expect tasks.isolated(limits: limits, () => size_of(operation, a, b)) succeeds
+  }
 }
