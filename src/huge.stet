@@ -17,6 +17,9 @@ pub const limb_digits = 4
 
 const max_limb: F32 = 5100.0
 
+// A longer factor doesn't fit in a transform, and is taken a part at a time.
+const max_factor_size = fourier.max_length / 2
+
 // Takes limbs of up to a million either way.
 pub fn Huge.from_uncarried(take limbs: List<F32>) -> Huge {
   if not carry(edit limbs) { panic("one carry brings every limb into range") }
@@ -187,9 +190,13 @@ pub fn Huge.mul(self, other: Huge) -> Huge {
   }
 
   if @size() > other.size() or other.is_round() { return other.mul(self) }
-  if @size() > fourier.max_length / 2 {
-    place = fourier.max_length / 2
-    return @low(place).mul(other).add(@high(place).mul(other), place)
+  if @size() > max_factor_size {
+    var total = Huge.zero()
+    for at in 0..@size() by max_factor_size {
+      total = total.add(@high(at).low(max_factor_size).mul(other), at)
+    }
+
+    return total
   }
 
   length = transform_length(@size(), other.size())
@@ -213,7 +220,7 @@ fn Huge.is_round(self) -> Bool {
 
 // The length at which to multiply a number, a part at a time, by a factor of this size.
 pub fn transform_length(factor_size: Size, size: Size) -> Size {
-  require factor_size <= fourier.max_length / 2
+  require factor_size <= max_factor_size
 
   // A part is at least as long as the factor, and long enough to be worth the calls.
   needed = factor_size + min(size, max(factor_size, 128))
