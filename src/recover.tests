@@ -1,6 +1,7 @@
 import big { Nat }
 import random
 import system { FakeStdout, Stdout }
+import tasks
 import ./expand
 import ./plain
 
@@ -226,4 +227,26 @@ test "a followed cycle may come after a long whole part and a long lead-in" {
   lead_in = List.filled_by(each(0, 1200), _ => u64(rng.below(Int(base))))
   text = " {plain.spell(whole, base)}.{plain.spell(lead_in, base)}({plain.spell(cycle, base)}) "
   expect fraction_of(text, base) == plain_fraction(whole, lead_in, cycle, base)
+}
+
+// Reads about two million bytes of 1/7's digits, and then the end, in less memory than they'd fill.
+fn read_sevenths(start: Str, end: Str, base: Base) -> Text {
+  piece = sevenths(base).repeat(1000)
+  tasks.isolated(limits: tasks.Limits { memory: 1 << 19 }, () => {
+    var reader = Reader(base)
+    reader.add(start)
+    for _ in 0..2_000_000 / piece.size { reader.add(piece) }
+    reader.add(end)
+    reader.finish()
+  })
+}
+
+// Six digits are a whole number of turns of the cycle, and more digits can follow them.
+fn sevenths(base: Base) -> Text {
+  plain.window(plain.division(1, 7, base), 6) + if base > 36 { ":" } else { "" }
+}
+
+test "a long cycle that's cut short is refused without being held" {
+  expect read_sevenths("0.(", "142857)", 10) == "1/7"
+  expect read_sevenths("0.(", "142", 10) fails :malformed
 }
