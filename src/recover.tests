@@ -238,7 +238,9 @@ fn read_sevenths(start: Str, end: Str, base: Base) -> Text {
     for _ in 0..2_000_000 / piece.size { reader.add(piece) }
     reader.add(end)
     reader.finish()
-  })
+  }) catch tasks.StopReport(report) {
+    panic("it was stopped: {report}")
+  }
 }
 
 // Six digits are a whole number of turns of the cycle, and more digits can follow them.
@@ -249,4 +251,31 @@ fn sevenths(base: Base) -> Text {
 test "a long cycle that's cut short is refused without being held" {
   expect read_sevenths("0.(", "142857)", 10) == "1/7"
   expect read_sevenths("0.(", "142", 10) fails :malformed
+}
+
+// Up to two marks, which may or may not belong in an expansion.
+fn noise(edit rng: random.Rng) -> Text {
+  marks = ["0", "1", "9", "60", "a", "Z", ":", ".", ")", "-", " ", "\n", "é"]
+  var text = ""
+  for _ in 0..rng.below(3) { text.add(marks[rng.below(marks.size)]) }
+  text
+}
+
+// The same text with six digits in place of the long run, which isn't followed, says what's right.
+test "any fault around a long cycle is refused as around a short one, without holding it" {
+  base = u64(each(10, 60, 1000))
+  var rng = random.new(u64(each(0..60)))
+  start = match rng.below(8) {
+    0 => "{noise(edit rng)}.("
+    1 => "0.{noise(edit rng)}("
+    2 => "0("
+    else => "0.("
+  }
+
+  last_digits = sevenths(base).first_bytes(rng.below(7))
+  end = "{last_digits}{noise(edit rng)}{["", ")", ")", ")\n", ")(1)"][rng.below(5)]}"
+  _ = fraction_of("{start}{sevenths(base)}{end}", base) catch Unreadable(reason) {
+    expect read_sevenths(start, end, base) fails reason
+    return
+  }
 }
