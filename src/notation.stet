@@ -114,6 +114,38 @@ pub fn check_characters(text: Str) {
   if text.skip(0, digit_characters) < text.size { fail Unreadable.malformed }
 }
 
+// Refuses text that isn't a run of this base's digits.
+pub fn check_run(text: Str, base: Base) {
+  claim succeeds == is_run(text, base)
+
+  if text.is_empty() { return }
+  proof if base > 36 and is_run(text, base) { numerals_have_digit_characters(text) }
+  check_characters(text)
+  if has_symbols(base) {
+    if text.bytes.any(byte => byte.to_digit(Int(base)) is none) { fail Unreadable.not_a_symbol }
+    return
+  }
+
+  spec parts = text.bytes.parts(':')
+  spec var count = 0
+  for part in text.split(separator) {
+    invariant 0 <= count <= parts.size and _rest.remaining() == parts[count..]
+    invariant every i in 0..count { is_numeral(parts[i], base) }
+
+    _ = read_numeral(part, base)
+    spec count += 1
+  }
+}
+
+fn read_numeral(text: Str, base: Base) -> u64 {
+  claim succeeds == is_numeral(text, base)
+  claim if succeeds { result == value_of_digits(text, 10) }
+
+  digit = text.to_u64() else fail Unreadable.not_below_base
+  if digit >= base { fail Unreadable.not_below_base }
+  digit
+}
+
 // This many symbols fit in a word, in any base.
 pub const word_symbols = 12
 
@@ -172,9 +204,7 @@ fn read_numerals(text: Str, base: Base) -> Nat {
       is_numeral(parts[i], base) and digit == value_of_digits(parts[i], 10)
     }
 
-    digit = part.to_u64() else fail Unreadable.not_below_base
-    if digit >= base { fail Unreadable.not_below_base }
-    digits.push(digit)
+    digits.push(read_numeral(part, base))
   }
 
   prove digits.map(digit => Int(digit)) == numerals_in(text)

@@ -91,6 +91,8 @@ pub fn Reader.finish(take self) -> Text {
       return answer(parts, base)
     }
 
+    // What matched may be far too long to hold, so any fault in the rest is found first.
+    written.read(as_text(concat([text, following.stand_in(), rest]))).check_digits(base)
     following.add_matched(edit text)
   }
 

@@ -279,3 +279,17 @@ test "any fault around a long cycle is refused as around a short one, without ho
     return
   }
 }
+
+test "a followed cycle is accepted or refused as the proved code would, wherever its match ends" {
+  base = u64(each(10, 60, 1000))
+  var rng = random.new(u64(each(0..40)))
+  start = sevenths(base).repeat(1 + telling_bytes / sevenths(base).size)
+  text = "0.({start}{sevenths(base).first_bytes(rng.below(9))}{noise(edit rng)})"
+  piece_size = [1, text.size][rng.below(2)]
+  expected = written.read(text).fraction(base) catch Unreadable(reason) {
+    expect read_in_pieces(text, piece_size, base) fails reason
+    return
+  }
+
+  expect read_in_pieces(text, piece_size, base) == "{expected}"
+}

@@ -153,6 +153,15 @@ pub fn Written.size(self) -> Int {
   @whole.size + @lead_in.size + if @cycle is :digits(cycle) { cycle.size } else { 0 }
 }
 
+// Refuses what `fraction` would, without any of its arithmetic.
+pub fn Written.check_digits(self, base: Base) {
+  claim succeeds == @has_only_digits(base)
+
+  notation.check_run(@whole, base)
+  notation.check_run(@lead_in, base)
+  if @cycle is :digits(cycle) { notation.check_run(cycle, base) }
+}
+
 // Works it out with the library's integers. The time grows as the square of the size.
 pub fn Written.fraction(self, base: Base) -> Fraction {
   claim if succeeds { @has_only_digits(base) and @stands_for(result, base) }
