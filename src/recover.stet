@@ -155,6 +155,11 @@ pub proof fn short_ones_are_exact(text: [u8], expansion: [u8], parts: Written, b
   claim is_exact(text, parts, base)
 }
 
+// A command that fails leaves its reader nothing, and that's never taken for 0.
+pub proof fn nothing_has_no_answer(text: [u8], base: Base) {
+  claim not is_fraction_of(text, [], base)
+}
+
 fn answer(parts: Written, base: Base) -> Text {
   claim if succeeds { is_answer(result, parts, base) }
 

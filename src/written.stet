@@ -22,7 +22,8 @@ pub type Cycle =
 // Whether these are the parts of this text.
 pub spec fn Written.is_read_from(self, text: [u8], base: Base) -> Bool {
   match @cycle {
-    :absent => @has_start(text.trim(), ".") or (@lead_in.size == 0 and @has_start(text.trim(), ""))
+    :absent => @whole.size + @lead_in.size > 0
+      and (@has_start(text.trim(), ".") or (@lead_in.size == 0 and @has_start(text.trim(), "")))
     :digits(cycle) => @has_cycle(text, cycle)
     :known(division) => division.base == base
       and gcd(division.remainder, division.denominator) == 1
