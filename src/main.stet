@@ -138,6 +138,11 @@ fn run(command: Command, base: Base) {
 }
 
 fn main() -> u8 {
+  // It only exits with 0 if the command ran to its end, with the options that were read.
+  claim after cli.read<Options>(_) returned read {
+    result != 0 or run(read.command, read.base) returned _
+  }
+
   options = cli.read<Options>("repetend") catch e { return cli.report(e) }
   run(options.command, options.base) catch e {
     return match e {
