@@ -126,15 +126,7 @@ pub fn check_run(text: Str, base: Base) {
     return
   }
 
-  spec parts = text.bytes.parts(':')
-  spec var count = 0
-  for part in text.split(separator) {
-    invariant 0 <= count <= parts.size and _rest.remaining() == parts[count..]
-    invariant every i in 0..count { is_numeral(parts[i], base) }
-
-    _ = read_numeral(part, base)
-    spec count += 1
-  }
+  for part in text.split(separator) { _ = read_numeral(part, base) }
 }
 
 fn read_numeral(text: Str, base: Base) -> u64 {
