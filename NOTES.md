@@ -5,6 +5,12 @@
   digit fits in a word as the denominator does. Larger, negative and fractional bases are refused.
 - **Is the 64-bit limit on the denominator before or after reducing?** After. A fraction is taken
   whenever its denominator fits in lowest terms.
+- **How long an expansion must `fraction` be quick for?** Any length, if the long part is the cycle
+  of a 64-bit denominator. Any other is taken too, but past ten million digits the wait grows nearly
+  as the square, so a billion-digit cycle with one wrong digit would take hours. It could be refused
+  instead, or be made quicker by longer transforms.
+- **Is `fraction -h` a number?** From base 18 up it could be -17, but it prints the help and exits
+  with 0. `fraction -- -h` gives the number. The alternative is to have only `--help`.
 
 ## Rules that must always hold
 1. The digits do repeat as reported, and no shorter lead-in or shorter cycle would do.
@@ -15,6 +21,7 @@
 5. A written expansion turns into exactly the fraction that it stands for, in lowest terms.
 6. A distant position or a long cycle doesn't keep me waiting, and printing a long run of digits
    doesn't fill my memory.
+7. Reading an expansion takes memory in proportion to its length at most.
 
 ## Other rules
 - The digits of a negative fraction are those of its magnitude, as they'd be written after the sign.

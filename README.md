@@ -66,12 +66,16 @@ shared four-core Xeon with AVX-512. The windows start at position 10^18, and the
 | `period`, 3,000 runs on 64-bit denominators | 3.3 s | 1.7 MB |
 
 Most of a `period` run goes on starting the process. `fraction` checks a long cycle as it arrives,
-without holding it, so long as it's the cycle of a 64-bit denominator. It holds any other, and ten
-million random digits take about 1.5 s and 130 MB.
+without holding it, so long as it's the cycle of a 64-bit denominator and no digit is padded
+with zeros. Nor does it hold such a cycle in order to refuse it, as when the input is cut short.
+
+It holds any other expansion, and ten million random digits take about 1.5 s and 130 MB. Beyond
+that, the memory grows in proportion, but the time grows nearly as the square, so a hundred million
+take over a minute. `python3 slow/memory.py out/repetend` checks the memory.
 
 ## What's proved
-These are about the text that's printed, for every input and base, whenever a command succeeds. They
-start from the options as they've been read from the command line, and they take as given what
+These are about the text that's printed, for every input and base, whenever a command exits with 0.
+They start from the options as they've been read from the command line, and they take as given what
 Stet's libraries claim.
 
 **The fraction.** `period`, `digits` and `expand` work on the number that was typed, in lowest
@@ -96,7 +100,7 @@ only tested.
 
 **`fraction`**
 - An expansion of up to 1,000 bytes turns into exactly the fraction that it stands for, in lowest
-  terms. A longer one's fraction is checked, as the next section says.
+  terms. A longer one's fraction is checked, as the next section says. Empty input gets no answer.
 - It answers for the whole of its input, however that's cut into pieces. It takes a long cycle for a
   64-bit denominator's only if every digit matches and the remainder has come back, so a wrong guess
   can't change the answer.
@@ -110,7 +114,8 @@ The program stops if one of these fails, and prints no answer. That they always 
 - **A long expansion's value.** With more than 1,000 bytes of digits to hold, `fraction` uses huge
   integers of its own, whose products are in floating point. Their arithmetic isn't proved. What's
   proved is that an answer is printed only if it agrees with the expansion modulo a 64-bit number,
-  and has no common factor up to 13. A fault would get past that by chance less than once in 10^14.
+  and has no common factor up to 13. A fault would get past that by chance less than once in 10^14,
+  unless the base is within 1 of a multiple of 614,277,191,930,999. There the check is much weaker.
 - **Its lowest terms.** Each pass of the huge gcd is done again modulo a 40-bit prime, so a fault in
   one is very unlikely to lose a common factor. That check is itself only tested.
 - **The limbs' range.** It's proved that no huge integer has a limb beyond 5,100, since each carry
@@ -119,9 +124,9 @@ The program stops if one of these fails, and prints no answer. That they always 
 ## What's only tested
 - That a long expansion's fraction is exact and in lowest terms, beyond those checks. The bound on
   rounding is tried on a sum of two products, at the longest transform and with the largest limbs.
-- That `fraction` accepts every valid expansion, and doesn't hold a 64-bit denominator's long cycle.
+- That `fraction` accepts every valid expansion, and how much memory it takes.
 - That every command ends, and how soon. That includes the search for factors.
-- Reading the command line, the error messages and the exit codes.
+- Reading the command line, the error messages, and which exit code a failure gets.
 
 The tests compare these with plain long division and the library's integers, and the built program
 with Python's integers.

@@ -1,4 +1,5 @@
-// The greatest common divisor of huge integers, in little more than linear time.
+// The greatest common divisor of huge integers. The time is little more than linear up to a few
+// million digits, and then tends to their square, since a pass's matrix has to fit in a transform.
 //
 // The steps that take n limbs off a pair depend only on its top 2n limbs. So they're found from
 // those, in two halves, and applied to the rest as one matrix.
