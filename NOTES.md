@@ -1,16 +1,11 @@
 # Notes
 
 ## Open questions about the spec
-- **How large is "any base"?** A base is taken to be a whole number from 2 to 2^64 - 1, so that a
-  digit fits in a word as the denominator does. Larger, negative and fractional bases are refused.
-- **Is the 64-bit limit on the denominator before or after reducing?** After. A fraction is taken
-  whenever its denominator fits in lowest terms.
-- **How long an expansion must `fraction` be quick for?** Any length, if the long part is the cycle
-  of a 64-bit denominator. Any other is taken too, but past ten million digits the wait grows nearly
-  as the square, so a billion-digit cycle with one wrong digit would take hours. It could be refused
-  instead, or be made quicker by longer transforms.
-- **Is `fraction -h` a number?** From base 18 up it could be -17, but it prints the help and exits
-  with 0. `fraction -- -h` gives the number. The alternative is to have only `--help`.
+- **When is it "settled" that no match starts in the cycle?** `find` takes it to be once it has been
+  through one whole turn. So with a `--within` far above the default, and a cycle that long, it can
+  run for hours or more. Group theory could rule out some long runs sooner, but not every run.
+- **Does "seconds at most" cover any COUNT?** It's taken to be the time for searching. Printing comes
+  on top, since the default PLACES can hold trillions of matches.
 
 ## Rules that must always hold
 1. The digits do repeat as reported, and no shorter lead-in or shorter cycle would do.
@@ -22,8 +17,14 @@
 6. A distant position or a long cycle doesn't keep me waiting, and printing a long run of digits
    doesn't fill my memory.
 7. Reading an expansion takes memory in proportion to its length at most.
+8. `find` is exact: `digits` shows my run at each position printed, no match among those tried is
+   passed over, and I'm told "none" only when there truly is none from there on.
+9. A search doesn't fill my memory. It stays under 100 MB, however many positions are tried or
+   matches printed.
 
 ## Other rules
+- A base is a whole number from 2 to 2^64 - 1, and the denominator's 64-bit limit applies after
+  reducing.
 - The digits of a negative fraction are those of its magnitude, as they'd be written after the sign.
 - A terminating expansion goes on with zeros, never with nines. A whole number terminates after no
   digits, and `expand` writes it with no point.
@@ -35,3 +36,13 @@
   Letters may be in either case, the whole part may be left out, and space around the expansion is
   ignored. A cycle has to be in parentheses, so `0.333...` is refused.
 - The denominator that `fraction` prints may have more than 64 bits.
+- `fraction` has to be quick at any length only for a 64-bit denominator's cycle. It takes other long
+  expansions with no size limit, at the speed that README.md gives.
+- `fraction -h` is the help, even in a base where it could be -17.
+- `find` takes one or more digits, spelled as for `fraction`, and leading zero digits count. It
+  refuses a sign, point, parenthesis or space. COUNT and PLACES go from 1 to 2^64 - 1.
+- `find` says "none" in just two cases: the positions to try take in a whole turn of the cycle and no
+  match starts in the cycle, or the expansion repeats and none of 1/D to (D-1)/D starts with the run.
+  A terminating expansion's cycle is one zero. Otherwise it says "not searched", even if there is none.
+- A search with the default PLACES takes seconds at most, in any base. Any search ends as soon as it
+  has COUNT matches, or a case for "none" is settled. It prints matches as it goes.
