@@ -82,6 +82,11 @@ pub spec fn number_in(text: [u8], base: Int) -> Int {
   if base <= 36 { value_of_digits(text, base) } else { number_of(numerals_in(text), base) }
 }
 
+// The digits that a run spells.
+pub spec fn digits_in(text: [u8], base: Int) -> [Int] {
+  if base <= 36 { text.map(byte => digit_of(byte)) } else { numerals_in(text) }
+}
+
 pub fn digit_count(text: Str, base: Base) -> Size {
   claim result == length_of(text, base)
 
@@ -162,7 +167,11 @@ pub fn read_whole(text: Str, base: Base) -> Nat {
   if text.is_empty() { return Nat.zero() }
   proof if base > 36 and is_run(text, base) { numerals_have_digit_characters(text) }
   check_characters(text)
-  if has_symbols(base) { read_symbols(text, base) } else { read_numerals(text, base) }
+  if has_symbols(base) {
+    read_symbols(text, base)
+  } else {
+    value_of(read_numerals(text, base), base)
+  }
 }
 
 fn read_symbols(text: [u8], base: Base) -> Nat {
@@ -183,10 +192,26 @@ fn read_symbols(text: [u8], base: Base) -> Nat {
   total
 }
 
-fn read_numerals(text: Str, base: Base) -> Nat {
+// Reads a run's digits one by one.
+pub fn read_digits(text: Str, base: Base) -> List<u64> {
+  require not text.is_empty()
+  claim succeeds == is_run(text, base)
+  claim if succeeds { result.map(digit => Int(digit)) == digits_in(text, base) }
+
+  if not has_symbols(base) { return read_numerals(text, base) }
+
+  var digits = List<u64>()
+  for byte in text.bytes {
+    digits.push(u64(byte.to_digit(Int(base)) else fail Unreadable.not_a_symbol))
+  }
+
+  digits
+}
+
+fn read_numerals(text: Str, base: Base) -> List<u64> {
   require not text.is_empty(), base > 36
   claim succeeds == is_run(text, base)
-  claim if succeeds { result.value() == number_in(text, base) }
+  claim if succeeds { result.map(digit => Int(digit)) == numerals_in(text) }
 
   spec parts = text.bytes.parts(':')
   var digits = List<u64>()
@@ -199,8 +224,7 @@ fn read_numerals(text: Str, base: Base) -> Nat {
     digits.push(read_numeral(part, base))
   }
 
-  prove digits.map(digit => Int(digit)) == numerals_in(text)
-  value_of(digits, base)
+  digits
 }
 
 // This undoes `digits_of`, and also works in halves.

@@ -27,12 +27,14 @@ pub fn spell(digits: [u64], base: Base) -> Text {
   }
 }
 
-// Returns the text of the next digits, by long division.
-pub fn window(start: Division, count: Int) -> Text {
-  var state = copy start, digits = List<u64>()
-  for _ in 0..count { digits.push(next_digit(edit state)) }
-  spell(digits, start.base)
+// Returns the next digits, by long division.
+pub fn next_digits(start: Division, count: Int) -> List<u64> {
+  var state = copy start, found = List<u64>()
+  for _ in 0..count { found.push(next_digit(edit state)) }
+  found
 }
+
+pub fn window(start: Division, count: Int) -> Text { spell(next_digits(start, count), start.base) }
 
 pub fn value(digits: [u64], base: Base) -> Nat {
   var total = Nat.zero()
