@@ -6,7 +6,9 @@ import system
 import ./digits
 import ./division { Base, Division }
 import ./expand
+import ./find
 import ./fraction { Fraction }
+import ./modular { Positive }
 import ./notation
 import ./recover
 import ./report
@@ -21,6 +23,7 @@ data Options {
 type Command =
   | period(fraction: Text)  // say where the digits start repeating, and how long the cycle is
   | digits(fraction: Text, Window)  // print digits from any position after the point
+  | find(fraction: Text, run: Text, Search)  // print the positions where a run of digits starts
   | expand(fraction: Text)  // write the fraction out in full, as in 0.1(6)
   // turn an expansion back into a fraction (- reads it from input)
   | fraction(expansion: cli.AnyText)
@@ -30,11 +33,22 @@ data Window {
   count: u64 = 50,       // how many digits to print
 }
 
+data Search {
+  from: Position = "1",  // the first position to try
+  count: Positive = 1,   // how many matches to print
+  // how many positions to try (default: 10^10, or 10^13 for a run as long as the denominator)
+  within: Positive?,
+}
+
 // This stays text, because cli would limit the size of a Nat.
 type Position = Text where places_before(it) is not none, "expected a whole number from 1 up"
 
 Options is cli.Cli { base as "-b --base BASE", command as "COMMAND" }
 Window is cli.Cli { from as "-f --from POSITION", count as "-n --count COUNT" }
+
+Search is cli.Cli {
+  from as "-f --from POSITION", count as "-n --count COUNT", within as "--within PLACES"
+}
 
 fn places_before(position: Str) -> Nat? {
   (try Nat.parse_decimal(position, system.no_limit)).checked_sub(Nat.from_u64(1))
@@ -51,6 +65,13 @@ fn print_window(division: Division, window: Window) {
   places = places_before(window.from) else panic("the position was checked as it was read")
   digits.print(division.skip_far(places), window.count)
   io.write_stdout("\n")
+}
+
+fn print_matches(division: Division, text: Str, search: Search) {
+  sought = find.read_run(text, division.base)
+  before = places_before(search.from) else panic("the position was checked as it was read")
+  places = search.within else find.default_places(division, sought.size)
+  find.print(division.skip_far(before), sought, before.add(Nat.from_u64(1)), search.count, places)
 }
 
 // An expansion can be longer than a command line allows.
@@ -126,6 +147,8 @@ fn run(command: Command, base: Base) {
   match command {
     :period(text) => io.write_stdout(report.describe(fraction.parse(text), base))
     :digits(text, window) => print_window(fraction.parse(text).division(base), window)
+    :find(text, sought, search) =>
+      print_matches(fraction.parse(text).division(base), sought, search)
     :expand(text) => {
       expand.print(fraction.parse(text), base)
       io.write_stdout("\n")
@@ -148,6 +171,7 @@ fn main() -> u8 {
     return match e {
       fraction.Invalid(invalid) => io.report(2, "repetend: {invalid.message}")
       notation.Unreadable(unreadable) => io.report(2, "repetend: {unreadable.message}")
+      find.BadRun(bad) => io.report(2, "repetend: {bad.message}")
       io.Error { reason: :closed, .. } => 141  // The reader has had enough, as after `| head`.
       io.Error(failure) => io.report(1, "repetend: {failure}")
     }

@@ -1,5 +1,6 @@
 // These tests run the real main on a simulated machine.
 import server/scenarios { CommandResult, run_command, start_command }
+import ./plain
 
 fn with_tool(scene: fn()) { scenarios.run(main, autostart: false, scene) }
 
@@ -89,5 +90,91 @@ test "fraction reads an expansion from its operand or its input" with scenarios 
       == refuses("write the expansion with its cycle in parentheses, such as 0.1(6)")
     expect run_command("fraction 0.1(6) -b 6")
       == refuses("the expansion has a digit that isn't one of this base's")
+  })
+}
+
+test "find prints matches, and then says whether there could be more" with scenarios {
+  with_tool(() => {
+    expect run_command("find 22/7 7142857142 -n 2") == prints("6\n12")
+    expect run_command("find -5/28 17 --count 3 --within 18446744073709551615")
+      == prints("1\nnone from position 2 on")
+    expect run_command("find 1/8 00 -n 3 --within 5")
+      == prints("4\n5\nnot searched from position 6 on")
+    expect run_command("find 1/7 4:17 --base 60") == prints("none from position 1 on")
+    expect run_command("find 1/7 034:17 --base 60") == prints("2")
+
+    far = "1{"0".repeat(29)}"
+    expect run_command("find 1/11 5D17 -b 16 --from {far}0 -n 2") == prints("{far}4\n{far}9")
+  })
+}
+
+test "find says none only after a whole turn, or for a run that no remainder gives" with scenarios {
+  with_tool(() => {
+    // 5/28 is 0.17(857142), and 3/28 starts with 10.
+    expect run_command("find 5/28 10 --within 7") == prints("not searched from position 8 on")
+    expect run_command("find 5/28 10 --within 8") == prints("none from position 1 on")
+    expect run_command("find 5/28 10 -f 9 --within 5") == prints("not searched from position 14 on")
+    expect run_command("find 5/28 10 -f 9 --within 6") == prints("none from position 9 on")
+    expect run_command("find 5/28 {each("11", "00")} --within 1")
+      == prints("none from position 1 on")
+    expect run_command("find 1/8 9 --within 3") == prints("not searched from position 4 on")
+    expect run_command("find 1/8 9 --within 4") == prints("none from position 1 on")
+    expect run_command("find 3 3") == prints("none from position 1 on")
+  })
+}
+
+test "find refuses a bad run, count or number of places" with scenarios {
+  with_tool(() => {
+    for run in ["''", "-1", "+1", "1.4", "'(1)'", "'1 4'", "' 1'", "18", "1:4", "é"] {
+      expect run_command("find 1/7 {run} -b 8")
+        == refuses("write the run as one or more digits of the base, such as 0142")
+    }
+
+    for run in [
+      "''", "-8", "+8", "8:", ":8", "8::34", "'8: 34'", "60", "a", "18446744073709551616",
+    ] {
+      expect run_command("find 1/7 {run} -b 60")
+        == refuses("above base 36, write the run as numbers below the base, such as 34:17")
+    }
+
+    for option in ["--count", "--within"] {
+      for number in ["0", "-1", "1.5", "x", "18446744073709551616"] {
+        refusal = run_command("find 1/7 1 {option} {number}")
+        expect refusal.exit_code == 2 and refusal.stdout == "" and refusal.stderr.contains(option)
+      }
+    }
+  })
+}
+
+test "a reader that goes away ends a search with 141" with scenarios {
+  with_tool(() => {
+    process = start_command("find 1/7 1 -n 18446744073709551615")
+    process.close_output()
+    expect process.wait_for_exit(1m) == 141
+  })
+}
+
+type Small = u64 where 1 <= it <= 120
+
+// The run is taken from a fraction with a nearby denominator, so that it's often there, but not
+// always.
+test "find prints what the plain search does" (
+  numerator: Small,
+  denominator: Small,
+  base_less_one: Small,
+  other: (u8, Bool, u8),
+  from: Small,
+  count: Small,
+  places: Small,
+) with scenarios {
+  base = if base_less_one > 60 { base_less_one % 11 + 2 } else { base_less_one + 1 }
+  source = plain.division(other.0, denominator + u64(Int(other.1)), base)
+  sought = plain.next_digits(source, 1 + Int(other.2) % 4)
+  common = numerator.gcd(denominator)
+  reduced = plain.division(numerator / common, denominator / common, base)
+  options = "-b {base} -f {from % 8 + 1} -n {count} --within {places}"
+  with_tool(() => {
+    expect run_command("find {numerator}/{denominator} {plain.spell(sought, base)} {options}")
+      == prints(plain.search(reduced, sought, Int(from % 8 + 1), Int(count), Int(places)))
   })
 }

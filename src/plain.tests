@@ -36,6 +36,42 @@ pub fn next_digits(start: Division, count: Int) -> List<u64> {
 
 pub fn window(start: Division, count: Int) -> Text { spell(next_digits(start, count), start.base) }
 
+// The lines that `find` should print, for a small denominator in lowest terms.
+pub fn search(start: Division, run: [u64], from: Int, count: Int, places: Int) -> Text {
+  var state = copy start, remainders = List<u64>()
+  while not remainders.has(state.remainder) {
+    remainders.push(state.remainder)
+    _ = next_digit(edit state)
+  }
+
+  lead_in = remainders.find(state.remainder) else panic("the loop ended on a repeat")
+  digits = next_digits(start, from + places + remainders.size + run.size)
+  var found = List<Int>()
+  for position in from..from + places {
+    if digits[position - 1..][..run.size] == run { found.push(position) }
+  }
+
+  lines = found.first_items(count).map(position => "{position}")
+  if lines.size == count { return lines.join("\n") }
+
+  has_turn = from + places - max(from, lead_in + 1) >= remainders.size - lead_in
+  is_in_cycle = remainders[lead_in..].any(remainder => gives(start, remainder, run))
+  is_in_any = List
+    .filled_by(Int(start.denominator) - 1, i => u64(i + 1))
+    .any(remainder => gives(start, remainder, run))
+  last = if (has_turn and not is_in_cycle) or (state.remainder != 0 and not is_in_any) {
+    "none from position {found.last().map(position => position + 1) else from} on"
+  } else {
+    "not searched from position {from + places} on"
+  }
+
+  (lines + [last]).join("\n")
+}
+
+fn gives(start: Division, remainder: u64, run: [u64]) -> Bool {
+  next_digits(Division { ..start, remainder }, run.size) == run
+}
+
 pub fn value(digits: [u64], base: Base) -> Nat {
   var total = Nat.zero()
   for digit in digits {

@@ -1,0 +1,80 @@
+// Prints the positions at which a run of digits starts. An *offset* counts positions from the first
+// one to try.
+import big { Nat }
+import io
+import ./cycle { Cycle }
+import ./division { Base, Division }
+import ./modular { Positive }
+import ./notation
+import ./positions { Positions }
+import ./primes
+import ./sieve { Sieve }
+import ./targets
+
+const short_run_places = 10_000_000_000
+const long_run_places = 10_000_000_000_000
+
+// A search goes a stretch at a time, and only holds that stretch's matches. The stretches start
+// short, so that an early match is printed at once.
+const min_stretch = 1 << 10
+const max_stretch = 1 << 21
+
+pub table BadRun | message: LogLine {
+  not_symbols    | "write the run as one or more digits of the base, such as 0142"
+  not_numerals   | "above base 36, write the run as numbers below the base, such as 34:17"
+}
+
+pub fn read_run(text: Str, base: Base) -> List<u64> {
+  problem: BadRun = if notation.has_symbols(base) { :not_symbols } else { :not_numerals }
+  if text.is_empty() { fail problem }
+  notation.read_digits(text, base) catch notation.Unreadable(_) { fail problem }
+}
+
+// A run is long if it has at least as many digits as the denominator.
+pub fn default_places(division: Division, run_size: Size) -> Positive {
+  is_short = division.base.checked_pow(run_size) is some(power) and power <= division.denominator
+  if is_short { short_run_places } else { long_run_places }
+}
+
+// `start` is the division as it stands at position `from`.
+pub fn print(start: Division, run: [u64], from: Nat, count: Positive, places: Positive) {
+  wanted = targets.of_run(run, start.denominator, start.base)
+  var known = primes.Known()
+  turn = cycle.find(start, edit known)
+  output = Positions(from)
+
+  // An expansion that repeats never has the remainder 0.
+  if not turn.terminates and wanted.high <= max(wanted.low, 1) { return print_none(output, 0) }
+
+  sieve = Sieve(start, wanted)
+  var tried: u64 = 0, left: u64 = count, past_last: u64 = 0
+  loop {
+    if has_whole_turn(turn, tried) and past_last <= turn.lead_in {
+      return print_none(output, past_last)
+    }
+
+    if tried == places { return print_not_searched(output, places) }
+
+    end = tried + min(places - tried, tried.clamp(min_stretch, max_stretch))
+    offsets = sieve.matches(tried, end)
+    shown = offsets[..Int(min(u64(offsets.size), left))]
+    output.print(shown)
+    left -= u64(shown.size)
+    if left == 0 { return }
+
+    if shown.last() is some(last) { past_last = last + 1 }
+    tried = end
+  }
+}
+
+fn has_whole_turn(turn: Cycle, places: u64) -> Bool {
+  places >= turn.lead_in and places - turn.lead_in >= turn.length
+}
+
+fn print_none(output: Positions, offset: u64) {
+  io.write_stdout("none from position {output.text(offset)} on\n")
+}
+
+fn print_not_searched(output: Positions, offset: u64) {
+  io.write_stdout("not searched from position {output.text(offset)} on\n")
+}
