@@ -217,7 +217,7 @@ fn choose_method(base: Base, denominator: Positive, count: u64) -> (Method, Size
     return (:numbers(numerals.Words(base, denominator)), words * word_digits)
   }
 
-  estimator = Estimator(u32(base.pow(word_digits)), denominator, words)
+  estimator = Estimator(base.pow(word_digits), denominator, words)
   method: Method = if word_digits == 8 {
     :eights(estimator)
   } else if notation.has_symbols(base) {

@@ -17,7 +17,7 @@ const long_run_places = 10_000_000_000_000
 // A search goes a stretch at a time, and only holds that stretch's matches. The stretches start
 // short, so that an early match is printed at once.
 const min_stretch = 1 << 10
-const max_stretch = 1 << 21
+const max_stretch = 1 << 20
 
 pub table BadRun | message: LogLine {
   not_symbols    | "write the run as one or more digits of the base, such as 0142"

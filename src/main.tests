@@ -108,6 +108,12 @@ test "find prints matches, and then says whether there could be more" with scena
   })
 }
 
+test "find reaches a date that's far into a cycle" with scenarios {
+  with_tool(() => {
+    expect run_command("find 1/1000000007 20270107 -f 151920000") == prints("151927536")
+  })
+}
+
 test "find says none only after a whole turn, or for a run that no remainder gives" with scenarios {
   with_tool(() => {
     // 5/28 is 0.17(857142), and 3/28 starts with 10.

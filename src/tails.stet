@@ -27,9 +27,9 @@ const doubtful: u32 = 0xffff_fffe
 
 // The tables have an entry for each word of a block, and one for the word after it.
 pub type Estimator {
-  pub readonly scale: u32,
+  pub readonly scale: u64,
   pub readonly denominator: Positive,
-  powers: List<u64>,
+  pub readonly powers: List<u64>,
   for_low_half: Ratios,
   for_high_half: Ratios,
 }
@@ -54,7 +54,7 @@ fn Ratios.new(numerators: [u64], denominator: Positive) -> Ratios {
 }
 
 // `scale` is the power of the base that a word holds.
-pub fn Estimator.new(scale: u32, denominator: Positive, block_words: Size) -> Estimator {
+pub fn Estimator.new(scale: u64, denominator: Positive, block_words: Size) -> Estimator {
   claim result.scale == scale and result.denominator == denominator
 
   var powers: List<u64> = [1 % denominator]

@@ -5,7 +5,7 @@ fn exact_tail(remainder: u64, denominator: Positive) -> u32 {
 test "an estimate is never too high, nor 3 too low" (
   numerator: u64,
   denominator: Positive,
-  scale: u32,
+  scale: u64,
 ) {
   var remainder = numerator % denominator, estimates = [u32(0); 33]
   Estimator(scale, denominator, 32).estimate(remainder, edit estimates)

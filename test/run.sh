@@ -32,6 +32,15 @@ for base in 2 10 16 60 1000; do
     "$(cksum < out)"
 done
 
+expect "$("$PROGRAM" find 1/1000000007 20270107 -n 2 | paste -s -d ' ')" '151927536 276657739'
+
+# A short run's default of ten billion positions is searched to its end.
+expect "$("$PROGRAM" find 1/$largest_prime 123456789012345)" 'not searched from position 10000000001 on'
+
 code=0
 "$PROGRAM" period 1/7 > /dev/full 2> err || code=$?
+expect $code 1
+
+code=0
+"$PROGRAM" find 1/7 1 > /dev/full 2> err || code=$?
 expect $code 1
