@@ -4,6 +4,7 @@ import big { Nat }
 import io
 import ./cycle { Cycle }
 import ./division { Base, Division }
+import ./leaps
 import ./modular { Positive }
 import ./notation
 import ./positions { Positions }
@@ -18,6 +19,7 @@ const long_run_places = 10_000_000_000_000
 // short, so that an early match is printed at once.
 const min_stretch = 1 << 10
 const max_stretch = 1 << 20
+const max_turns = 1 << 16
 
 pub table BadRun | message: LogLine {
   not_symbols    | "write the run as one or more digits of the base, such as 0142"
@@ -55,8 +57,14 @@ pub fn print(start: Division, run: [u64], from: Nat, count: Positive, places: Po
 
     if tried == places { return print_not_searched(output, places) }
 
-    end = tried + min(places - tried, tried.clamp(min_stretch, max_stretch))
-    offsets = sieve.matches(tried, end)
+    Stretch { offsets, end } = if wanted.size() != 1 {
+      sift(sieve, tried, places)
+    } else if tried < turn.lead_in {
+      sift(sieve, tried, min(places, turn.lead_in))
+    } else {
+      leap(start, turn.length, wanted.low, tried, places)
+    }
+
     shown = offsets[..Int(min(u64(offsets.size), left))]
     output.print(shown)
     left -= u64(shown.size)
@@ -65,6 +73,30 @@ pub fn print(start: Division, run: [u64], from: Nat, count: Positive, places: Po
     if shown.last() is some(last) { past_last = last + 1 }
     tried = end
   }
+}
+
+// The offsets of the matches in a stretch, and the offset that comes after it.
+data Stretch { offsets: List<u64>, end: u64 }
+
+fn sift(sieve: Sieve, tried: u64, places: u64) -> Stretch {
+  end = tried + min(places - tried, tried.clamp(min_stretch, max_stretch))
+  Stretch { offsets: sieve.matches(tried, end), end }
+}
+
+// A lone target, such as a long run has, comes once in every turn of the cycle or in none.
+fn leap(start: Division, length: Positive, target: u64, tried: u64, places: u64) -> Stretch {
+  limit = min(places - tried, length)
+  distance = leaps.distance(start.skip(tried), length, target, limit)
+    else return Stretch { offsets: [], end: tried + limit }
+
+  // The stretch ends at a match, so the next one has no search to do.
+  var offsets = List<u64>(), next = tried + distance
+  while next < places and offsets.size < max_turns {
+    offsets.push(next)
+    next += min(places - next, length)
+  }
+
+  Stretch { offsets, end: next }
 }
 
 fn has_whole_turn(turn: Cycle, places: u64) -> Bool {

@@ -114,6 +114,28 @@ test "find reaches a date that's far into a cycle" with scenarios {
   })
 }
 
+test "find leaps to a long run, and from one turn of the cycle to the next" with scenarios {
+  with_tool(() => {
+    expect run_command("find 1/1000000007 202701079581 -n 2") == prints("151927536\n1151927542")
+    expect run_command("find 1/1000000007 202701079581 --within 151927535")
+      == prints("not searched from position 151927536 on")
+
+    // The second turn starts near the last position that can be tried.
+    expect run_command(
+      "find 1/18446744073709551557 {"0".repeat(63)}1 -b 2 -n 3 --within {u64.max_value()}"
+    ) == prints("1\n18446744073709551557\nnot searched from position 18446744073709551616 on")
+  })
+}
+
+test "find goes straight to the second turn of a long cycle that has a lead-in" with scenarios {
+  with_tool(() => {
+    // The denominator is twice a prime, and the run is the cycle's first 64 digits.
+    expect run_command(
+      "find 1/18446744073709551566 {"0".repeat(62)}10 -b 2 -n 2 --within {u64.max_value()}"
+    ) == prints("2\n4611686018427387893")
+  })
+}
+
 test "find says none only after a whole turn, or for a run that no remainder gives" with scenarios {
   with_tool(() => {
     // 5/28 is 0.17(857142), and 3/28 starts with 10.

@@ -33,9 +33,16 @@ for base in 2 10 16 60 1000; do
 done
 
 expect "$("$PROGRAM" find 1/1000000007 20270107 -n 2 | paste -s -d ' ')" '151927536 276657739'
+expect "$("$PROGRAM" find 1/999999999989 314159265358 -n 2 | paste -s -d ' ')" \
+  '401029644423 1401029644411'
 
 # A short run's default of ten billion positions is searched to its end.
 expect "$("$PROGRAM" find 1/$largest_prime 123456789012345)" 'not searched from position 10000000001 on'
+
+# So is a long run's ten trillion.
+far_run=$("$PROGRAM" digits 1/$largest_prime --from 10000000000000 --count 20)
+expect "$("$PROGRAM" find 1/$largest_prime "$far_run" -n 2 | paste -s -d ' ')" \
+  '10000000000000 not searched from position 10000000000001 on'
 
 code=0
 "$PROGRAM" period 1/7 > /dev/full 2> err || code=$?
