@@ -1,9 +1,9 @@
 # Notes
 
 ## Open questions about the spec
-- **When is it "settled" that no match starts in the cycle?** `find` takes it to be once it has been
-  through one whole turn. So with a `--within` far above the default, and a cycle that long, it can
-  run for hours or more. Group theory could rule out some long runs sooner, but not every run.
+- **When is it "settled" that no match starts in the cycle?** At the latest, once `find` has been
+  through one whole turn. It rules out many long runs at once, but with a `--within` far above the
+  default, and a cycle that long, any other search can run for days.
 - **Does "seconds at most" cover any COUNT?** It's taken to be the time for searching. Printing comes
   on top, since the default PLACES can hold trillions of matches.
 

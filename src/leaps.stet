@@ -1,6 +1,7 @@
 // Finds one remainder in a cycle without visiting every place, by baby steps and giant steps.
 import ./division { Division }
 import ./modular { FixedFactor, Positive, pow_mod }
+import ./order
 
 // A leap passes as many places as the table has remainders. This many take about 30 MB.
 const max_table_size = 1 << 20
@@ -9,6 +10,8 @@ const max_table_size = 1 << 20
 // cycle, which has this length.
 pub fn distance(division: Division, length: Positive, target: u64, limit: Positive) -> u64? {
   require target < division.denominator, limit <= length
+
+  if not could_be_in_cycle(division, length, target) { return none }
 
   stride = min(limit.isqrt(), max_table_size)
   step = FixedFactor(division.base, division.denominator)
@@ -27,7 +30,7 @@ pub fn distance(division: Division, length: Positive, target: u64, limit: Positi
   for leap in 0..limit.ceil_div(stride) {
     passed = leap * stride
 
-    // A target that's outside the cycle can lead into it, and so land there too.
+    // It's confirmed by a jump, so a wrong entry could never give a false match.
     if places_of.get(moved) is some(place) and place < limit - passed {
       if division.skip(passed + place).remainder == target { return passed + place }
     }
@@ -36,4 +39,12 @@ pub fn distance(division: Division, length: Positive, target: u64, limit: Positi
   }
 
   none
+}
+
+// A cycle's remainders all come back after its length, and are all the same to that power. For a
+// prime denominator no others are, so this saves going through a turn that could take days.
+fn could_be_in_cycle(division: Division, length: Positive, target: u64) -> Bool {
+  order.returns_after(Division { ..division, remainder: target }, length)
+    and pow_mod(target, length, division.denominator)
+      == pow_mod(division.remainder, length, division.denominator)
 }

@@ -136,6 +136,20 @@ test "find goes straight to the second turn of a long cycle that has a lead-in" 
   })
 }
 
+test "find doesn't go through a huge cycle for a long run that can't be in it" with scenarios {
+  with_tool(() => {
+    all = "-n 2 --within {u64.max_value()}"
+
+    // This run is the lead-in and what follows it.
+    expect run_command("find 1/18446744073709551566 {"0".repeat(63)}1 -b 2 {all}")
+      == prints("1\nnone from position 2 on")
+
+    // This one needs the remainder 2. In base 4 every remainder is a square, and 2 isn't one.
+    expect run_command("find 1/18446744073709551557 {"0".repeat(31)}2 -b 4 {all}")
+      == prints("none from position 1 on")
+  })
+}
+
 test "find says none only after a whole turn, or for a run that no remainder gives" with scenarios {
   with_tool(() => {
     // 5/28 is 0.17(857142), and 3/28 starts with 10.
