@@ -43,19 +43,21 @@ pub fn print(start: Division, run: [u64], from: Nat, count: Positive, places: Po
   wanted = targets.of_run(run, start.denominator, start.base)
   var known = primes.Known()
   turn = cycle.find(start, edit known)
-  output = Positions(from)
+  var output = Positions(from)
 
   // An expansion that repeats never has the remainder 0.
-  if not turn.terminates and wanted.high <= max(wanted.low, 1) { return print_none(output, 0) }
+  if not turn.terminates and wanted.high <= max(wanted.low, 1) {
+    return print_last_line("none", edit output, 0)
+  }
 
   sieve = Sieve(start, wanted)
   var tried: u64 = 0, left: u64 = count, past_last: u64 = 0
   loop {
     if has_whole_turn(turn, tried) and past_last <= turn.lead_in {
-      return print_none(output, past_last)
+      return print_last_line("none", edit output, past_last)
     }
 
-    if tried == places { return print_not_searched(output, places) }
+    if tried == places { return print_last_line("not searched", edit output, places) }
 
     Stretch { offsets, end } = if wanted.size() != 1 {
       sift(sieve, tried, places)
@@ -103,10 +105,8 @@ fn has_whole_turn(turn: Cycle, places: u64) -> Bool {
   places >= turn.lead_in and places - turn.lead_in >= turn.length
 }
 
-fn print_none(output: Positions, offset: u64) {
-  io.write_stdout("none from position {output.text(offset)} on\n")
-}
-
-fn print_not_searched(output: Positions, offset: u64) {
-  io.write_stdout("not searched from position {output.text(offset)} on\n")
+fn print_last_line(verdict: Str, edit output: Positions, offset: u64) {
+  var position = ""
+  output.spell(offset, edit position)
+  io.write_stdout("{verdict} from position {position} on\n")
 }
