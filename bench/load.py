@@ -1,4 +1,4 @@
-"""Times a built program on TICKET.md's jobs: python3 bench/load.py PROGRAM [JOB...]"""
+"""Times a built program on README.md's jobs: python3 bench/load.py PROGRAM [JOB...]"""
 import os
 import random
 import subprocess
@@ -37,6 +37,9 @@ jobs = {
     "pipe": f"{window} -n {4 * 10**9} | cat",
     "trip": "$0 expand 1/1000000007 | $0 fraction -",
     "random": "$0 fraction - < cycle",
+    "short": f"$0 find 1/{2**64 - 59} 123456789012345",
+    "long": f"$0 find 1/{2**64 - 59} {pow(10, 10**13, 2**64 - 59) * 10**20 // (2**64 - 59):020}",
+    "matches": f"$0 find 1/{2**64 - 59} 7 -n {10**8}",
     "periods": "while read fraction; do $0 period $fraction; done < fractions",
 }
 

@@ -5,6 +5,7 @@ import hashlib
 import math
 import os
 import random
+import re
 import subprocess
 import sys
 from fractions import Fraction
@@ -60,19 +61,38 @@ def check_period(fraction, base):
     assert all(pow(base, length // prime, coprime) != 1 for prime in factors(length))
 
 
-def divide(fraction, base, position, count):
+def digits_from(fraction, base, position, count):
     denominator = fraction.denominator
     remainder = abs(fraction.numerator) * pow(base, position - 1, denominator) % denominator
     digits = []
     for _ in range(count):
         digit, remainder = divmod(remainder * base, denominator)
         digits.append(digit)
-    return spell(digits, base)
+    return digits
 
 
 def check_digits(fraction, base, position, count=300):
     found = run("digits", fraction, "-b", base, "-f", position, "-n", count)
-    assert found == divide(fraction, base, position, count) + "\n"
+    assert found == spell(digits_from(fraction, base, position, count), base) + "\n"
+
+
+def check_find(fraction, base, position, places=3000):
+    """The run is taken from the positions to try, and is often long enough to have one remainder."""
+    size = rng.choice([1, 2, 3, rng.randint(1, 70)])
+    digits = digits_from(fraction, base, position, places + size)
+    sought = digits[rng.randrange(places) :][:size]
+    matches = [position + at for at in range(places) if digits[at : at + size] == sought]
+    options = "-b", base, "-f", position, "-n", places + 1, "--within", places
+    *found, last = run("find", fraction, spell(sought, base), *options).splitlines()
+    assert found == list(map(str, matches))
+
+    period = describe(fraction, base)
+    lead_in = int(period.get("lead-in length") or period["digits after the point"])
+    has_turn = position + places - max(position, lead_in + 1) >= int(period.get("cycle length", 1))
+    if has_turn and matches[-1] <= lead_in:
+        assert last == f"none from position {matches[-1] + 1} on"
+    else:
+        assert last == f"not searched from position {position + places} on"
 
 
 def check_fraction(base, sizes=(3, 20, 200)):
@@ -97,6 +117,7 @@ for _ in range(300):
     print(fraction, "in base", base)
     check_period(fraction, base)
     check_digits(fraction, base, rng.randrange(1, 10 ** rng.choice([1, 19, 100])))
+    check_find(fraction, base, rng.randrange(1, 10 ** rng.choice([1, 19, 100])))
     check_fraction(base)
 
 # These are too long for the proved arithmetic, so they get the vector code's huge integers.
@@ -105,6 +126,13 @@ for base in (2, 3, 10, 10, 10, 16, 36, 60):
 
 # These are about as long as an argument can be.
 check_digits(Fraction(7**150_000, 2**64 - 59), 10, 10**130_000)
+longest = spell(digits_from(Fraction(1, 2**64 - 59), 10, 10**130_000, 130_000), 10)
+assert run("find", f"1/{2**64 - 59}", longest, "-f", 10**130_000 - 10**9) == f"{10**130_000}\n"
+
+# This search goes through stretches of every size, and the cores share them.
+text = run("digits", f"1/{2**64 - 59}", "-n", 5_000_001)
+found = run("find", f"1/{2**64 - 59}", "77", "-n", 10**9, "--within", 5_000_000).splitlines()
+assert found[:-1] == [str(match.start() + 1) for match in re.finditer("(?=77)", text)]
 
 # The built program spells with vectors, which the other tests only imitate. These fill whole blocks.
 for base in range(2, 103):

@@ -1,0 +1,31 @@
+"""Checks that `find` stays under 100 MB: python3 slow/search_memory.py PROGRAM"""
+import subprocess
+import sys
+import tempfile
+
+MOST_MEGABYTES = 100
+PRIME = 2**64 - 59
+ALL = 2**64 - 1
+far_run = f"{pow(10, 10**14, PRIME) * 10**20 // PRIME:020}"
+
+searches = {
+    "a short run at every position": f"1/3000 3 -n {10**8}",
+    "a long run at every position": f"1/3 3 -n {10**8}",
+    "many positions for a short run": f"1/{PRIME} 123456789012345 --within {10**11}",
+    "many positions for a long run": f"1/{PRIME} {far_run} --within {ALL}",
+    "huge positions": f"1/7 1 -n 10000 --from {'9' * 130_000}",
+    "a huge run": f"1/{PRIME} {':'.join('1' * 65_000)} -b {ALL}",
+}
+
+too_large = []
+for name, arguments in searches.items():
+    with tempfile.NamedTemporaryFile("r") as peak:
+        command = ["time", "-f%M", f"-o{peak.name}", sys.argv[1], "find", *arguments.split()]
+        subprocess.run(command, stdout=subprocess.DEVNULL, check=True)
+        megabytes = int(peak.read()) * 1024 / 10**6
+    print(f"{name}: {megabytes:.0f} MB")
+    if megabytes >= MOST_MEGABYTES:
+        too_large.append(name)
+
+if too_large:
+    sys.exit("too much memory: " + "; ".join(too_large))
