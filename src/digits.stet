@@ -2,8 +2,8 @@
 // word, and so gives a whole word of digits.
 import io
 import ./bits
-import ./division { Base, Division, moves_by_power, remainder_by_power }
-import ./modular { FixedFactor, Positive, pow_mod }
+import ./division { Base, Division, is_jump, jump, jump_lands, moves_by_power, remainder_by_power }
+import ./modular { FixedFactor, Positive }
 import ./notation
 import ./numerals
 import ./small_numerals
@@ -155,13 +155,6 @@ pub spec fn Source.texts(self, count: Int) -> [u8] { joined(@pieces, count) }
 
 // The text of all the digits that have been spelled so far.
 pub spec fn Source.spelled(self) -> [u8] { window(@division, @count - @left) }
-
-// What a remainder is multiplied by to move this many places on.
-fn jump(division: Division, places: u64) -> FixedFactor {
-  claim is_jump(result, division.base, places) and result.modulus == division.denominator
-
-  FixedFactor(pow_mod(division.base, places, division.denominator), division.denominator)
-}
 
 // Spells pieces of one division's digits, in whole blocks.
 type Speller {

@@ -55,6 +55,17 @@ pub fn Division.skip_far(self, places: Nat) -> Division {
   Division { ..self, remainder: mul_mod(@remainder, scale, @denominator) }
 }
 
+pub spec fn is_jump(jump: FixedFactor, base: Int, places: Int) -> Bool {
+  jump.factor == base.power(places) % jump.modulus
+}
+
+// What a remainder is multiplied by to move this many places on.
+pub fn jump(division: Division, places: u64) -> FixedFactor {
+  claim is_jump(result, division.base, places) and result.modulus == division.denominator
+
+  FixedFactor(pow_mod(division.base, places, division.denominator), division.denominator)
+}
+
 // After a jump, the digits are those that long division gives further on.
 pub proof fn jump_matches_long_division(division: Division, places: Nat, place: Int) {
   require place >= 1

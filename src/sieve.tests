@@ -1,5 +1,4 @@
 import ./division { Base }
-import ./modular { Positive }
 import ./plain
 
 fn plain_matches(start: Division, wanted: Targets, from: u64, to: u64) -> List<u64> {

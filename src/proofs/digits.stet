@@ -1,18 +1,5 @@
 part of digits
 
-spec fn is_jump(jump: FixedFactor, base: Int, places: Int) -> Bool {
-  jump.factor == base.power(places) % jump.modulus
-}
-
-proof fn jump_lands(division: Division, jump: FixedFactor, place: Int, places: Int) {
-  require place >= 0, places >= 0
-  require is_jump(jump, division.base, places), jump.modulus == division.denominator
-  claim division.remainder_after(place) * jump.factor % jump.modulus
-    == division.remainder_after(place + places)
-
-  moves_by_power(division, place, places)
-}
-
 // Whether a method was set up for this base, denominator and size of block.
 spec fn suits(method: Method, base: Int, denominator: Int, block_digits: Int) -> Bool {
   match method {

@@ -60,3 +60,12 @@ pub proof fn digit_of_word(division: Division, place: Int, count: Int, at: Int) 
   digits_split(remainder, division.denominator, base.power(at), base)
   moves_by_power(division, place, at)
 }
+
+pub proof fn jump_lands(division: Division, jump: FixedFactor, place: Int, places: Int) {
+  require place >= 0, places >= 0
+  require is_jump(jump, division.base, places), jump.modulus == division.denominator
+  claim division.remainder_after(place) * jump.factor % jump.modulus
+    == division.remainder_after(place + places)
+
+  moves_by_power(division, place, places)
+}
