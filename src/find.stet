@@ -3,14 +3,16 @@
 import big { Nat }
 import io
 import ./cycle { Cycle }
-import ./division { Base, Division }
+import ./division { Base, Division, carries_on }
 import ./leaps
 import ./modular { Positive }
 import ./notation
 import ./positions { Positions }
 import ./primes
 import ./sieve { Sieve }
-import ./targets
+import ./targets { Targets, passes_over }
+
+part proofs/find
 
 const short_run_places = 10_000_000_000
 const long_run_places = 10_000_000_000_000
@@ -64,7 +66,7 @@ pub fn print(start: Division, run: [u64], from: Nat, count: Positive, places: Po
     } else if tried < turn.lead_in {
       sift(sieve, tried, min(places, turn.lead_in))
     } else {
-      leap(start, turn.length, wanted.low, tried, places)
+      leap(start, turn, wanted, tried, places)
     }
 
     shown = offsets[..Int(min(u64(offsets.size), left))]
@@ -81,21 +83,40 @@ pub fn print(start: Division, run: [u64], from: Nat, count: Positive, places: Po
 data Stretch { offsets: List<u64>, end: u64 }
 
 fn sift(sieve: Sieve, tried: u64, places: u64) -> Stretch {
+  require tried < places
+  claim tried < result.end <= places and result.offsets.size <= max_stretch
+  claim result.offsets == sieve.wanted.offsets(sieve.start, tried, result.end)
+
   end = tried + min(places - tried, tried.clamp(min_stretch, max_stretch))
   Stretch { offsets: sieve.matches(tried, end), end }
 }
 
 // A lone target, such as a long run has, comes once in every turn of the cycle or in none.
-fn leap(start: Division, length: Positive, target: u64, tried: u64, places: u64) -> Stretch {
-  limit = min(places - tried, length)
-  distance = leaps.distance(start.skip(tried), length, target, limit)
-    else return Stretch { offsets: [], end: tried + limit }
+fn leap(start: Division, turn: Cycle, wanted: Targets, tried: u64, places: u64) -> Stretch {
+  require wanted.size() == 1, turn.lead_in <= tried < places
+  proved require turn.is_of(start)
+  claim tried < result.end <= places and result.offsets.size <= max_turns
+  claim result.offsets == wanted.offsets(start, tried, result.end)
+
+  limit = min(places - tried, turn.length)
+  proof cycle.has_period_from(start, turn, tried)
+  prove start.skip(tried) == start.after(tried)
+  distance = leaps.distance(start.skip(tried), turn.length, wanted.low, limit) else {
+    proof absent_target_is_passed(start, wanted, tried, limit)
+    return Stretch { offsets: [], end: tried + limit }
+  }
 
   // The stretch ends at a match, so the next one has no search to do.
   var offsets = List<u64>(), next = tried + distance
+  proof is_first_in_turn(start, turn, wanted, tried, distance)
   while next < places and offsets.size < max_turns {
+    invariant tried + offsets.size <= next <= places and offsets.size <= max_turns
+    invariant offsets == wanted.offsets(start, tried, next)
+    invariant next == places or wanted.is_hit(start, next)
+
+    proof is_alone_in_turn(start, turn, wanted, tried, next, u64(min(next + turn.length, places)))
     offsets.push(next)
-    next += min(places - next, length)
+    next += min(places - next, turn.length)
   }
 
   Stretch { offsets, end: next }

@@ -17,6 +17,15 @@ pub spec fn divides_every_return(division: Division, step: Int) -> Bool {
   }
 }
 
+// Whether it comes back after this many places, with no remainder twice on the way.
+pub spec fn has_period(division: Division, length: Int) -> Bool {
+  length >= 1 and comes_back(division, length) and every late in 0..length {
+    every early in 0..late {
+      division.remainder_after(early) != division.remainder_after(late)
+    }
+  }
+}
+
 pub fn returns_after(division: Division, places: u64) -> Bool {
   claim result == comes_back(division, places)
 

@@ -3,6 +3,8 @@
 import big { Nat }
 import io
 
+part proofs/positions
+
 const tail_figures = 18
 const tail_limit = 1_000_000_000_000_000_000
 
@@ -15,19 +17,34 @@ pub type Positions {
   carry: u64,  // how far the head that's kept is above the first one
   head: Text,
 }
+  claim @first_tail < tail_limit and @head == head_text(@first_head.value() + @carry)
+
+pub spec fn Positions.first(self) -> Int { @first_head.value() * tail_limit + @first_tail }
+
+// Each position in decimal, on a line of its own.
+pub spec fn lines(first: Int, offsets: [u64]) -> [u8] {
+  last = offsets.last() else return []
+  lines(first, offsets[..offsets.size - 1]) + signed_decimal(first + last) + "\n"
+}
 
 pub fn Positions.new(from: Nat) -> Positions {
+  claim result.first() == from.value()
+
   parts = from.div_rem(Nat.from_u64(tail_limit)) else panic("the limit isn't 0")
   first_tail = parts.remainder.to_u64() else panic("a remainder is below the limit")
   Positions { head: spell_head(parts.quotient), first_head: parts.quotient, first_tail, carry: 0 }
 }
 
 fn spell_head(head: Nat) -> Text {
+  claim result == head_text(head.value())
+
   if head.is_zero() { "" } else { head.decimal() }
 }
 
 // Adds the position's figures to the text.
 pub fn Positions.spell(edit self, offset: u64, edit text: Text) {
+  claim text == old text + signed_decimal(@first() + offset) and @first() == (old self).first()
+
   sum = @first_tail + offset % tail_limit
   (carry, tail) = (offset / tail_limit + sum / tail_limit, Int(sum % tail_limit))
   if carry != @carry {
@@ -35,6 +52,8 @@ pub fn Positions.spell(edit self, offset: u64, edit text: Text) {
     @carry = carry
   }
 
+  prove @first() + offset == (@first_head.value() + carry) * tail_limit + tail
+  proof head_and_tail(@first_head.value() + carry, tail)
   if @head.is_empty() {
     text.add("{tail}")
   } else {
@@ -44,8 +63,14 @@ pub fn Positions.spell(edit self, offset: u64, edit text: Text) {
 
 // Prints each on a line of its own.
 pub fn Positions.print(edit self, offsets: [u64]) {
+  claim @first() == (old self).first()
+  claim if succeeds { io.printed() == lines(@first(), offsets) }
+
   var piece = ""
-  for offset in offsets {
+  for index, offset in offsets {
+    invariant @first() == (old self).first()
+    invariant io.printed() is some(out) and out + piece == lines(@first(), offsets[..index])
+
     @spell(offset, edit piece)
     piece.push('\n')
     if piece.size >= piece_bytes {

@@ -130,3 +130,42 @@ proof fn ends_where_power_divides(division: Division, places: Int) {
   remainder_by_power(division, places)
   numbers.cancel_gcd(division.remainder, division.denominator, Int(division.base).power(places))
 }
+
+// Past the lead-in, the remainders repeat as the digits do.
+pub proof fn remainder_recurs(division: Division, cycle: Cycle, place: Int) {
+  require cycle.is_of(division), place >= cycle.lead_in
+  claim division.remainder_after(place + cycle.length) == division.remainder_after(place)
+
+  prove repeats(division, cycle.lead_in, cycle.length) by { unfold cycle.is_of(division) }
+
+  remainders_follow_digits(division, cycle.lead_in, cycle.length, place)
+}
+
+// A remainder that came twice in one turn would make a shorter cycle.
+pub proof fn differs_within_turn(division: Division, cycle: Cycle, early: Int, late: Int) {
+  require cycle.is_of(division), 0 <= early < late < early + cycle.length
+  claim division.remainder_after(early) != division.remainder_after(late)
+
+  prove is_shortest(division, cycle) by { unfold cycle.is_of(division) }
+
+  if recurs(division, early, late - early) {
+    (lead_in, length) = (Count { value: early }, Count { value: late - early })
+    digits_follow_remainders(division, lead_in.value, length.value)
+  }
+}
+
+pub proof fn has_period_from(division: Division, cycle: Cycle, place: Int) {
+  require cycle.is_of(division), place >= cycle.lead_in
+  claim order.has_period(division.after(place), cycle.length)
+
+  here = division.after(place)
+  remainder_recurs(division, cycle, place)
+  carries_on(division, here, place, cycle.length)
+  prove every late in 0..cycle.length {
+    every early in 0..late { here.remainder_after(early) != here.remainder_after(late) }
+  } by {
+    carries_on(division, here, place, early)
+    carries_on(division, here, place, late)
+    differs_within_turn(division, cycle, place + early, place + late)
+  }
+}

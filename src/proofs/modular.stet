@@ -7,7 +7,7 @@ pub proof fn reduce_factor(a: Int, b: Int, modulus: Int) {
 }
 
 // So may the base of a power.
-proof fn reduce_power(a: Int, base: Int, exponent: Int, modulus: Int) {
+pub proof fn reduce_power(a: Int, base: Int, exponent: Int, modulus: Int) {
   require a >= 0, base >= 0, modulus >= 1
   claim (base % modulus).power(exponent) >= 0
   claim a * (base % modulus).power(exponent) % modulus == a * base.power(exponent) % modulus
