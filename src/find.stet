@@ -2,15 +2,17 @@
 // one to try.
 import big { Nat }
 import io
+import ./answer { has_no_match_from, is_answer, is_none, last_line, matches, one_past_last }
 import ./cycle { Cycle }
 import ./division { Base, Division, carries_on }
 import ./leaps
 import ./modular { Positive }
-import ./notation
-import ./positions { Positions }
+import ./notation { digits_in, is_run }
+import ./numbers { Count }
+import ./positions { Positions, lines }
 import ./primes
 import ./sieve { Sieve }
-import ./targets { Targets, passes_over }
+import ./targets { Targets, hit_is_match, is_match, offsets_join, passes_over }
 
 part proofs/find
 
@@ -29,6 +31,9 @@ pub table BadRun | message: LogLine {
 }
 
 pub fn read_run(text: Str, base: Base) -> List<u64> {
+  claim succeeds == (text.size > 0 and is_run(text, base))
+  claim if succeeds { result.map(digit => Int(digit)) == digits_in(text, base) }
+
   problem: BadRun = if notation.has_symbols(base) { :not_symbols } else { :not_numerals }
   if text.is_empty() { fail problem }
   notation.read_digits(text, base) catch notation.Unreadable(_) { fail problem }
@@ -36,12 +41,18 @@ pub fn read_run(text: Str, base: Base) -> List<u64> {
 
 // A run is long if it has at least as many digits as the denominator.
 pub fn default_places(division: Division, run_size: Size) -> Positive {
+  claim result == answer.default_places(division, run_size)
+
   is_short = division.base.checked_pow(run_size) is some(power) and power <= division.denominator
   if is_short { short_run_places } else { long_run_places }
 }
 
 // `start` is the division as it stands at position `from`.
 pub fn print(start: Division, run: [u64], from: Nat, count: Positive, places: Positive) {
+  claim if succeeds {
+    io.printed() is some(out) and is_answer(out, start, run, from.value(), count, places)
+  }
+
   wanted = targets.of_run(run, start.denominator, start.base)
   var known = primes.Known()
   turn = cycle.find(start, edit known)
@@ -49,17 +60,28 @@ pub fn print(start: Division, run: [u64], from: Nat, count: Positive, places: Po
 
   // An expansion that repeats never has the remainder 0.
   if not turn.terminates and wanted.high <= max(wanted.low, 1) {
+    proof ends_at_once(start, run, wanted, turn, from.value(), count, places)
     return print_last_line("none", edit output, 0)
   }
 
   sieve = Sieve(start, wanted)
   var tried: u64 = 0, left: u64 = count, past_last: u64 = 0
   loop {
+    spec found = matches(start, run, tried)
+
+    invariant tried <= places and output.first() == from.value()
+    invariant io.printed() == lines(from.value(), found)
+    invariant left > 0 and left == count - found.size and past_last == one_past_last(found)
+
     if has_whole_turn(turn, tried) and past_last <= turn.lead_in {
+      proof ends_after_turn(start, run, turn, from.value(), count, tried, places)
       return print_last_line("none", edit output, past_last)
     }
 
-    if tried == places { return print_last_line("not searched", edit output, places) }
+    if tried == places {
+      proof ends_unsettled(start, run, wanted, turn, from.value(), count, places)
+      return print_last_line("not searched", edit output, places)
+    }
 
     Stretch { offsets, end } = if wanted.size() != 1 {
       sift(sieve, tried, places)
@@ -70,9 +92,15 @@ pub fn print(start: Division, run: [u64], from: Nat, count: Positive, places: Po
     }
 
     shown = offsets[..Int(min(u64(offsets.size), left))]
+    proof matches_join(start, run, wanted, tried, end)
+    proof positions.lines_join(from.value(), found, shown)
     output.print(shown)
     left -= u64(shown.size)
-    if left == 0 { return }
+    if left == 0 {
+      proof ends_with_count(start, run, wanted, from.value(), count, end, places)
+      prove matches(start, run, end)[..count] == found + shown
+      return
+    }
 
     if shown.last() is some(last) { past_last = last + 1 }
     tried = end
@@ -127,6 +155,10 @@ fn has_whole_turn(turn: Cycle, places: u64) -> Bool {
 }
 
 fn print_last_line(verdict: Str, edit output: Positions, offset: u64) {
+  claim if succeeds {
+    io.printed() == last_line(verdict, (old output).first() + offset)
+  }
+
   var position = ""
   output.spell(offset, edit position)
   io.write_stdout("{verdict} from position {position} on\n")

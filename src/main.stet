@@ -3,6 +3,7 @@ import big { Nat }
 import cli
 import io
 import system
+import ./answer
 import ./digits
 import ./division { Base, Division }
 import ./expand
@@ -67,7 +68,27 @@ fn print_window(division: Division, window: Window) {
   io.write_stdout("\n")
 }
 
+// Whether the output is the answer to a search for the run that's spelled like this.
+spec fn answers_search(out: [u8], division: Division, text: [u8], search: Search) -> Bool {
+  from = value_of_digits(search.from, 10)
+  any sought: List<u64> {
+    sought.map(digit => Int(digit)) == notation.digits_in(text, division.base)
+      and answer.is_answer(
+        out,
+        division.after(from - 1),
+        sought,
+        from,
+        search.count,
+        search.within else answer.default_places(division, sought.size),
+      )
+  }
+}
+
 fn print_matches(division: Division, text: Str, search: Search) {
+  claim if succeeds {
+    io.printed() is some(out) and answers_search(out, division, text, search)
+  }
+
   sought = find.read_run(text, division.base)
   before = places_before(search.from) else panic("the position was checked as it was read")
   places = search.within else find.default_places(division, sought.size)
@@ -128,6 +149,14 @@ fn run(command: Command, base: Base) {
     any typed: Fraction {
       typed.is_typed_as(text) and any division: Division {
         typed.has_division(division, base) and io.printed() == window_text(division, window) + "\n"
+      }
+    }
+  }
+
+  claim if succeeds and command is :find(text, sought, search) {
+    io.printed() is some(out) and any typed: Fraction {
+      typed.is_typed_as(text) and any division: Division {
+        typed.has_division(division, base) and answers_search(out, division, sought, search)
       }
     }
   }

@@ -1,6 +1,6 @@
 // The text of a division's digits, as the claims have it. None of this is built into the program.
 import ./division { Division, carries_on }
-import ./notation { is_run, length_of, number_in, numerals_in, symbol }
+import ./notation { digits_in, is_run, length_of, number_in, numerals_in, symbol }
 
 part proofs/spelling
 

@@ -169,3 +169,14 @@ pub proof fn has_period_from(division: Division, cycle: Cycle, place: Int) {
     differs_within_turn(division, cycle, place + early, place + late)
   }
 }
+
+pub proof fn repeating_never_ends(division: Division, cycle: Cycle, place: Int) {
+  require cycle.is_of(division), not cycle.terminates, place >= 0
+  claim division.remainder_after(place) != 0
+
+  remainder_recurs(division, cycle, cycle.lead_in)
+  ends_at_lead_in_or_never(division, cycle.lead_in, cycle.length)
+  prove division.remainder_after(cycle.lead_in) != 0 by { unfold cycle.is_of(division) }
+  recurs_again(division, cycle.lead_in, cycle.length, place)
+  zero_stays(division, place, cycle.lead_in + place * cycle.length)
+}

@@ -46,3 +46,127 @@ proof fn is_alone_in_turn(
 
   passes_over(wanted, start, from, hit + 1, to)
 }
+
+proof fn matches_join(start: Division, run: [u64], wanted: Targets, tried: u64, end: u64) {
+  require wanted.are_for(run, start.denominator, start.base), tried <= end
+  claim matches(start, run, end) == matches(start, run, tried) + wanted.offsets(start, tried, end)
+
+  answer.hits_are_matches(wanted, start, run, tried)
+  answer.hits_are_matches(wanted, start, run, end)
+  offsets_join(wanted, start, 0, tried, end)
+}
+
+// There's a lemma for each of the four ways that a search can end.
+proof fn ends_with_count(
+  start: Division,
+  run: [u64],
+  wanted: Targets,
+  from: Int,
+  count: u64,
+  tried: u64,
+  places: u64,
+) {
+  require wanted.are_for(run, start.denominator, start.base)
+  require tried <= places, matches(start, run, tried).size >= count
+
+  spec text = lines(from, matches(start, run, tried)[..count])
+  claim is_answer(text, start, run, from, count, places) by {
+    unfold is_answer(text, start, run, from, count, places)
+  }
+
+  matches_join(start, run, wanted, tried, places)
+  prove matches(start, run, places)[..count] == matches(start, run, tried)[..count]
+}
+
+proof fn ends_at_once(
+  start: Division,
+  run: [u64],
+  wanted: Targets,
+  turn: Cycle,
+  from: Int,
+  count: Positive,
+  places: u64,
+) {
+  require wanted.are_for(run, start.denominator, start.base), turn.is_of(start)
+  require not turn.terminates, wanted.high <= max(wanted.low, 1)
+
+  spec text = last_line("none", from)
+  claim is_answer(text, start, run, from, count, places) by {
+    unfold is_answer(text, start, run, from, count, places)
+  }
+
+  prove every remainder in u64(1)..start.denominator {
+    not is_match(Division { ..start, remainder }, run, 0)
+  } by {
+    hit_is_match(wanted, Division { ..start, remainder }, run, 0)
+  }
+
+  prove every offset in 0..places { not wanted.is_hit(start, offset) } by {
+    cycle.repeating_never_ends(start, turn, offset)
+  }
+
+  passes_over(wanted, start, 0, 0, places)
+  answer.hits_are_matches(wanted, start, run, places)
+  prove is_none(start, run, turn, places) and matches(start, run, places).size == 0
+}
+
+proof fn ends_after_turn(
+  start: Division,
+  run: [u64],
+  turn: Cycle,
+  from: Int,
+  count: u64,
+  tried: u64,
+  places: u64,
+) {
+  spec found = matches(start, run, tried)
+
+  require turn.is_of(start), turn.lead_in + turn.length <= tried <= places
+  require found.size < count, one_past_last(found) <= turn.lead_in
+
+  spec text = lines(from, found) + last_line("none", from + one_past_last(found))
+  claim is_answer(text, start, run, from, count, places) by {
+    unfold is_answer(text, start, run, from, count, places)
+  }
+
+  answer.last_is_last(start, run, tried)
+  prove every offset: Count {
+    if offset.value >= turn.lead_in { not is_match(start, run, offset.value) }
+  } by {
+    answer.one_turn_settles(start, run, turn, offset.value)
+  }
+
+  answer.no_more_matches(start, run, tried, places)
+  prove is_none(start, run, turn, places)
+}
+
+proof fn ends_unsettled(
+  start: Division,
+  run: [u64],
+  wanted: Targets,
+  turn: Cycle,
+  from: Int,
+  count: u64,
+  places: u64,
+) {
+  spec found = matches(start, run, places)
+
+  require wanted.are_for(run, start.denominator, start.base), turn.is_of(start), found.size < count
+  require turn.terminates or wanted.high > max(wanted.low, 1)
+  require places < turn.lead_in + turn.length or one_past_last(found) > turn.lead_in
+
+  spec text = lines(from, found) + last_line("not searched", from + places)
+  claim is_answer(text, start, run, from, count, places) by {
+    unfold is_answer(text, start, run, from, count, places)
+  }
+
+  answer.last_is_last(start, run, places)
+  last = Count { value: one_past_last(found) - 1 }
+  prove last.value < turn.lead_in or is_match(start, run, last.value)
+  hit_is_match(wanted, start, run, 0)
+  if not turn.terminates {
+    hit_is_match(wanted, Division { ..start, remainder: max(wanted.low, 1) }, run, 0)
+  }
+
+  prove not is_none(start, run, turn, places)
+}

@@ -94,3 +94,26 @@ pub proof fn window_reads_back(division: Division, count: Int) {
     prove number_in(text, base) == number_in(earlier, base) * base + digit
   }
 }
+
+// And it gives them back one by one.
+pub proof fn window_has_digits(division: Division, count: Int) {
+  spec digits = digits_in(window(division, count), division.base)
+
+  require count >= 0
+
+  claim digits.size == count and every at, digit in digits { digit == division.digit_at(at + 1) }
+
+  if count > 0 {
+    window_has_digits(division, count - 1)
+    (earlier, digit) = (window(division, count - 1), division.digit_at(count))
+    prove 0 <= digit < division.base
+    if division.base > 36 {
+      decimal_back(digit)
+      parts_join(earlier, ':', decimal(digit))
+      prove window(division, count)
+        == if count == 1 { decimal(digit) } else { earlier + [':'] + decimal(digit) }
+    }
+
+    prove digits == digits_in(earlier, division.base) + [digit]
+  }
+}
