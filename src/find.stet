@@ -112,7 +112,7 @@ data Stretch { offsets: List<u64>, end: u64 }
 
 fn sift(sieve: Sieve, tried: u64, places: u64) -> Stretch {
   require tried < places
-  claim tried < result.end <= places and result.offsets.size <= max_stretch
+  claim tried < result.end <= places and result.offsets.size <= 1 << 20
   claim result.offsets == sieve.wanted.offsets(sieve.start, tried, result.end)
 
   end = tried + min(places - tried, tried.clamp(min_stretch, max_stretch))
@@ -123,7 +123,7 @@ fn sift(sieve: Sieve, tried: u64, places: u64) -> Stretch {
 fn leap(start: Division, turn: Cycle, wanted: Targets, tried: u64, places: u64) -> Stretch {
   require wanted.size() == 1, turn.lead_in <= tried < places
   proved require turn.is_of(start)
-  claim tried < result.end <= places and result.offsets.size <= max_turns
+  claim tried < result.end <= places and result.offsets.size <= 1 << 16
   claim result.offsets == wanted.offsets(start, tried, result.end)
 
   limit = min(places - tried, turn.length)

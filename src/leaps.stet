@@ -31,6 +31,9 @@ pub fn distance(division: Division, length: Positive, target: u64, limit: Positi
     invariant remainder == division.remainder_after(place) and is_absent(division, target, place)
     invariant is_table(places_of, division, place)
 
+    // However far the search goes, the table stays small.
+    invariant places_of.size <= place <= 1 << 20
+
     if remainder == target { return place }
     places_of[remainder] = u32(place)
     remainder = step.divide_product(remainder).1

@@ -71,6 +71,9 @@ pub fn Positions.print(edit self, offsets: [u64]) {
     invariant @first() == (old self).first()
     invariant io.printed() is some(out) and out + piece == lines(@first(), offsets[..index])
 
+    // However long the lines are, it holds one piece and one more line.
+    invariant piece.size < 1 << 15
+
     @spell(offset, edit piece)
     piece.push('\n')
     if piece.size >= piece_bytes {
