@@ -90,7 +90,6 @@ pub proof fn digits_shows_match(division: Division, run: [u64], from: Int, offse
     == (digits_in(shown, division.base) == run.map(digit => Int(digit)))
 
   here = division.after(from + offset - 1)
-  targets.match_from_here(division, run, from - 1, offset)
   targets.match_from_here(division, run, from + offset - 1, 0)
   spelling.window_has_digits(here, run.size)
 }

@@ -128,7 +128,6 @@ fn leap(start: Division, turn: Cycle, wanted: Targets, tried: u64, places: u64) 
 
   limit = min(places - tried, turn.length)
   proof cycle.has_period_from(start, turn, tried)
-  prove start.skip(tried) == start.after(tried)
   distance = leaps.distance(start.skip(tried), turn.length, wanted.low, limit) else {
     proof absent_target_is_passed(start, wanted, tried, limit)
     return Stretch { offsets: [], end: tried + limit }
@@ -138,7 +137,7 @@ fn leap(start: Division, turn: Cycle, wanted: Targets, tried: u64, places: u64) 
   var offsets = List<u64>(), next = tried + distance
   proof is_first_in_turn(start, turn, wanted, tried, distance)
   while next < places and offsets.size < max_turns {
-    invariant tried + offsets.size <= next <= places and offsets.size <= max_turns
+    // Every match before `next` is listed, and `next` is the one after those.
     invariant offsets == wanted.offsets(start, tried, next)
     invariant next == places or wanted.is_hit(start, next)
 

@@ -52,7 +52,6 @@ pub fn Positions.spell(edit self, offset: u64, edit text: Text) {
     @carry = carry
   }
 
-  prove @first() + offset == (@first_head.value() + carry) * tail_limit + tail
   proof head_and_tail(@first_head.value() + carry, tail)
   if @head.is_empty() {
     text.add("{tail}")

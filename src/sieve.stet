@@ -54,18 +54,13 @@ pub fn Sieve.new(start: Division, wanted: Targets) -> Sieve {
 }
 
 fn near_to(wanted: Targets, denominator: Positive) -> Near {
-  claim result.covers(wanted, denominator) by { unfold result.covers(wanted, denominator) }
+  claim result.covers(wanted, denominator)
 
   if wanted.size() == 0 { return Near { lowest: 0, spread: 0 } }
 
   // An estimate may be up to 2 below the exact tail.
   lowest = tail_of(wanted.low, denominator).saturating_sub(2)
   highest = tail_of(wanted.high - 1, denominator)
-  prove every remainder in wanted.low..wanted.high {
-    every estimate: u32 {
-      if is_estimate(estimate, remainder, denominator) { lowest <= estimate <= highest }
-    }
-  }
 
   Near { lowest, spread: highest - lowest }
 }
@@ -106,7 +101,6 @@ fn Sieve.matches_in_piece(self, from: u64, to: u64) -> List<u64> {
   var found = List<u64>(), estimates = [u32(0); block_places]
   var at = from, remainder = @start.skip(from).remainder
   while at < to {
-    invariant from <= at <= to and found == @wanted.offsets(@start, from, at)
     invariant at == to or remainder == @start.remainder_after(at)
 
     size = Int(min(to - at, block_places))

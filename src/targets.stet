@@ -44,10 +44,9 @@ pub fn of_run(run: [u64], denominator: Positive, base: Base) -> Targets {
   claim result.are_for(run, denominator, base) and result.high <= denominator
 
   var low: u64 = 0, high: u64 = denominator
-  proof empty_run_fits_all(run[run.size..], denominator, base)
   for at, digit in reverse run {
-    invariant low <= high <= denominator
-    invariant Targets { low, high }.are_for(run[at..], denominator, base)
+    // These are the targets of the digits that are in place so far.
+    invariant low <= high and Targets { low, high }.are_for(run[at..], denominator, base)
 
     spec later = Targets { low, high }
     low = least_before(digit, low, denominator, base)

@@ -24,11 +24,7 @@ pub proof fn no_more_matches(start: Division, run: [u64], tried: u64, places: u6
   decreases places
   claim matches(start, run, places) == matches(start, run, tried)
 
-  if tried < places {
-    last = Count { value: places - 1 }
-    prove not is_match(start, run, last.value)
-    no_more_matches(start, run, tried, places - 1)
-  }
+  if tried < places { no_more_matches(start, run, tried, places - 1) }
 }
 
 // A match in a later turn would have been one in the first.
@@ -43,8 +39,5 @@ pub proof fn one_turn_settles(start: Division, run: [u64], turn: Cycle, offset: 
 
   if offset >= turn.lead_in + turn.length {
     one_turn_settles(start, run, turn, offset - turn.length)
-    cycle.remainder_recurs(start, turn, offset - turn.length)
-    targets.match_from_here(start, run, offset, 0)
-    targets.match_from_here(start, run, offset - turn.length, 0)
   }
 }

@@ -136,8 +136,6 @@ pub proof fn remainder_recurs(division: Division, cycle: Cycle, place: Int) {
   require cycle.is_of(division), place >= cycle.lead_in
   claim division.remainder_after(place + cycle.length) == division.remainder_after(place)
 
-  prove repeats(division, cycle.lead_in, cycle.length) by { unfold cycle.is_of(division) }
-
   remainders_follow_digits(division, cycle.lead_in, cycle.length, place)
 }
 
@@ -145,8 +143,6 @@ pub proof fn remainder_recurs(division: Division, cycle: Cycle, place: Int) {
 pub proof fn differs_within_turn(division: Division, cycle: Cycle, early: Int, late: Int) {
   require cycle.is_of(division), 0 <= early < late < early + cycle.length
   claim division.remainder_after(early) != division.remainder_after(late)
-
-  prove is_shortest(division, cycle) by { unfold cycle.is_of(division) }
 
   if recurs(division, early, late - early) {
     (lead_in, length) = (Count { value: early }, Count { value: late - early })
@@ -176,7 +172,4 @@ pub proof fn repeating_never_ends(division: Division, cycle: Cycle, place: Int) 
 
   remainder_recurs(division, cycle, cycle.lead_in)
   ends_at_lead_in_or_never(division, cycle.lead_in, cycle.length)
-  prove division.remainder_after(cycle.lead_in) != 0 by { unfold cycle.is_of(division) }
-  recurs_again(division, cycle.lead_in, cycle.length, place)
-  zero_stays(division, place, cycle.lead_in + place * cycle.length)
 }

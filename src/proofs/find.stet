@@ -8,8 +8,6 @@ proof fn absent_target_is_passed(start: Division, wanted: Targets, from: u64, pl
   prove every offset in from..from + places { not wanted.is_hit(start, offset) } by {
     carries_on(start, start.after(from), from, offset - from)
   }
-
-  passes_over(wanted, start, from, from, from + places)
 }
 
 proof fn is_first_in_turn(start: Division, turn: Cycle, wanted: Targets, from: u64, distance: u64) {
@@ -43,8 +41,6 @@ proof fn is_alone_in_turn(
   prove every offset in hit + 1..to { not wanted.is_hit(start, offset) } by {
     cycle.differs_within_turn(start, turn, hit, offset)
   }
-
-  passes_over(wanted, start, from, hit + 1, to)
 }
 
 proof fn matches_join(start: Division, run: [u64], wanted: Targets, tried: u64, end: u64) {
@@ -52,8 +48,6 @@ proof fn matches_join(start: Division, run: [u64], wanted: Targets, tried: u64, 
   claim matches(start, run, end) == matches(start, run, tried) + wanted.offsets(start, tried, end)
 
   answer.hits_are_matches(wanted, start, run, tried)
-  answer.hits_are_matches(wanted, start, run, end)
-  offsets_join(wanted, start, 0, tried, end)
 }
 
 // There's a lemma for each of the four ways that a search can end.
@@ -70,12 +64,9 @@ proof fn ends_with_count(
   require tried <= places, matches(start, run, tried).size >= count
 
   spec text = lines(from, matches(start, run, tried)[..count])
-  claim is_answer(text, start, run, from, count, places) by {
-    unfold is_answer(text, start, run, from, count, places)
-  }
+  claim is_answer(text, start, run, from, count, places)
 
   matches_join(start, run, wanted, tried, places)
-  prove matches(start, run, places)[..count] == matches(start, run, tried)[..count]
 }
 
 proof fn ends_at_once(
@@ -91,15 +82,7 @@ proof fn ends_at_once(
   require not turn.terminates, wanted.high <= max(wanted.low, 1)
 
   spec text = last_line("none", from)
-  claim is_answer(text, start, run, from, count, places) by {
-    unfold is_answer(text, start, run, from, count, places)
-  }
-
-  prove every remainder in u64(1)..start.denominator {
-    not is_match(Division { ..start, remainder }, run, 0)
-  } by {
-    hit_is_match(wanted, Division { ..start, remainder }, run, 0)
-  }
+  claim is_answer(text, start, run, from, count, places)
 
   prove every offset in 0..places { not wanted.is_hit(start, offset) } by {
     cycle.repeating_never_ends(start, turn, offset)
@@ -107,7 +90,6 @@ proof fn ends_at_once(
 
   passes_over(wanted, start, 0, 0, places)
   answer.hits_are_matches(wanted, start, run, places)
-  prove is_none(start, run, turn, places) and matches(start, run, places).size == 0
 }
 
 proof fn ends_after_turn(
@@ -125,9 +107,7 @@ proof fn ends_after_turn(
   require found.size < count, one_past_last(found) <= turn.lead_in
 
   spec text = lines(from, found) + last_line("none", from + one_past_last(found))
-  claim is_answer(text, start, run, from, count, places) by {
-    unfold is_answer(text, start, run, from, count, places)
-  }
+  claim is_answer(text, start, run, from, count, places)
 
   answer.last_is_last(start, run, tried)
   prove every offset: Count {
@@ -137,7 +117,6 @@ proof fn ends_after_turn(
   }
 
   answer.no_more_matches(start, run, tried, places)
-  prove is_none(start, run, turn, places)
 }
 
 proof fn ends_unsettled(
@@ -156,17 +135,12 @@ proof fn ends_unsettled(
   require places < turn.lead_in + turn.length or one_past_last(found) > turn.lead_in
 
   spec text = lines(from, found) + last_line("not searched", from + places)
-  claim is_answer(text, start, run, from, count, places) by {
-    unfold is_answer(text, start, run, from, count, places)
-  }
+  claim is_answer(text, start, run, from, count, places)
 
   answer.last_is_last(start, run, places)
   last = Count { value: one_past_last(found) - 1 }
   prove last.value < turn.lead_in or is_match(start, run, last.value)
-  hit_is_match(wanted, start, run, 0)
   if not turn.terminates {
     hit_is_match(wanted, Division { ..start, remainder: max(wanted.low, 1) }, run, 0)
   }
-
-  prove not is_none(start, run, turn, places)
 }

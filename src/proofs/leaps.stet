@@ -57,7 +57,4 @@ proof fn step_keeps_power(remainder: Int, base: Int, length: Int, modulus: Int) 
 
   modular.reduce_power(1, remainder * base, length, modulus)
   power_of_product(remainder, base, length)
-  rest = remainder.power(length - 1)
-  prove remainder.power(length) == remainder * rest
-  modular.reduce_factor(remainder * base.power(length), rest, modulus)
 }

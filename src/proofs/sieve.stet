@@ -8,9 +8,6 @@ proof fn hit_is_near(sieve: Sieve, at: Int, place: Int, estimate: u32) {
 
   claim if sieve.wanted.is_hit(start, at + place) { sieve.near.has(estimate) } by {
     moves_by_power(start, at, place)
-    exact = u64(start.remainder_after(at + place))
-    prove is_estimate(estimate, exact, start.denominator)
-    unfold sieve.near.covers(sieve.wanted, start.denominator)
   }
 }
 

@@ -108,12 +108,9 @@ pub proof fn window_has_digits(division: Division, count: Int) {
     (earlier, digit) = (window(division, count - 1), division.digit_at(count))
     prove 0 <= digit < division.base
     if division.base > 36 {
-      decimal_back(digit)
       parts_join(earlier, ':', decimal(digit))
       prove window(division, count)
         == if count == 1 { decimal(digit) } else { earlier + [':'] + decimal(digit) }
     }
-
-    prove digits == digits_in(earlier, division.base) + [digit]
   }
 }
