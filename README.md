@@ -1,8 +1,9 @@
 # repetend
 
-Finds where a fraction's digits start repeating, how long the cycle is, and which digits stand at
-any distant position. The denominator may have up to 64 bits in lowest terms, and the base may be
-anything from 2 to 2^64 - 1. Numerators and positions may be of any size.
+Finds where a fraction's digits start repeating, how long the cycle is, which digits stand at any
+distant position, and where a run of digits appears. The denominator may have up to 64 bits in
+lowest terms, and the base may be anything from 2 to 2^64 - 1. Numerators and positions may be of
+any size.
 
 Build it with `stet build -o out/repetend`, and put that file on your PATH.
 
@@ -23,6 +24,29 @@ cycle has 999,999,999,988 digits.
 
     $ repetend digits 1/999999999989 --from 500000000000 --count 30
     999999899999999998899999999987
+
+`find` does the reverse, and prints the positions from which `digits` would print a run. Matches may
+overlap and wrap round the cycle. The sign and the whole part aren't searched.
+
+    $ repetend find 1/1000000007 20270107 --count 2
+    151927536
+    276657739
+    $ repetend find -5/28 17 --count 3
+    1
+    none from position 2 on
+    $ repetend find 1/8 00 --count 3 --within 5
+    4
+    5
+    not searched from position 6 on
+
+It prints one match unless `--count` asks for more. It tries `--within` positions, starting at
+`--from`. The default is ten billion, or ten trillion for a *long* run, which has at least as many
+digits as the reduced denominator has in that base.
+
+If it finds too few, a last line says why. It's "none" if those positions take in a whole turn of the
+cycle and no match starts in the cycle, or if the expansion repeats and no fraction between 0 and 1
+with that denominator starts with the run. Otherwise it's "not searched", with the position to carry
+on from. Either way, the exit code is 0.
 
 `expand` writes the whole expansion, with the cycle in parentheses. Ask `period` first how long
 that will be. `fraction` turns an expansion back, and reads standard input if it's given `-`.
@@ -63,6 +87,9 @@ shared four-core Xeon with AVX-512. The windows start at position 10^18, and the
 | 4 billion in base 10, through a pipe | 1.9 s | 1.8 MB |
 | `expand 1/1000000007`, a billion digits, piped into `fraction` | 0.52 s | 1.8 MB |
 | `fraction`, for a cycle of a million random digits | 0.10 s | 17 MB |
+| `find`, a short run's ten billion positions | 1.2 s | 1.8 MB |
+| `find`, a long run's ten trillion | 0.79 s | 34 MB |
+| `find`, 100 million matches, with the output discarded | 3.6 s | 8.6 MB |
 | `period`, 3,000 runs on 64-bit denominators | 3.3 s | 1.7 MB |
 
 Most of a `period` run goes on starting the process. `fraction` checks a long cycle as it arrives,
@@ -73,19 +100,32 @@ It holds any other expansion, and ten million random digits take about 1.5 s and
 that, the memory grows in proportion, but the time grows nearly as the square, so a hundred million
 take over a minute. `python3 slow/memory.py out/repetend` checks the memory.
 
+`find` takes time in proportion to the positions that it tries and the matches that it prints, so a
+`--within` far above the default can take days. It stays under 100 MB, which
+`python3 slow/search_memory.py out/repetend` checks.
+
 ## What's proved
 These are about the text that's printed, for every input and base, whenever a command exits with 0.
 They start from the options as they've been read from the command line, and they take as given what
 Stet's libraries claim.
 
-**The fraction.** `period`, `digits` and `expand` work on the number that was typed, in lowest
-terms. Reading it fails only if it's malformed, or its denominator is 0 or has more than 64 bits
-once it's reduced.
+**The fraction.** `period`, `digits`, `find` and `expand` work on the number that was typed, in
+lowest terms. Reading it fails only if it's malformed, or its denominator is 0 or has more than 64
+bits once it's reduced.
 
 **`digits`** prints exactly the digits that ordinary long division gives from that position on. That
 covers the jump, the estimates in vector lanes, the spelling, and the joining of blocks and pieces,
 whenever the cores start or stop sharing the work. It holds under 12 MB of text at a time,
 however many digits it prints.
+
+**`find`**
+- It prints the first matches among the positions to try, in rising order, and passes over none. A
+  match is just a position from which `digits` prints the run.
+- If there are too few, it says "none" in just the two cases above, and then there truly is no match
+  from that position on. Otherwise it says where it stopped.
+- Reading the run fails just if it's empty or isn't digits of the base.
+- It takes at most 2^20 matches at a time, its table for a long run has at most 2^20 entries, and it
+  holds at most 32 KB of output and one more line. What that comes to in bytes is only measured.
 
 **`period`**
 - The digits repeat with the lead-in and the cycle that it reports, and neither could be shorter.
@@ -109,8 +149,8 @@ only tested.
 ## What's checked on every call
 The program stops if one of these fails, and prints no answer. That they always pass is only tested.
 - **Factors and cycles.** Each proposed factor divides the number and is prime, by trial division up
-  to 2^20 and by Lucas's test above that, and the remainders do come back. The proofs of `period`
-  and `expand` rest on this.
+  to 2^20 and by Lucas's test above that, and the remainders do come back. The proofs of `period`,
+  `find` and `expand` rest on this.
 - **A long expansion's value.** With more than 1,000 bytes of digits to hold, `fraction` uses huge
   integers of its own, whose products are in floating point. Their arithmetic isn't proved. What's
   proved is that an answer is printed only if it agrees with the expansion modulo a 64-bit number,
