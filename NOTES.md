@@ -1,11 +1,9 @@
 # Notes
 
 ## Open questions about the spec
-- **When is it "settled" that no match starts in the cycle?** At the latest, once `find` has been
-  through one whole turn. It rules out many long runs at once, but with a `--within` far above the
-  default, and a cycle that long, any other search can run for days.
-- **Does "seconds at most" cover any COUNT?** It's taken to be the time for searching. Printing comes
-  on top, since the default PLACES can hold trillions of matches.
+- **How far may `find` start?** A power can name a position with more figures than fit in memory, and
+  `find` prints positions in full. Rule 9 outranks "from 1 up", so `find` refuses a `--from` that's too
+  long to print within it. `digits` has no such limit.
 
 ## Rules that must always hold
 1. The digits do repeat as reported, and no shorter lead-in or shorter cycle would do.
@@ -21,6 +19,8 @@
    passed over, and I'm told "none" only when there truly is none from there on.
 9. A search doesn't fill my memory. It stays under 100 MB, however many positions are tried or
    matches printed.
+10. A number written as a power gives the same answer as that number typed in full.
+11. A number is taken exactly or refused. It's never rounded or wrapped.
 
 ## Other rules
 - A base is a whole number from 2 to 2^64 - 1, and the denominator's 64-bit limit applies after
@@ -32,6 +32,9 @@
   always `N/D`, even if D is 1.
 - `digits` prints 50 digits from position 1 unless it's told otherwise, on one line. A count can be
   from 0 to 2^64 - 1.
+- `--from`, `--count` and `--within` take a plain number, `A^B`, `A^B+C` or `A^B-C`. The parts are
+  decimal figures of any length, leading zeros are allowed, and `0^0` is 1. An option's range applies
+  to the final value alone. Any other form is refused with a message that shows one that's taken.
 - `fraction` takes expansions that aren't the shortest, such as `0.33(33)`, and reads `0.(9)` as 1.
   Letters may be in either case, the whole part may be left out, and space around the expansion is
   ignored. A cycle has to be in parentheses, so `0.333...` is refused.
@@ -44,5 +47,6 @@
 - `find` says "none" in just two cases: the positions to try take in a whole turn of the cycle and no
   match starts in the cycle, or the expansion repeats and none of 1/D to (D-1)/D starts with the run.
   A terminating expansion's cycle is one zero. Otherwise it says "not searched", even if there is none.
-- A search with the default PLACES takes seconds at most, in any base. Any search ends as soon as it
-  has COUNT matches, or a case for "none" is settled. It prints matches as it goes.
+- A search with the default PLACES takes seconds at most, in any base, with the time for printing on
+  top. Any search ends as soon as it has COUNT matches, or a case for "none" is settled. That no match
+  starts in the cycle is settled after one whole turn at the latest. It prints matches as it goes.
