@@ -9,8 +9,8 @@ import ./division { Base, Division }
 import ./expand
 import ./find
 import ./fraction { Fraction }
-import ./modular { Positive }
 import ./notation
+import ./powers { read_u64 }
 import ./recover
 import ./report
 import ./spelling
@@ -31,18 +31,27 @@ type Command =
 
 data Window {
   from: Position = "1",  // where to start: 1 is just after the point
-  count: u64 = 50,       // how many digits to print
+  count: Amount = "50",  // how many digits to print, as N, A^B, A^B+C or A^B-C
 }
 
 data Search {
-  from: Position = "1",  // the first position to try
-  count: Positive = 1,   // how many matches to print
-  // how many positions to try (default: 10^10, or 10^13 for a run as long as the denominator)
-  within: Positive?,
+  from: Position = "1",         // the first position to try
+  count: PositiveAmount = "1",  // how many matches to print, from 1 up, as N, A^B, A^B+C or A^B-C
+  // how many positions to try, likewise (default: 10^10, or 10^13 for a run as long as the
+  // denominator)
+  within: PositiveAmount?,
 }
 
 // This stays text, because cli would limit the size of a Nat.
 type Position = Text where places_before(it) is not none, "expected a whole number from 1 up"
+
+type Amount = Text
+  where read_u64(it) is not none,
+    "expected a whole number from 0 to 2^64-1, written like 500, 10^9, 10^9+7 or 2^32-1"
+
+type PositiveAmount = Text
+  where read_u64(it) is some(amount) and amount >= 1,
+    "expected a whole number from 1 to 2^64-1, written like 500, 10^9, 10^9+7 or 2^32-1"
 
 Options is cli.Cli { base as "-b --base BASE", command as "COMMAND" }
 Window is cli.Cli { from as "-f --from POSITION", count as "-n --count COUNT" }
@@ -55,16 +64,25 @@ fn places_before(position: Str) -> Nat? {
   (try Nat.parse_decimal(position, system.no_limit)).checked_sub(Nat.from_u64(1))
 }
 
-// The digits that ordinary long division gives from the position on.
-spec fn window_text(division: Division, window: Window) -> [u8] {
-  spelling.window(division.after(value_of_digits(window.from, 10) - 1), window.count)
+fn amount_of(text: Str) -> u64 {
+  claim powers.typed(text) == Int(result)
+
+  read_u64(text) else panic("the amount was checked as it was read")
+}
+
+// Whether the output is the digits that ordinary long division gives from the position on.
+spec fn shows_window(out: [u8], division: Division, window: Window) -> Bool {
+  powers.typed(window.count) is some(count)
+    and out == spelling.window(division.after(value_of_digits(window.from, 10) - 1), count) + "\n"
 }
 
 fn print_window(division: Division, window: Window) {
-  claim if succeeds { io.printed() == window_text(division, window) + "\n" }
+  claim if succeeds {
+    io.printed() is some(out) and shows_window(out, division, window)
+  }
 
   places = places_before(window.from) else panic("the position was checked as it was read")
-  digits.print(division.skip_far(places), window.count)
+  digits.print(division.skip_far(places), amount_of(window.count))
   io.write_stdout("\n")
 }
 
@@ -72,15 +90,18 @@ fn print_window(division: Division, window: Window) {
 spec fn answers_search(out: [u8], division: Division, text: [u8], search: Search) -> Bool {
   from = value_of_digits(search.from, 10)
   any sought: List<u64> {
-    sought.map(digit => Int(digit)) == notation.digits_in(text, division.base)
-      and answer.is_answer(
-        out,
-        division.after(from - 1),
-        sought,
-        from,
-        search.count,
-        search.within else answer.default_places(division, sought.size),
-      )
+    any count: u64 {
+      any places: u64 {
+        sought.map(digit => Int(digit)) == notation.digits_in(text, division.base)
+          and powers.typed(search.count) == Int(count)
+          and if search.within is some(within) {
+            powers.typed(within) == Int(places)
+          } else {
+            places == answer.default_places(division, sought.size)
+          }
+          and answer.is_answer(out, division.after(from - 1), sought, from, count, places)
+      }
+    }
   }
 }
 
@@ -91,8 +112,10 @@ fn print_matches(division: Division, text: Str, search: Search) {
 
   sought = find.read_run(text, division.base)
   before = places_before(search.from) else panic("the position was checked as it was read")
-  places = search.within else find.default_places(division, sought.size)
-  find.print(division.skip_far(before), sought, before.add(Nat.from_u64(1)), search.count, places)
+  count = amount_of(search.count)
+  places =
+    search.within.map(within => amount_of(within)) else find.default_places(division, sought.size)
+  find.print(division.skip_far(before), sought, before.add(Nat.from_u64(1)), count, places)
 }
 
 // An expansion can be longer than a command line allows.
@@ -146,9 +169,9 @@ fn run(command: Command, base: Base) {
   }
 
   claim if succeeds and command is :digits(text, window) {
-    any typed: Fraction {
+    io.printed() is some(out) and any typed: Fraction {
       typed.is_typed_as(text) and any division: Division {
-        typed.has_division(division, base) and io.printed() == window_text(division, window) + "\n"
+        typed.has_division(division, base) and shows_window(out, division, window)
       }
     }
   }

@@ -65,6 +65,34 @@ test "a position is a whole number from 1 up" with scenarios {
   })
 }
 
+test "a count or a number of places may be a power" with scenarios {
+  with_tool(() => {
+    expect run_command("digits 1/7 -n 2^3+2") == prints("1428571428")
+    expect run_command("digits 1/7 -n 10^2-100") == prints("")
+    expect run_command("digits 1/10 -b 2 -n 10^1") == prints("0001100110")
+    expect run_command("find 1/7 857 -n 2^1 --within 2^64-1") == prints("4\n10")
+    expect run_command("find 1/7 857 -n 2^64-1 --within 3^2")
+      == prints("4\nnot searched from position 10 on")
+  })
+}
+
+test "a count or a number of places is refused with a form that would be taken" with scenarios {
+  with_tool(() => {
+    forms = "to 2^64-1, written like 500, 10^9, 10^9+7 or 2^32-1 (see --help)"
+    for number in ["2^64", "2^3-9", "9^99999999999999999999", "-2^2", "2^", "100+1", "1e12"] {
+      expect run_command("digits 1/7 -n {number}")
+        == refuses("--count: expected a whole number from 0 {forms}")
+    }
+
+    for option in ["--count", "--within"] {
+      for number in ["2^64", "2^64+1", "10^2-100", "0^1", "2^3^2", "'2 ^3'", "100+1"] {
+        expect run_command("find 1/7 857 {option} {number}")
+          == refuses("{option}: expected a whole number from 1 {forms}")
+      }
+    }
+  })
+}
+
 test "a reader that goes away ends the tool with 141" with scenarios {
   with_tool(() => {
     process = start_command("digits 1/7 -n 18446744073709551615")
