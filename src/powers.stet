@@ -2,6 +2,7 @@
 // wouldn't fit in memory, so one is kept as it was typed until it's known to be small enough.
 import big { Integer, Nat }
 import system
+import ./modular { Positive }
 
 // A number that's typed in full has the exponent 1.
 pub data Power { base: Nat, exponent: Nat, offset: Integer }
@@ -80,4 +81,20 @@ pub fn read_u64(text: Str) -> u64? {
 
   number = try (try parse(text)).below(64)
   if number.negative { none } else { number.magnitude.to_u64() }
+}
+
+pub fn Power.minus(self, amount: u64) -> Power {
+  claim result.value() == @value() - amount
+
+  Power { ..self, offset: @offset.sub(Nat.from_u64(amount).to_integer()) }
+}
+
+// Finds the remainder without working the number out.
+pub fn Power.modulo(self, modulus: Positive) -> u64 {
+  claim result == @value().floor_mod(modulus)
+
+  divisor = Nat.from_u64(modulus)
+  power = big.pow_mod(@base, @exponent, divisor) else panic("no exponent in memory is too long")
+  parts = power.to_integer().add(@offset).div_rem_floor(divisor.to_integer())
+  parts?.remainder.magnitude.to_u64() else panic("a remainder is below the modulus")
 }

@@ -63,3 +63,20 @@ test "a power alone is worked out just if it's below the limit" {
     }
   }
 }
+
+test "a remainder is that of the number in full" (
+  base: u64,
+  exponent: u8,
+  offset: Int,
+  modulus: Positive,
+) {
+  power = Power {
+    base: Nat.from_u64(base),
+    exponent: Nat.from_u64(exponent),
+    offset: Integer.from_int(offset),
+  }
+
+  number = Nat.from_u64(base).pow(exponent).to_integer().add_int(offset)
+  parts = number.div_rem_floor(Nat.from_u64(modulus).to_integer())
+  expect parts?.remainder.magnitude == Nat.from_u64(power.modulo(modulus))
+}
