@@ -2,8 +2,9 @@
 
 ## Open questions about the spec
 - **How far may `find` start?** A power can name a position with more figures than fit in memory, and
-  `find` prints positions in full. Rule 9 outranks "from 1 up", so `find` refuses a `--from` that's too
-  long to print within it. `digits` has no such limit.
+  `find` prints positions in full. Rule 9 outranks "from 1 up", so `find` refuses a `--from` of
+  2^34000000 or more, which has over ten million figures. Just below that, a search can take nearly
+  90 MB. `digits` has no such limit.
 
 ## Rules that must always hold
 1. The digits do repeat as reported, and no shorter lead-in or shorter cycle would do.

@@ -8,12 +8,21 @@ PRIME = 2**64 - 59
 ALL = 2**64 - 1
 far_run = f"{pow(10, 10**14, PRIME) * 10**20 // PRIME:020}"
 
+# This is near the largest position, and its figures are spelled again when a match passes 10^FIGURES.
+FIGURES = 10_235_000
+LONG_CYCLE = 9_999_999_999_971
+before_carry = pow(10, FIGURES, LONG_CYCLE - 1) + LONG_CYCLE - 1 - 5 * 10**12
+carry_run = f"{pow(10, before_carry, LONG_CYCLE) * 10**20 // LONG_CYCLE:020}"
+
 searches = {
     "a short run at every position": f"1/3000 3 -n {10**8}",
     "a long run at every position": f"1/3 3 -n {10**8}",
     "many positions for a short run": f"1/{PRIME} 123456789012345 --within {10**11}",
     "many positions for a long run": f"1/{PRIME} {far_run} --within {ALL}",
     "huge positions": f"1/7 1 -n 10000 --from {'9' * 130_000}",
+    "the largest position": "1/7 1 -n 10 --from 2^34000000-1",
+    "a full table between huge positions":
+        f"1/{LONG_CYCLE} {carry_run} -n 4 --from 10^{FIGURES}-{10**13} --within {ALL}",
     "a huge run": f"1/{PRIME} {':'.join('1' * 65_000)} -b {ALL}",
 }
 

@@ -10,6 +10,7 @@ import ./modular { Positive }
 import ./notation { digits_in, is_run }
 import ./numbers { Count }
 import ./positions { Positions, lines }
+import ./powers { Power }
 import ./primes
 import ./sieve { Sieve }
 import ./targets { Targets, hit_is_match, is_match, offsets_join, passes_over }
@@ -25,6 +26,19 @@ const min_stretch = 1 << 10
 const max_stretch = 1 << 20
 const max_turns = 1 << 16
 
+// Positions are printed in full, so a search holds their figures, several times over while it
+// spells them. This is about as many as keep it under 100 MB: slow/search_memory.py has the worst
+// case.
+const max_position_bits = 34_000_000
+
+pub type TooFar {}
+
+pub TooFar is Shown {
+  fn text(self) -> LogLine {
+    "--from: find prints positions in full, so expected one below 2^{max_position_bits}, such as 10^1000000"
+  }
+}
+
 pub table BadRun | message: LogLine {
   not_symbols    | "write the run as one or more digits of the base, such as 0142"
   not_numerals   | "above base 36, write the run as numbers below the base, such as 34:17"
@@ -37,6 +51,14 @@ pub fn read_run(text: Str, base: Base) -> List<u64> {
   problem: BadRun = if notation.has_symbols(base) { :not_symbols } else { :not_numerals }
   if text.is_empty() { fail problem }
   notation.read_digits(text, base) catch notation.Unreadable(_) { fail problem }
+}
+
+pub fn first_position(from: Power) -> Nat {
+  proved require from.value() >= 1
+  claim succeeds == (from.value() < 2.power(max_position_bits))
+  claim if succeeds { result.value() == from.value() }
+
+  (from.below(max_position_bits) else fail TooFar {}).magnitude
 }
 
 // A run is long if it has at least as many digits as the denominator.

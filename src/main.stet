@@ -1,16 +1,16 @@
 // The command line.
-import big { Nat }
 import cli
 import io
 import system
 import ./answer
 import ./digits
+import ./distant
 import ./division { Base, Division }
 import ./expand
 import ./find
 import ./fraction { Fraction }
 import ./notation
-import ./powers { read_u64 }
+import ./powers { Power, read_u64 }
 import ./recover
 import ./report
 import ./spelling
@@ -30,20 +30,22 @@ type Command =
   | fraction(expansion: cli.AnyText)
 
 data Window {
-  from: Position = "1",  // where to start: 1 is just after the point
+  from: Position = "1",  // where to start (1 is just after the point), as N, A^B, A^B+C or A^B-C
   count: Amount = "50",  // how many digits to print, as N, A^B, A^B+C or A^B-C
 }
 
 data Search {
-  from: Position = "1",         // the first position to try
+  from: Position = "1",         // the first position to try, as N, A^B, A^B+C or A^B-C
   count: PositiveAmount = "1",  // how many matches to print, from 1 up, as N, A^B, A^B+C or A^B-C
-  // how many positions to try, likewise (default: 10^10, or 10^13 for a run as long as the
-  // denominator)
+  // how many positions to try, from 1 up, as N, A^B, A^B+C or A^B-C
+  // (default: 10^10, or 10^13 for a run as long as the denominator)
   within: PositiveAmount?,
 }
 
-// This stays text, because cli would limit the size of a Nat.
-type Position = Text where places_before(it) is not none, "expected a whole number from 1 up"
+// These stay text, so that the claims about what's printed start from what was typed.
+type Position = Text
+  where powers.read_positive(it) is not none,
+    "expected a whole number from 1 up, written like 500, 10^100, 10^9+7 or 2^64-1"
 
 type Amount = Text
   where read_u64(it) is not none,
@@ -60,8 +62,10 @@ Search is cli.Cli {
   from as "-f --from POSITION", count as "-n --count COUNT", within as "--within PLACES"
 }
 
-fn places_before(position: Str) -> Nat? {
-  (try Nat.parse_decimal(position, system.no_limit)).checked_sub(Nat.from_u64(1))
+fn position_of(text: Str) -> Power {
+  claim powers.typed(text) == result.value() and result.value() >= 1
+
+  powers.read_positive(text) else panic("the position was checked as it was read")
 }
 
 fn amount_of(text: Str) -> u64 {
@@ -72,8 +76,9 @@ fn amount_of(text: Str) -> u64 {
 
 // Whether the output is the digits that ordinary long division gives from the position on.
 spec fn shows_window(out: [u8], division: Division, window: Window) -> Bool {
-  powers.typed(window.count) is some(count)
-    and out == spelling.window(division.after(value_of_digits(window.from, 10) - 1), count) + "\n"
+  powers.typed(window.from) is some(from)
+    and powers.typed(window.count) is some(count)
+    and out == spelling.window(division.after(from - 1), count) + "\n"
 }
 
 fn print_window(division: Division, window: Window) {
@@ -81,14 +86,14 @@ fn print_window(division: Division, window: Window) {
     io.printed() is some(out) and shows_window(out, division, window)
   }
 
-  places = places_before(window.from) else panic("the position was checked as it was read")
-  digits.print(division.skip_far(places), amount_of(window.count))
+  start = distant.skip(division, position_of(window.from).minus(1))
+  digits.print(start, amount_of(window.count))
   io.write_stdout("\n")
 }
 
 // Whether the output is the answer to a search for the run that's spelled like this.
 spec fn answers_search(out: [u8], division: Division, text: [u8], search: Search) -> Bool {
-  from = value_of_digits(search.from, 10)
+  from = powers.typed(search.from) else return false
   any sought: List<u64> {
     any count: u64 {
       any places: u64 {
@@ -111,11 +116,12 @@ fn print_matches(division: Division, text: Str, search: Search) {
   }
 
   sought = find.read_run(text, division.base)
-  before = places_before(search.from) else panic("the position was checked as it was read")
+  position = position_of(search.from)
+  from = find.first_position(position)
   count = amount_of(search.count)
   places =
     search.within.map(within => amount_of(within)) else find.default_places(division, sought.size)
-  find.print(division.skip_far(before), sought, before.add(Nat.from_u64(1)), count, places)
+  find.print(distant.skip(division, position.minus(1)), sought, from, count, places)
 }
 
 // An expansion can be longer than a command line allows.
@@ -224,6 +230,7 @@ fn main() -> u8 {
       fraction.Invalid(invalid) => io.report(2, "repetend: {invalid.message}")
       notation.Unreadable(unreadable) => io.report(2, "repetend: {unreadable.message}")
       find.BadRun(bad) => io.report(2, "repetend: {bad.message}")
+      find.TooFar(far) => io.report(2, "repetend: {far}")
       io.Error { reason: :closed, .. } => 141  // The reader has had enough, as after `| head`.
       io.Error(failure) => io.report(1, "repetend: {failure}")
     }

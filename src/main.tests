@@ -60,8 +60,65 @@ test "digits prints a window" with scenarios {
 
 test "a position is a whole number from 1 up" with scenarios {
   with_tool(() => {
-    expect run_command("digits 1/7 --from {each("0", "-1", "1.5", "x")}")
-      == refuses("--from: expected a whole number from 1 up (see --help)")
+    forms = "written like 500, 10^100, 10^9+7 or 2^64-1 (see --help)"
+    for position in [
+      "0", "-1", "1.5", "x", "10^2-100", "2^3-9", "0^99999999999999999999", "2^3^2", "-2^2", "2^+3",
+      "2^", "'2 ^3'", "'(2^3)'", "2^3+1-1", "100+1", "1e12",
+    ] {
+      for command in ["digits 1/7", "find 1/7 857"] {
+        expect run_command("{command} --from {position}")
+          == refuses("--from: expected a whole number from 1 up, {forms}")
+      }
+    }
+  })
+}
+
+test "a position may be a power" with scenarios {
+  with_tool(() => {
+    expect run_command("digits 1/7 --from 10^100 --count 6") == prints("857142")
+    expect run_command("digits 5/28 -f 2027^2027 -n 2^3+2") == prints("7142857142")
+    expect run_command("digits 5/28 -f 2^3-6 -n 0^0+3") == prints("7857")
+    expect run_command("digits 1/999999999989 --base 16 -f 10^012+10 -n 12")
+      == prints("d67619701f8b")
+    expect run_command("find 1/7 857 -f 10^20 -n 2^1 --within 2^64-1")
+      == prints("100000000000000000000\n100000000000000000006")
+    expect run_command("find 5/28 17 -f 1^99999999999999999999 -n 2")
+      == prints("1\nnone from position 2 on")
+  })
+}
+
+test "a position that wouldn't fit in memory is reached by digits, but not by find" with scenarios {
+  with_tool(() => {
+    position = each("10^1000000000000", "10^18446744073709551616", "2^34000001+2")
+    expect run_command("digits 1/7 -n 6 -f {position}") == prints("857142")
+    expect run_command("find 1/7 857 -f {position}") == refuses(
+      "--from: find prints positions in full, so expected one below 2^34000000, such as 10^1000000"
+    )
+  })
+}
+
+test "a fraction, a run and a base can't be powers" with scenarios {
+  with_tool(() => {
+    for command in ["digits 1/2^3", "digits 2^3/7", "find 1/7 2^3", "digits 1/7 --base 2^3"] {
+      refusal = run_command(command)
+      expect refusal.exit_code == 2 and refusal.stdout == ""
+    }
+  })
+}
+
+test "the help shows the forms of a number" with scenarios {
+  with_tool(() => {
+    for (command, option) in [
+      ("digits", "--from"),
+      ("digits", "--count"),
+      ("find", "--from"),
+      ("find", "--count"),
+      ("find", "--within"),
+    ] {
+      help = run_command("{command} --help").stdout
+      expect help.lines()
+        .any(line => line.contains(option) and line.contains("A^B, A^B+C or A^B-C"))
+    }
   })
 }
 

@@ -48,6 +48,7 @@ pub fn Positions.spell(edit self, offset: u64, edit text: Text) {
   sum = @first_tail + offset % tail_limit
   (carry, tail) = (offset / tail_limit + sum / tail_limit, Int(sum % tail_limit))
   if carry != @carry {
+    @head = ""  // Spelling takes a lot of memory, so the old head goes first.
     @head = spell_head(@first_head.add(Nat.from_u64(carry)))
     @carry = carry
   }

@@ -83,6 +83,15 @@ pub fn read_u64(text: Str) -> u64? {
   if number.negative { none } else { number.magnitude.to_u64() }
 }
 
+pub fn read_positive(text: Str) -> Power? {
+  claim (result is not none) == (typed(text) is some(value) and value >= 1)
+  claim if result is some(power) { typed(text) == power.value() }
+
+  power = try parse(text)
+  is_below_one = power.below(0) is not none
+  if is_below_one { none } else { power }
+}
+
 pub fn Power.minus(self, amount: u64) -> Power {
   claim result.value() == @value() - amount
 
