@@ -95,6 +95,35 @@ def check_find(fraction, base, position, places=3000):
         assert last == f"not searched from position {position + places} on"
 
 
+def as_power(number):
+    """Writes the number as a nearby power, or a far one, and what's left over."""
+    root = rng.choice([0, 1, 2, 3, 10, rng.randrange(2**80)])
+    exponent = rng.choice([0, rng.randrange(300), number.bit_length() // max(root.bit_length(), 1)])
+    return f"{root}^{exponent:03}{number - root**exponent:+}"
+
+
+def check_powers(fraction, base, position):
+    for command, numbers in (
+        (("digits", fraction), {"-f": position, "-n": rng.randrange(100)}),
+        (("find", fraction, 1), {"-f": position, "-n": rng.randint(1, 9), "--within": 200}),
+    ):
+        in_full = [part for option in numbers.items() for part in option]
+        powers = [part for name, number in numbers.items() for part in (name, as_power(number))]
+        assert run(*command, "-b", base, *powers) == run(*command, "-b", base, *in_full), powers
+
+
+def check_huge_power(fraction, base):
+    """Past the lead-in, the digits repeat after the totient of the denominator."""
+    root, exponent = rng.randrange(2, 2**70), rng.randrange(2**20, 2**90)
+    offset = rng.randint(-(2**70), 2**70)
+    totient = fraction.denominator
+    for prime in set(factors(totient)):
+        totient -= totient // prime
+    position = (pow(root, exponent, totient) + offset) % totient + 65 * totient
+    found = run("digits", fraction, "-b", base, "-f", f"{root}^{exponent}{offset:+}")
+    assert found == spell(digits_from(fraction, base, position, 50), base) + "\n"
+
+
 def check_fraction(base, sizes=(3, 20, 200)):
     whole, lead_in, cycle = (
         [rng.randrange(base) for _ in range(rng.randint(1, size))] for size in sizes
@@ -128,6 +157,24 @@ for base in (2, 3, 10, 10, 10, 16, 36, 60):
 check_digits(Fraction(7**150_000, 2**64 - 59), 10, 10**130_000)
 longest = spell(digits_from(Fraction(1, 2**64 - 59), 10, 10**130_000, 130_000), 10)
 assert run("find", f"1/{2**64 - 59}", longest, "-f", 10**130_000 - 10**9) == f"{10**130_000}\n"
+
+# These are the powers: first small enough to type in full, and then far too large to work out.
+for _ in range(100):
+    base = rng.choice([10, rng.randint(2, 70), rng.randrange(2, 2**64)])
+    denominator = rng.randrange(1, 2 ** rng.choice([2, 16, 40, 64]))
+    while denominator * base < 2**64 and rng.random() < 0.8:
+        denominator *= base
+    fraction = Fraction(rng.randint(-(2**80), 2**80), denominator)
+    print(fraction, "in base", base, "from a power")
+    check_powers(fraction, base, rng.randrange(1, 10 ** rng.choice([1, 19, 100])))
+    check_huge_power(fraction, base)
+
+# This one is as long as an argument can be. It's 10 to some power, so it's 4 more than a multiple of 6.
+assert run("digits", "1/7", "-f", f"{10**65_000}^{'9' * 65_000}", "-n", 6) == "857142\n"
+
+# This is the largest position that find takes, and it's 3 more than a multiple of 6.
+with decimal.localcontext(decimal.Context(prec=11 * 10**6, Emax=10**8)):
+    assert run("find", "1/7", 857, "-f", "2^34000000-1") == f"{decimal.Decimal(2) ** 34_000_000}\n"
 
 # This search goes through stretches of every size, and the cores share them.
 text = run("digits", f"1/{2**64 - 59}", "-n", 5_000_001)

@@ -44,6 +44,11 @@ far_run=$("$PROGRAM" digits 1/$largest_prime --from 10000000000000 --count 20)
 expect "$("$PROGRAM" find 1/$largest_prime "$far_run" -n 2 | paste -s -d ' ')" \
   '10000000000000 not searched from position 10000000000001 on'
 
+# This is the first position that's too long for find to print.
+code=0
+"$PROGRAM" find 1/7 857 --from 2^34000000 > out 2> err || code=$?
+expect $code 2
+
 code=0
 "$PROGRAM" period 1/7 > /dev/full 2> err || code=$?
 expect $code 1
