@@ -14,6 +14,7 @@ pub fn skip(start: Division, places: Power) -> Division {
   claim result == start.after(places.value())
 
   if places.below(max_direct_bits) is some(distance) { return start.skip_far(distance.magnitude) }
+  proof power_grows_with_exponent(2, 64, max_direct_bits)
   skip_turns(start, places)
 }
 
@@ -25,5 +26,7 @@ fn skip_turns(start: Division, places: Power) -> Division {
   var known = primes.Known()
   turn = cycle.find(start, edit known)
   left_over = places.minus(turn.lead_in).modulo(turn.length)
+  proof carries_on(start, start.skip(turn.lead_in), turn.lead_in, left_over)
+  proof cycle.turns_change_nothing(start, turn, places.value())
   start.skip(turn.lead_in).skip(left_over)
 }

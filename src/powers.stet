@@ -3,6 +3,9 @@
 import big { Integer, Nat }
 import system
 import ./modular { Positive }
+import ./numbers { library_power }
+
+part proofs/powers
 
 // A number that's typed in full has the exponent 1.
 pub data Power { base: Nat, exponent: Nat, offset: Integer }
@@ -59,7 +62,9 @@ pub fn Power.below(self, bits: u32) -> Integer? {
 
   // Taking the offset away can't bring a power of this many bits back into range.
   too_many = max(Int(bits), @offset.magnitude.bit_length()) + 1
+  proof offset_is_outweighed(bits, @offset.magnitude.bit_length(), too_many)
   number = (try raise(@base, @exponent, too_many)).to_integer().add(@offset)
+  proof fits_in_bits(number.magnitude.value(), number.magnitude.bit_length(), bits)
   if number.negative or number.magnitude.bit_length() <= bits { number } else { none }
 }
 
@@ -70,6 +75,8 @@ fn raise(base: Nat, exponent: Nat, bits: Size) -> Nat? {
 
   if exponent.is_zero() { return Nat.from_u64(1) }
   doublings = base.bit_length() - 1
+  proof library_power(2, doublings)
+  proof size_of_power(base.value(), exponent.value(), doublings, bits)
   if doublings <= 0 { return base }  // The powers of 0 and 1 are themselves.
   if exponent.compare(Nat.from_u64(u64(bits / doublings))) > 0 { return none }
   base.pow(Size(exponent.to_u64() else panic("it's no more than the number of bits")))
@@ -104,6 +111,25 @@ pub fn Power.modulo(self, modulus: Positive) -> u64 {
 
   divisor = Nat.from_u64(modulus)
   power = big.pow_mod(@base, @exponent, divisor) else panic("no exponent in memory is too long")
-  parts = power.to_integer().add(@offset).div_rem_floor(divisor.to_integer())
-  parts?.remainder.magnitude.to_u64() else panic("a remainder is below the modulus")
+  sum = power.to_integer().add(@offset)
+  parts = sum.div_rem_floor(divisor.to_integer()) else panic("the modulus isn't 0")
+  proof library_power(@base.value(), @exponent.value())
+  proof sum_by_remainder(@base.value().power(@exponent.value()), @offset.value(), modulus)
+  proof is_floor_mod(sum.value(), modulus, parts.quotient.value(), parts.remainder.value())
+  parts.remainder.magnitude.to_u64() else panic("a remainder is below the modulus")
+}
+
+// The three forms stand for what they say, whatever their figures are.
+pub proof fn forms_have_their_values(a: [u8], b: [u8], c: [u8]) {
+  require figures(a) is not none, figures(b) is not none, figures(c) is not none
+
+  spec power = value_of_digits(a, 10).power(value_of_digits(b, 10))
+  claim typed(a + "^" + b) == power
+  claim typed(a + "^" + b + "+" + c) == power + value_of_digits(c, 10)
+  claim typed(a + "^" + b + "-" + c) == power - value_of_digits(c, 10)
+}
+
+// A number can be typed in full instead. A command's answer depends only on what `typed` gives.
+pub proof fn same_in_full(text: [u8]) {
+  claim if typed(text) is some(value) and value >= 0 { typed(decimal(value)) == value }
 }

@@ -139,6 +139,16 @@ pub proof fn remainder_recurs(division: Division, cycle: Cycle, place: Int) {
   remainders_follow_digits(division, cycle.lead_in, cycle.length, place)
 }
 
+pub proof fn turns_change_nothing(division: Division, cycle: Cycle, place: Int) {
+  require cycle.is_of(division), place >= cycle.lead_in
+
+  spec early = cycle.lead_in + (place - cycle.lead_in) % cycle.length
+  claim division.remainder_after(place) == division.remainder_after(early)
+
+  remainder_recurs(division, cycle, early)
+  recurs_again(division, early, cycle.length, (place - cycle.lead_in) / cycle.length)
+}
+
 // A remainder that came twice in one turn would make a shorter cycle.
 pub proof fn differs_within_turn(division: Division, cycle: Cycle, early: Int, late: Int) {
   require cycle.is_of(division), 0 <= early < late < early + cycle.length
