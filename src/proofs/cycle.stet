@@ -146,6 +146,8 @@ pub proof fn turns_change_nothing(division: Division, cycle: Cycle, place: Int) 
   claim division.remainder_after(place) == division.remainder_after(early)
 
   remainder_recurs(division, cycle, early)
+
+  // A remainder that comes back after one turn does so after any number of them.
   recurs_again(division, early, cycle.length, (place - cycle.lead_in) / cycle.length)
 }
 

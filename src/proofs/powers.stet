@@ -3,10 +3,6 @@ part of powers
 proof fn offset_is_outweighed(bits: Int, offset_bits: Int, too_many: Int) {
   require 0 <= bits < too_many, 0 <= offset_bits < too_many
   claim 2.power(too_many) >= 2.power(bits) + big.power(2, offset_bits)
-
-  library_power(2, offset_bits)
-  power_grows_with_exponent(2, bits, too_many)
-  power_grows_with_exponent(2, offset_bits, too_many)
 }
 
 proof fn fits_in_bits(number: Int, length: Int, bits: Int) {
@@ -14,10 +10,7 @@ proof fn fits_in_bits(number: Int, length: Int, bits: Int) {
   require length == 0 or big.power(2, length - 1) <= number
   claim (length <= bits) == (number < 2.power(bits))
 
-  library_power(2, length)
   library_power(2, length - 1)
-  power_grows_with_exponent(2, length, bits)
-  power_grows_with_exponent(2, bits, length - 1)
 }
 
 proof fn size_of_power(base: Int, exponent: Int, doublings: Int, bits: Int) {
@@ -34,16 +27,12 @@ proof fn size_of_power(base: Int, exponent: Int, doublings: Int, bits: Int) {
   if doublings >= 1 and base >= 2.power(doublings) and exponent > bits / doublings {
     power_grows_with_base(2.power(doublings), base, exponent)
     power_of_power(2, doublings, exponent)
-    power_grows_with_exponent(2, bits, doublings * exponent)
   }
 }
 
 proof fn sum_by_remainder(a: Int, b: Int, modulus: Int) {
   require a >= 0, modulus >= 1
   claim (a % modulus + b).floor_mod(modulus) == (a + b).floor_mod(modulus)
-
-  sum = a % modulus + b
-  is_floor_mod(a + b, modulus, a / modulus + sum.floor_div(modulus), sum.floor_mod(modulus))
 }
 
 proof fn is_floor_mod(number: Int, modulus: Int, quotient: Int, remainder: Int) {
