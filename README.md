@@ -2,8 +2,8 @@
 
 Finds where a fraction's digits start repeating, how long the cycle is, which digits stand at any
 distant position, and where a run of digits appears. The denominator may have up to 64 bits in
-lowest terms, and the base may be anything from 2 to 2^64 - 1. Numerators and positions may be of
-any size.
+lowest terms, and the base may be anything from 2 to 2^64 - 1. Numerators may be of any size, and so
+may positions, except that `find`'s have to be short enough to print.
 
 Build it with `stet build -o out/repetend`, and put that file on your PATH.
 
@@ -47,6 +47,22 @@ If it finds too few, a last line says why. It's "none" if those positions take i
 cycle and no match starts in the cycle, or if the expansion repeats and no fraction between 0 and 1
 with that denominator starts with the run. Otherwise it's "not searched", with the position to carry
 on from. Either way, the exit code is 0.
+
+`--from`, `--count` and `--within` take a plain number, `A^B`, `A^B+C` or `A^B-C`. A, B and C are whole
+numbers from 0 up, in decimal, with no signs, spaces or parentheses. Anything to the power 0 is 1.
+
+    $ repetend digits 1/7 --from 10^100 --count 6
+    857142
+    $ repetend digits 5/28 --from 2027^2027 --count 2^3+2
+    7142857142
+    $ repetend find 1/7 857 --from 10^20 --count 2 --within 2^64-1
+    100000000000000000000
+    100000000000000000006
+
+Each option's range applies to the final value, so `--within 2^64` and `--from 10^2-100` are refused.
+`digits` takes a position as far off as `10^1000000000000`, or any other, at once. `find` prints its
+positions in full, so to stay within its memory it refuses a `--from` of `2^34000000` or more. That
+has over ten million figures.
 
 `expand` writes the whole expansion, with the cycle in parentheses. Ask `period` first how long
 that will be. `fraction` turns an expansion back, and reads standard input if it's given `-`.
@@ -102,7 +118,8 @@ take over a minute. `python3 slow/memory.py out/repetend` checks the memory.
 
 `find` takes time in proportion to the positions that it tries and the matches that it prints, so a
 `--within` far above the default can take days. It stays under 100 MB, which
-`python3 slow/search_memory.py out/repetend` checks.
+`python3 slow/search_memory.py out/repetend` checks. Spelling a position of a million figures adds
+about 0.2 s, and one of ten million about 4 s.
 
 ## What's proved
 These are about the text that's printed, for every input and base, whenever a command exits with 0.
@@ -112,6 +129,11 @@ Stet's libraries claim.
 **The fraction.** `period`, `digits`, `find` and `expand` work on the number that was typed, in
 lowest terms. Reading it fails only if it's malformed, or its denominator is 0 or has more than 64
 bits once it's reduced.
+
+**Positions and counts.** `digits` and `find` work with exactly the numbers that `--from`, `--count`
+and `--within` stand for, so a power gives the same answer as that number typed in full. Reading one
+fails just if it has none of the four forms or its final value is out of range. That `find` refuses
+a `--count` or a `--within` of 0 is only tested.
 
 **`digits`** prints exactly the digits that ordinary long division gives from that position on. That
 covers the jump, the estimates in vector lanes, the spelling, and the joining of blocks and pieces,
@@ -150,7 +172,7 @@ only tested.
 The program stops if one of these fails, and prints no answer. That they always pass is only tested.
 - **Factors and cycles.** Each proposed factor divides the number and is prime, by trial division up
   to 2^20 and by Lucas's test above that, and the remainders do come back. The proofs of `period`,
-  `find` and `expand` rest on this.
+  `find` and `expand` rest on this, and so does that of `digits` for a position beyond `2^524288`.
 - **A long expansion's value.** With more than 1,000 bytes of digits to hold, `fraction` uses huge
   integers of its own, whose products are in floating point. Their arithmetic isn't proved. What's
   proved is that an answer is printed only if it agrees with the expansion modulo a 64-bit number,
@@ -165,7 +187,8 @@ The program stops if one of these fails, and prints no answer. That they always 
 - That a long expansion's fraction is exact and in lowest terms, beyond those checks. The bound on
   rounding is tried on a sum of two products, at the longest transform and with the largest limbs.
 - That `fraction` accepts every valid expansion, and how much memory it takes.
-- That every command ends, and how soon. That includes the search for factors.
+- That every command ends, and how soon. That includes the search for factors, and refusing a huge
+  power without working it out.
 - Reading the command line, the error messages, and which exit code a failure gets.
 
 The tests compare these with plain long division and the library's integers, and the built program
