@@ -122,9 +122,9 @@ take over a minute. `python3 slow/memory.py out/repetend` checks the memory.
 about 0.2 s, and one of ten million about 4 s.
 
 ## What's proved
-These are about the text that's printed, for every input and base, whenever a command exits with 0.
-They start from the options as they've been read from the command line, and they take as given what
-Stet's libraries claim.
+These hold for every input and base. Those about what's printed apply whenever a command exits with 0,
+and don't promise that it will. They start from the options as they've been read from the command
+line, and they take as given what Stet's libraries claim.
 
 **The fraction.** `period`, `digits`, `find` and `expand` work on the number that was typed, in
 lowest terms. Reading it fails only if it's malformed, or its denominator is 0 or has more than 64
@@ -135,19 +135,18 @@ and `--within` stand for, so a power gives the same answer as that number typed 
 fails just if it has none of the four forms or its final value is out of range. That `find` refuses
 a `--count` or a `--within` of 0 is only tested.
 
-**`digits`** prints exactly the digits that ordinary long division gives from that position on. That
-covers the jump, the estimates in vector lanes, the spelling, and the joining of blocks and pieces,
-whenever the cores start or stop sharing the work. It holds under 12 MB of text at a time,
-however many digits it prints.
+**`digits`** prints exactly the digits that ordinary long division gives from that position on, however
+many cores share the work. It holds under 12 MB of text at a time, however many digits it prints.
 
 **`find`**
 - It prints the first matches among the positions to try, in rising order, and passes over none. A
   match is just a position from which `digits` prints the run.
-- If there are too few, it says "none" in just the two cases above, and then there truly is no match
-  from that position on. Otherwise it says where it stopped.
+- If there are too few, it says "none" in just the two cases under "Using it", and then there truly is
+  no match from that position on. Otherwise it says where it stopped.
 - Reading the run fails just if it's empty or isn't digits of the base.
-- It takes at most 2^20 matches at a time, its table for a long run has at most 2^20 entries, and it
-  holds at most 32 KB of output and one more line. What that comes to in bytes is only measured.
+- Only part of the 100 MB limit is proved. It holds at most 2^20 matches, 2^20 table entries, and 32 KB
+  of output plus one line. That leaves out the memory for spelling a huge position, and the total is
+  only measured. With positions of ten million figures, it has reached 106 MB (see REVIEWS.md).
 
 **`period`**
 - The digits repeat with the lead-in and the cycle that it reports, and neither could be shorter.
@@ -163,32 +162,34 @@ only tested.
 **`fraction`**
 - An expansion of up to 1,000 bytes turns into exactly the fraction that it stands for, in lowest
   terms. A longer one's fraction is checked, as the next section says. Empty input gets no answer.
-- It answers for the whole of its input, however that's cut into pieces. It takes a long cycle for a
-  64-bit denominator's only if every digit matches and the remainder has come back, so a wrong guess
-  can't change the answer.
-- Long division's digits, with any cycle that they have, stand for the fraction that gave them.
+- It answers for the whole of its input, however that arrives. To save memory, it guesses a long
+  cycle's fraction from the first digits, but it uses the guess only if the whole cycle bears it out.
+- The value that it gives an expansion agrees with long division: a fraction's digits, with their
+  cycle in parentheses, stand for that same fraction.
 
 ## What's checked on every call
 The program stops if one of these fails, and prints no answer. That they always pass is only tested.
-- **Factors and cycles.** Each proposed factor divides the number and is prime, by trial division up
-  to 2^20 and by Lucas's test above that, and the remainders do come back. The proofs of `period`,
-  `find` and `expand` rest on this, and so does that of `digits` for a position beyond `2^524288`.
+- **Factors and cycles.** Each factor that's found divides the number and is prime, and the digits do
+  repeat. The proofs of `period`, `find` and `expand` rest on this, and so does that of `digits` for a
+  position beyond `2^524288`.
 - **A long expansion's value.** With more than 1,000 bytes of digits to hold, `fraction` uses huge
   integers of its own, whose products are in floating point. Their arithmetic isn't proved. What's
   proved is that an answer is printed only if it agrees with the expansion modulo a 64-bit number,
-  and has no common factor up to 13. A fault would get past that by chance less than once in 10^14,
-  unless the base is within 1 of a multiple of 614,277,191,930,999. There the check is much weaker.
-- **Its lowest terms.** Each pass of the huge gcd is done again modulo a 40-bit prime, so a fault in
-  one is very unlikely to lose a common factor. That check is itself only tested.
-- **The limbs' range.** It's proved that no huge integer has a limb beyond 5,100, since each carry
-  checks for one. The bound on a product's rounding assumes that range.
+  and has no common factor up to 13. By our estimate, a wrong value would get past that less than once
+  in 10^14, unless the base is within 1 of a multiple of 614,277,191,930,999. There the check is much
+  weaker.
+- **Its lowest terms.** That check can't see a common factor above 13. So each pass of the search for
+  common factors is done again modulo a 40-bit prime, which makes a fault in one very unlikely to go
+  unnoticed. This second check is itself only tested.
+- **Its rounding.** The huge integers are kept in pieces, which have to stay between -5,100 and 5,100
+  for their products to round correctly. It's proved that no piece outside that range is kept.
 
 ## What's only tested
-- That a long expansion's fraction is exact and in lowest terms, beyond those checks. The bound on
-  rounding is tried on a sum of two products, at the longest transform and with the largest limbs.
+- That a long expansion's fraction is exact and in lowest terms, beyond those checks. That includes the
+  rounding, which is tried on the longest products with the largest pieces.
 - That `fraction` accepts every valid expansion, and how much memory it takes.
-- That every command ends, and how soon. That includes the search for factors, and refusing a huge
-  power without working it out.
+- That every command ends without a crash, and how soon. That includes the search for factors, and
+  refusing a huge power without working it out.
 - Reading the command line, the error messages, and which exit code a failure gets.
 
 The tests compare these with plain long division and the library's integers, and the built program
