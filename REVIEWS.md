@@ -43,3 +43,54 @@ short is another valid one. `expand 1/1024 | head -c 8 | repetend fraction -` pr
   Also a closed input or output, a folder as input, and a full disk.
 - **The command line:** each form of power that the ticket refuses, each option's limits, huge powers of
   0 and 1, and operands that look like options.
+
+## 2027-01-07, second review, at 0524f77
+One more bug, again about memory, and no wrong answer, panic or hang. The code hasn't changed since
+the review above, so its bug is still open.
+
+### Bug: `fraction` can hold gigabytes of a 64-bit denominator's cycle, only to refuse it
+    repetend expand 1/1000000007 | fold -w 80 | time -f %M repetend fraction -
+    repetend expand 1/1000000007 --base 60 | time -f %M repetend fraction -
+
+The first has its lines wrapped, and the second forgets `--base` on the way back.
+
+- **Right:** exit code 2, in a few megabytes. README.md says that `fraction` doesn't hold the cycle of
+  a 64-bit denominator, "nor does it hold such a cycle in order to refuse it". Both inputs are past
+  saving within their first 100 bytes. The same cycle takes 2 MB when it's whole or cut short.
+- **What it did:** it refused both with exit code 2, but only at the end of the input, and after taking
+  2.0 GB and 5.7 GB. That's twice the size of the input.
+- It also took 2.0 GB with just one line break, after byte 5,000, and with the expansion sent twice.
+  A forgotten `--base 16` took 1.0 GB.
+- Rule 7 in NOTES.md still holds. But at that rate, the same slip with README.md's 1/999999999989 would
+  use up the machine's memory before any message came. I didn't run that.
+
+### For the owner to decide
+- README.md's 1.5 s and 130 MB for ten million random digits hold for base 10, which it doesn't say.
+  That many took 3.6 s and 143 MB in base 16, 6.9 s and 226 MB in base 60, and 22 s and 597 MB in base
+  1,000,000.
+- A Linux terminal passes on only 4,095 bytes of a line. So pasting `0.` and 5,000 threes into
+  `fraction -` gives the fraction for 4,093 threes, with no warning. It's an everyday way to meet the
+  cut-short expansion of the review above. A pipe, a file or an operand has no such cut.
+- `fraction -b2 1` is refused, since `-b2` could be an expansion, though `digits 1/7 -b7` is taken. The
+  message says to put a space in.
+
+### What was tried
+- **`fraction`'s lowest terms:** 45,000 expansions against GMP, for the exact text of the answer. They
+  had up to 12 million digits in each part, in 19 bases. Among them were square roots, sparse digits,
+  prime powers, and cycles that are one digit off a 64-bit denominator's.
+- **Damaged expansions:** 111,000, mostly long, against a separate parser. The damage was put where the
+  reader guesses, splits the text or starts a new piece. The 20,000 that were still valid got the right
+  answer, and the rest exit code 2.
+- **`expand`:** 81,000 fractions against long division, with whole parts of up to about 50,000 figures, many
+  of them next to a power of the base.
+- **Factors and cycles:** 11 million denominators, through a caller that isn't committed. They took in
+  all below 5 million, the powers of primes up to 2.7 million, products of close primes, and the last
+  500,000 below 2^64. No check failed, and the slowest took 17 ms.
+- **Other machines:** 1,000 runs of `digits`, `find` and `fraction` under Valgrind, which hides
+  AVX-512, were all right. A default search took 4.4 s on one core without AVX-512. With `STET_CORES`
+  at 64 and 256, `find` took 30 MB at most. Default searches took 1.2 s at most for 444 prime-power
+  denominators, in bases next to a multiple of the prime.
+- **Input and output:** terminals, sockets, pipes that don't block, a writer that stalls for 70 s, stopping
+  and resuming, a file that's partly read, appended to or shared by four runs, and a limit on file size.
+- **The command line:** 98 odd ones, with repeated options, expansions that spell `help` or an option,
+  and figures that aren't ASCII. Also a position whose exponent is 131,000 figures long.
