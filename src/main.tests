@@ -178,6 +178,34 @@ test "fraction reads an expansion from its operand or its input" with scenarios 
   })
 }
 
+// Runs `fraction -` at a terminal, where these pieces are typed before the input is ended.
+fn paste(pieces: [Text]) -> CommandResult {
+  process = start_command("fraction -", has_terminal: true)
+  for piece in pieces { process.type_text(piece) }
+  process.close_input()
+  exit_code = process.wait_for_exit(1m) else panic("its input has ended")
+  CommandResult { exit_code, stdout: process.stdout(), stderr: process.stderr() }
+}
+
+const may_be_cut =
+  "the terminal may have cut a line of 4,095 bytes or more, so use a file, a pipe or an operand"
+
+test "a long expansion is refused at a terminal, and taken from a pipe or an operand"
+    with scenarios {
+  with_tool(() => {
+    threes = "3".repeat(5000)
+    exact = prints("{threes}/1{"0".repeat(5000)}")
+    expect run_command("fraction -", input: "0.{threes}\n") == exact
+    expect run_command("fraction 0.{threes}", has_terminal: true) == exact
+    expect paste(["0.{threes}\n"]) == refuses(may_be_cut)
+    expect paste([run_command("expand 1/10007").stdout]) == refuses(may_be_cut)
+
+    // Only the output goes to the terminal here.
+    piped = start_command("fraction -", piped_input: "0.{threes}\n".bytes, has_terminal: true)
+    expect piped.wait_for_exit(1m) == 0 and piped.stdout() == exact.stdout
+  })
+}
+
 test "find prints matches, and then says whether there could be more" with scenarios {
   with_tool(() => {
     expect run_command("find 22/7 7142857142 -n 2") == prints("6\n12")
