@@ -2,6 +2,7 @@
 import cli
 import io
 import system
+import unix { Terminal }
 import ./answer
 import ./digits
 import ./distant
@@ -14,6 +15,7 @@ import ./powers { Power, read_u64 }
 import ./recover
 import ./report
 import ./spelling
+import ./typed_lines
 
 // Explores the repeating digits of a fraction, such as 22/7.
 data Options {
@@ -131,6 +133,15 @@ fn read_fraction(operand: Str, base: Base) -> Text {
     any io.stdin() returned input {
       every contents: List<u8> {
         if io.holds(input.name, contents) { recover.is_fraction_of(result, contents, base) }
+      }
+    }
+  }
+
+  // It never answers for a line that a terminal may have cut.
+  claim if succeeds and operand == "-" {
+    Terminal.is_terminal(:input) returned false or any io.stdin() returned input {
+      every contents: List<u8> {
+        if io.holds(input.name, contents) { typed_lines.are_uncut(contents) }
       }
     }
   }

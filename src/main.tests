@@ -206,6 +206,25 @@ test "a long expansion is refused at a terminal, and taken from a pipe or an ope
   })
 }
 
+// The expansion comes between two blank lines, and any of the three may be near the limit.
+test "a terminal's input is read as a pipe's is, unless a line has 4,095 bytes" (
+  sizes: [u8; 3],
+  piece_size: u16,
+  has_last_line_end: Bool,
+) with scenarios {
+  lines = List.filled_by(3, at => {
+    ["", "0.1(6)", ""][at].pad_start([0, 2000, 4093, 4094, 4095, 4096][sizes[at] % 6])
+  })
+
+  text = lines.join("\n") + if has_last_line_end { "\n" } else { "" }
+  pieces = text.bytes.chunks(100 + Int(piece_size)).map(piece => piece.utf8_lossy())
+  with_tool(() => {
+    expect run_command("fraction -", input: text) == prints("1/6")
+    expect paste(pieces)
+      == if lines.any(line => line.size >= 4095) { refuses(may_be_cut) } else { prints("1/6") }
+  })
+}
+
 test "find prints matches, and then says whether there could be more" with scenarios {
   with_tool(() => {
     expect run_command("find 22/7 7142857142 -n 2") == prints("6\n12")
