@@ -22,6 +22,7 @@
    matches printed.
 10. A number written as a power gives the same answer as that number typed in full.
 11. A number is taken exactly or refused. It's never rounded or wrapped.
+12. `fraction` never answers for a line that my terminal may have cut.
 
 ## Other rules
 - A base is a whole number from 2 to 2^64 - 1, and the denominator's 64-bit limit applies after
@@ -39,6 +40,8 @@
 - `fraction` takes expansions that aren't the shortest, such as `0.33(33)`, and reads `0.(9)` as 1.
   Letters may be in either case, the whole part may be left out, and space around the expansion is
   ignored. A cycle has to be in parentheses, so `0.333...` is refused.
+- At a terminal, only a line feed ends a line, so a carriage return that reaches `fraction` counts
+  toward the 4,095 bytes. Blank lines count too, and so does a last line that has no end.
 - The denominator that `fraction` prints may have more than 64 bits.
 - `fraction` has to be quick at any length only for a 64-bit denominator's cycle. It takes other long
   expansions with no size limit, at the speed that README.md gives.

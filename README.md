@@ -74,6 +74,9 @@ that will be. `fraction` turns an expansion back, and reads standard input if it
     $ repetend expand 1/1000000007 | repetend fraction -
     1/1000000007
 
+A terminal passes on only 4,095 bytes of a line. So when its input is a terminal, `fraction -` refuses
+a line of 4,095 bytes or more, not counting its line end. A file, a pipe or an operand has no such limit.
+
 Each command takes `--base`. Digits run from 0 to 9 and a to z, and above base 36 they're decimal
 numbers with colons between them. Fractions, positions and counts are always in decimal. If an
 expansion starts with a minus sign and a letter, put `--` before it.
@@ -164,6 +167,8 @@ only tested.
   terms. A longer one's fraction is checked, as the next section says. Empty input gets no answer.
 - It answers for the whole of its input, however that arrives. To save memory, it guesses a long
   cycle's fraction from the first digits, but it uses the guess only if the whole cycle bears it out.
+- It gives no answer if its input is a terminal and has a line of 4,095 bytes or more. That it takes
+  shorter lines is only tested.
 - The value that it gives an expansion agrees with long division: a fraction's digits, with their
   cycle in parentheses, stand for that same fraction.
 

@@ -148,7 +148,8 @@ fn read_fraction(operand: Str, base: Base) -> Text {
 
   if operand != "-" { return recover.fraction_of(operand, base) }
 
-  var reader = recover.Reader(base), input = io.stdin()
+  is_typed = Terminal.is_terminal(:input)
+  var reader = recover.Reader(base), lines = typed_lines.Lines(), input = io.stdin()
   spec name = input.name
   while input.fill(1) > 0 {
     invariant reader.base == base and input.name == name and input.end == system.no_limit
@@ -156,9 +157,11 @@ fn read_fraction(operand: Str, base: Base) -> Text {
       if io.holds(name, contents) {
         input.position() <= contents.size
           and reader.text().lower_ascii() == contents[..input.position()].lower_ascii()
+          and (not is_typed or lines.text == contents[..input.position()])
       }
     }
 
+    if is_typed { lines.add(input.buffered()) }
     reader.add(input.buffered())
     input.skip(input.buffered().size)
   }
@@ -240,6 +243,7 @@ fn main() -> u8 {
     return match e {
       fraction.Invalid(invalid) => io.report(2, "repetend: {invalid.message}")
       notation.Unreadable(unreadable) => io.report(2, "repetend: {unreadable.message}")
+      typed_lines.MayBeCut(cut) => io.report(2, "repetend: {cut}")
       find.BadRun(bad) => io.report(2, "repetend: {bad.message}")
       find.TooFar(far) => io.report(2, "repetend: {far}")
       io.Error { reason: :closed, .. } => 141  // The reader has had enough, as after `| head`.
