@@ -1,4 +1,5 @@
-"""Checks that `fraction`'s memory is in proportion to its input: python3 slow/memory.py PROGRAM"""
+"""Checks that `fraction`'s memory is in proportion to its input, and is small for input that's past
+saving: python3 slow/memory.py PROGRAM"""
 import random
 import subprocess
 import sys
@@ -6,6 +7,7 @@ import tempfile
 
 DIGITS = 12_000_000
 MOST_BYTES_PER_DIGIT = 24
+MOST_MEGABYTES_TO_REFUSE = 20
 rng = random.Random(1)
 
 
@@ -36,6 +38,21 @@ for base in (10, 16):
         print(f"base {base}, {name}: {per_digit:.0f} bytes a digit")
         if per_digit > MOST_BYTES_PER_DIGIT:
             too_large.append(f"base {base}, {name}")
+
+for writer in (
+    "$0 expand 1/1000000007 | fold -w 80",
+    "$0 expand 1/1000000007 --base 60",
+    "$0 expand 1/1000000007; $0 expand 1/1000000007",
+    "$0 expand 1/1000000007 | head -c 500000000; yes '' | head -c 500000000",
+    "yes | head -c 1000000000",
+):
+    with tempfile.NamedTemporaryFile("r") as peak:
+        command = ["sh", "-c", f"({writer}) | time -q -f%M -o{peak.name} $0 fraction -", sys.argv[1]]
+        assert subprocess.run(command, stderr=subprocess.DEVNULL).returncode == 2
+        megabytes = int(peak.read()) * 1024 / 10**6
+    print(f"{writer}: {megabytes:.0f} MB")
+    if megabytes >= MOST_MEGABYTES_TO_REFUSE:
+        too_large.append(writer)
 
 if too_large:
     sys.exit("too much memory: " + "; ".join(too_large))

@@ -178,6 +178,28 @@ test "fraction reads an expansion from its operand or its input" with scenarios 
   })
 }
 
+test "fraction says when space is what's wrong" with scenarios {
+  with_tool(() => {
+    has_space = refuses("the expansion has space or a line break inside it")
+    expect run_command("fraction -", input: "0.(142\n857)\n") == has_space
+    expect run_command("fraction '0.125 25'") == has_space
+    expect run_command("fraction -", input: "0.(142857)\n0.(142857)\n") == has_space
+    expect run_command("fraction -", input: "0.(8:34:17)\n")
+      == refuses("the expansion has a digit that isn't one of this base's")
+    expect run_command("fraction -", input: "0.(142\n")
+      == refuses("write the expansion with its cycle in parentheses, such as 0.1(6)")
+    expect run_command("fraction - --base 60", input: "\n  0.(08:34:17) \r\n\n") == prints("1/7")
+  })
+}
+
+test "fraction doesn't wait for the end of input that's past saving" with scenarios {
+  with_tool(() => {
+    process = start_command("fraction -")
+    process.type_text(each("y\ny\n", "0.(142\n857", "0.(8:34:17", "0.(3)\n0.(3"))
+    expect process.wait_for_exit(1m) == 2
+  })
+}
+
 // Runs `fraction -` at a terminal, where these pieces are typed before the input is ended.
 fn paste(pieces: [Text]) -> CommandResult {
   process = start_command("fraction -", has_terminal: true)

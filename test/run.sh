@@ -17,6 +17,19 @@ expect "$(grep denominator out)" 'denominator: 4294967279 * 4294967291'
 # This prime's cycle has a billion digits, and all of them make the round trip.
 expect "$("$PROGRAM" expand 1/1000000007 | "$PROGRAM" fraction -)" 1/1000000007
 
+# Input that's past saving is refused long before its end, so whatever is writing it gets cut off.
+refuses_early() {
+  code=0
+  { sh -c "$1" | head -c 20000000 || touch cut_off; } | "$PROGRAM" fraction - 2> err || code=$?
+  expect "$1: $code $(ls cut_off) $(grep -o "$2" err)" "$1: 2 cut_off $2"
+  rm cut_off
+}
+
+refuses_early '"$PROGRAM" expand 1/1000000007 | fold -w 80' space
+refuses_early '"$PROGRAM" expand 1/1000000007 --base 60' digit
+refuses_early '"$PROGRAM" expand 1/1000171; "$PROGRAM" expand 1/1000000007' expansion
+refuses_early yes digit
+
 # A window far too long to finish starts at once, and ends when its reader does.
 window=$("$PROGRAM" digits 1/$largest_prime --from 20 --count 18446744073709551615 | head -c 12)
 expect "$window" 542101086242
