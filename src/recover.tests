@@ -293,3 +293,123 @@ test "a followed cycle is accepted or refused as the proved code would, wherever
 
   expect read_in_pieces(text, piece_size, base) == "{expected}"
 }
+
+// The proved code judges a whole text, and shares nothing with the reading of pieces.
+fn is_valid(text: Str, base: Base) -> Bool {
+  written.read(text).check_digits(base) catch Unreadable(_) { return false }
+  true
+}
+
+// The most that a start can lack is a digit and a closing parenthesis.
+fn can_be_saved(text: Str, base: Base) -> Bool {
+  ["", "0", ")", "0)"].any(end => is_valid("{text}{end}", base))
+}
+
+type Outcome = answered(Text) | refused_early(Unreadable) | refused_at_end(Unreadable)
+
+fn outcome(text: Str, piece_size: Size, base: Base) -> Outcome {
+  var reader = Reader(base), has_ended = false
+  {
+    for piece in text.bytes.chunks(piece_size) { reader.add(piece) }
+    has_ended = true
+    Outcome.answered(reader.finish())
+  } catch Unreadable(reason) {
+    if has_ended { :refused_at_end(reason) } else { :refused_early(reason) }
+  }
+}
+
+// Space at the end may be passed, to see whether more of the expansion follows it.
+fn check_reading(text: Str, piece_size: Size, base: Base) {
+  reason = match outcome(text, piece_size, base) {
+    :answered(found) => {
+      expect is_valid(text, base) and found == "{written.read(text).fraction(base)}"
+      return
+    }
+    :refused_early(why) => {
+      expect not can_be_saved(text, base)
+      why
+    }
+    :refused_at_end(why) => {
+      expect not is_valid(text, base) and can_be_saved(text.trim_end(), base)
+      why
+    }
+  }
+
+  names_space = "{reason.message}".contains("space")
+  words = text.words().map(word => "{word}")
+  if is_valid(words.join(""), base) { expect names_space }
+  if names_space { expect words.size > 1 }
+}
+
+test "every short text is refused as soon as it's past saving, and no sooner" {
+  base = u64(each(6, 60))
+  var starts: List<Text> = [""]
+  for _ in 0..6 {
+    for start in replace(edit starts, []) {
+      for mark in ["0", "6", "a", ":", ".", "(", ")", "-", " ", "é"] {
+        text = "{start}{mark}"
+        check_reading(text, 1, base)
+        if can_be_saved(text.trim_end(), base) { starts.push(text) }
+      }
+    }
+  }
+}
+
+test "every character is taken just where the proved code takes it" {
+  base = u64(each(2, 10, 11, 35, 36, 37))
+  for code in u8(0)..128 {
+    for (start, end) in [("", "1"), ("1", "1"), ("1.", ""), ("1.(", ")"), ("1.(1)", "")] {
+      check_reading("{start}{Char(code)}{end}", 1, base)
+    }
+  }
+}
+
+test "a number is a digit up to one less than the base, however it's padded" {
+  base = u64(each(37, 100, 1 << 62)) * u64(each(1, 3)) + u64(each(0, 3))
+  for numeral in [base - 1, base, base + 1, u64.max_value() - 1, u64.max_value()] {
+    for text in ["{numeral}", "0.({"0".repeat(30)}{numeral}:1)", "0.1:{numeral}0"] {
+      check_reading(text, 1, base)
+      check_reading(text, 1, u64.max_value())
+    }
+  }
+}
+
+test "endless space is refused after a start that isn't whole" {
+  start = each("-", ".", "1:", "0.1:", "0.(", "0.(8:", "0.(8", "0.({sevenths(60).repeat(300)}8")
+  blank = " \n".repeat(100_000)
+  expect outcome("{start}{blank}", 4096, 60) is :refused_early(reason)
+    and "{reason.message}".contains("space")
+}
+
+test "there's no limit on the space around a whole expansion" {
+  text = each("8", "8.", ".8", "0.(8)", "0.({sevenths(60).repeat(300)}8:34:17)")
+  blank = " \n".repeat(100_000)
+  check_reading("{blank}{text}{blank}", 4096, 60)
+}
+
+// The cycle is a small fraction's, which is followed, or else it's held. The damage may be in any
+// part, and is often close to where the reader guesses.
+test "a long text is refused as soon as it's past saving, wherever that is" (seed: u64) {
+  var rng = random.new(seed)
+  base = [u64(2), 10, 16, 60, 1000, u64.max_value()][rng.below(6)]
+  count = 2 * telling_bytes / notation.max_digit_bytes(base)
+  cycle = if rng.below(3) == 0 {
+    List.filled_by(count, _ => u64(rng.below(1 << 62)) % base)
+  } else {
+    plain.next_digits(plain.division(1, 7, base), count.round_up(6))
+  }
+
+  (whole, lead_in) = (any_run(edit rng, base, 30), any_run(edit rng, base, 30))
+  start = " -{plain.spell(whole, base)}.{plain.spell(lead_in, base)}("
+  text = "{start}{plain.spell(cycle, base).upper_ascii()})\n"
+  for _ in 0..4 {
+    at = [
+      rng.below(text.size),
+      rng.below(start.size + 3),
+      min(start.size + telling_bytes - 3 + rng.below(6), text.size),
+      text.size - rng.below(4),
+    ][rng.below(4)]
+    rest = text[[at, min(at + 1, text.size), text.size][rng.below(3)]..]
+    check_reading("{text[..at]}{noise(edit rng)}{rest}", [1, 7, 1000, 10_000][rng.below(4)], base)
+  }
+}
