@@ -23,6 +23,8 @@
 10. A number written as a power gives the same answer as that number typed in full.
 11. A number is taken exactly or refused. It's never rounded or wrapped.
 12. `fraction` never answers for a line that my terminal may have cut.
+13. Input that's past saving is refused without filling my memory, and no valid expansion from a file,
+    a pipe or an operand is refused, however it arrives in pieces.
 
 ## Other rules
 - A base is a whole number from 2 to 2^64 - 1, and the denominator's 64-bit limit applies after
@@ -40,6 +42,9 @@
 - `fraction` takes expansions that aren't the shortest, such as `0.33(33)`, and reads `0.(9)` as 1.
   Letters may be in either case, the whole part may be left out, and space around the expansion is
   ignored. A cycle has to be in parentheses, so `0.333...` is refused.
+- Of several faults in an expansion, `fraction` may name any one. If an unfinished expansion ends in
+  space, as `0.(142` and a line end does, it's told what it lacks. After 65,536 bytes of that space,
+  it's refused for the space instead.
 - At a terminal, only a line feed ends a line, so a carriage return that reaches `fraction` counts
   toward the 4,095 bytes. Blank lines count too, and so does a last line that has no end.
 - The denominator that `fraction` prints may have more than 64 bits.

@@ -74,6 +74,9 @@ that will be. `fraction` turns an expansion back, and reads standard input if it
     $ repetend expand 1/1000000007 | repetend fraction -
     1/1000000007
 
+Space around an expansion is ignored, but space or a line break inside it is refused. As soon as the
+input can't be the start of an expansion in that base, `fraction` refuses it, and doesn't read the rest.
+
 A terminal passes on only 4,095 bytes of a line. So when its input is a terminal, `fraction -` refuses
 a line of 4,095 bytes or more, not counting its line end. A file, a pipe or an operand has no such limit.
 
@@ -113,7 +116,8 @@ shared four-core Xeon with AVX-512. The windows start at position 10^18, and the
 
 Most of a `period` run goes on starting the process. `fraction` checks a long cycle as it arrives,
 without holding it, so long as it's the cycle of a 64-bit denominator and no digit is padded
-with zeros. Nor does it hold such a cycle in order to refuse it, as when the input is cut short.
+with zeros. Nor does it hold such a cycle in order to refuse it, as when the input is cut short,
+wrapped into lines, in the wrong base or sent twice.
 
 It holds any other expansion, and ten million random digits take about 1.5 s and 130 MB. Beyond
 that, the memory grows in proportion, but the time grows nearly as the square, so a hundred million
@@ -192,7 +196,8 @@ The program stops if one of these fails, and prints no answer. That they always 
 ## What's only tested
 - That a long expansion's fraction is exact and in lowest terms, beyond those checks. That includes the
   rounding, which is tried on the longest products with the largest pieces.
-- That `fraction` accepts every valid expansion, and how much memory it takes.
+- That `fraction` accepts every valid expansion, how soon it refuses any other input, and how much
+  memory it takes.
 - That every command ends without a crash, and how soon. That includes the search for factors, and
   refusing a huge power without working it out.
 - Reading the command line, the error messages, and which exit code a failure gets.

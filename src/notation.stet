@@ -9,6 +9,7 @@ pub const separator: u8 = ':'
 
 pub table Unreadable | message: LogLine {
   malformed          | "write the expansion with its cycle in parentheses, such as 0.1(6)"
+  space_inside       | "the expansion has space or a line break inside it"
   not_a_symbol       | "the expansion has a digit that isn't one of this base's"
   not_below_base     | "above base 36, write each digit as a number below the base, as in 0.(8:34:17)"
 }
@@ -110,7 +111,7 @@ pub fn first_digits(text: Str, count: Size, base: Base) -> Str? {
   none
 }
 
-const digit_characters = ascii_set_where(c => c is '0'..='9' | 'a'..='z' | 'A'..='Z' | ':')
+pub const digit_characters = ascii_set_where(c => c is '0'..='9' | 'a'..='z' | 'A'..='Z' | ':')
 
 // Refuses text that couldn't be a run of digits in any base.
 pub fn check_characters(text: Str) {

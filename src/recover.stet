@@ -9,14 +9,16 @@ import ./huge_division { divide }
 import ./notation { Unreadable }
 import ./numbers { Count }
 import ./runs { Run }
+import ./screen { Screen }
 import ./written { Written }
 
-// Takes an expansion a piece at a time.
+// Takes an expansion a piece at a time, and refuses it once it's past saving.
 //
 // A long cycle usually comes from a 64-bit denominator, and then its first digits give that away.
 // The text that bears the guess out isn't kept, since it can be spelled again.
 pub type Reader {
   pub readonly base: Base,
+  screen: Screen,       // has passed the head and the rest
   head: List<u8> = [],  // all up to the first opening parenthesis, and that too
   has_guessed: Bool = false,
   follower: Follower? = none,
@@ -34,27 +36,39 @@ pub spec fn Reader.text(self) -> [u8] {
 pub fn Reader.new(base: Base) -> Reader {
   claim result.base == base and result.text().size == 0
 
-  Reader { base }
+  Reader { base, screen: Screen(base) }
 }
 
 pub fn Reader.add(edit self, piece: [u8]) {
-  claim @base == old @base and @text().lower_ascii() == ((old self).text() + piece).lower_ascii()
+  claim @base == old @base
+  claim if succeeds {
+    @text().lower_ascii() == ((old self).text() + piece).lower_ascii()
+  }
 
   if not @head.ends_with("(") {
     (before, after) = piece.cut('(')
+    @screen.add(before)
     @head.extend(before)
     if after is some(cycle) {
+      @screen.add("(")
       @head.push('(')
       @add(cycle)
     }
   } else if @rest.is_empty() and edit @follower is some(following) {
-    @rest.extend(piece[following.follow(piece)..])
+    unmatched = piece[following.follow(piece)..]
+    if unmatched.is_empty() { return }
+
+    // What matched is known to be digits, so the screen is spared it, and starts again from here.
+    @screen = Screen(@base)
+    @screen.add(concat([".(", following.stand_in(), unmatched]))
+    @rest.extend(unmatched)
   } else {
+    @screen.add(piece)
     @rest.extend(piece)
     if not @has_guessed and @rest.size >= telling_bytes {
       @has_guessed = true
       @follower = Follower.guessed_from(@rest, @base)
-      @add(replace(edit @rest, []))
+      if @follower is not none { @add(replace(edit @rest, [])) }
     }
   }
 }
@@ -233,7 +247,6 @@ fn Ratio.over(take self, factor: Huge) -> Ratio? {
 
 // Returns 0.(cycle) in lowest terms. For 0.(27) that's 27/99, or 3/11.
 fn cycle_value(cycle: Str, base: Base) -> Ratio {
-  written.check_first_digits(cycle, base)
   if runs.read_halves(cycle, base) is some((high, low)) { return even_cycle_value(high, low) }
 
   Ratio.of_cycle(runs.read(cycle, base)).in_lowest_terms()

@@ -32,17 +32,22 @@ test "what isn't an expansion is refused" {
     "1(3)",
     "0.(3)3",
     "0.(3)(3)",
-    "0.333...",
+    "0.33...",
     "1/3",
     "--1",
     "-+1",
     "0.-1",
     "0.(+1)",
-    "1 2",
     "0.é",
   )
 
   expect fraction_of(text, u64(each(10, 60))) fails :malformed
+}
+
+test "space inside an expansion is named" {
+  text = each("1 2", "- 1", "0 .1", "0.\t(3)", "0.(1\r\n2)", "0.(3 )")
+  expect fraction_of(text, u64(each(10, 60))) fails :space_inside
+  expect fraction_of(each("8:\n34", "8\n:34", "8:3\n4"), 60) fails :space_inside
 }
 
 test "a digit has to be one of the base's" {
@@ -146,7 +151,8 @@ test "the end of a long cycle is read as strictly as its start" {
   length = each(200, 3000)
   expect fraction_of("0.({"3".repeat(length)}a)", 10) fails :not_a_symbol
   expect fraction_of("0.({"3".repeat(129)}é{"3".repeat(length)})", 10) fails :malformed
-  expect fraction_of("0.({"3".repeat(length)}{each("", "))", ")3", " )")}", 10) fails :malformed
+  expect fraction_of("0.({"3".repeat(length)}{each("", "))", ")3")}", 10) fails :malformed
+  expect fraction_of("0.({"3".repeat(length)} )", 10) fails :space_inside
   expect fraction_of("1({"3".repeat(length)})", 10) fails :malformed
   expect fraction_of("0.({"20:".repeat(length)}{each("200", "")})", 61) fails :not_below_base
   expect fraction_of("0.({"20:".repeat(length)}200)", 60) fails :not_below_base
@@ -284,10 +290,13 @@ test "a followed cycle is accepted or refused as the proved code would, wherever
   base = u64(each(10, 60, 1000))
   var rng = random.new(u64(each(0..40)))
   start = sevenths(base).repeat(1 + telling_bytes / sevenths(base).size)
-  text = "0.({start}{sevenths(base).first_bytes(rng.below(9))}{noise(edit rng)})"
+  end = "{sevenths(base).first_bytes(rng.below(9))}{noise(edit rng)})"
+  text = "0.({start}{end}"
   piece_size = [1, text.size][rng.below(2)]
-  expected = written.read(text).fraction(base) catch Unreadable(reason) {
-    expect read_in_pieces(text, piece_size, base) fails reason
+  expected = written.read(text).fraction(base) catch Unreadable(_) {
+    // Of several faults, it names the one that it would in a short cycle.
+    expect outcome(text, piece_size, base) == outcome("0.({sevenths(base)}{end}", 1, base)
+    expect read_in_pieces(text, piece_size, base) fails Unreadable(_)
     return
   }
 
@@ -355,11 +364,15 @@ test "every short text is refused as soon as it's past saving, and no sooner" {
   }
 }
 
-test "every character is taken just where the proved code takes it" {
+test "every character is taken where the proved code takes it, or refused for the same fault" {
   base = u64(each(2, 10, 11, 35, 36, 37))
   for code in u8(0)..128 {
     for (start, end) in [("", "1"), ("1", "1"), ("1.", ""), ("1.(", ")"), ("1.(1)", "")] {
-      check_reading("{start}{Char(code)}{end}", 1, base)
+      text = "{start}{Char(code)}{end}"
+      check_reading(text, 1, base)
+      written.read(text).check_digits(base) catch Unreadable(reason) {
+        if not code.is_space() { expect fraction_of(text, base) fails reason }
+      }
     }
   }
 }

@@ -1,7 +1,6 @@
 // The parts of a written expansion, such as -3.1(6), and the number that they stand for.
 import big { Nat }
 import ./division { Base, Division, carries_on }
-import ./follower { telling_digits }
 import ./fraction { Fraction }
 import ./notation { Unreadable, is_run, length_of, number_in }
 import ./numbers { Count, gcd, library_power }
@@ -9,7 +8,7 @@ import ./order { comes_back }
 import ./spelling { window, window_reads_back }
 
 // What `trim` takes off.
-const spaces = ascii_set(" \t\n\r\u{c}")
+pub const spaces = ascii_set(" \t\n\r\u{c}")
 
 // The whole part and the lead-in may be empty. Their digits haven't been checked yet.
 pub data Written { is_negative: Bool, whole: Str, lead_in: Str, cycle: Cycle }
@@ -182,18 +181,10 @@ fn Cycle.ratio(self, base: Base) -> (Nat, Nat) {
   match self {
     :absent => (Nat.zero(), Nat.from_u64(1))
     :digits(text) => {
-      check_first_digits(text, base)
       nines = scale_of(text, base).checked_sub(Nat.from_u64(1)) else panic("a power isn't 0")
       (notation.read_whole(text, base), nines)
     }
     :known(division) => (Nat.from_u64(division.remainder), Nat.from_u64(division.denominator))
-  }
-}
-
-// A fault in a cycle's first digits is the one to report, whatever comes later.
-pub fn check_first_digits(cycle: Str, base: Base) {
-  if notation.first_digits(cycle, telling_digits, base) is some(start) {
-    _ = notation.read_whole(start, base)
   }
 }
 
