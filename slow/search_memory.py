@@ -3,7 +3,8 @@ import subprocess
 import sys
 import tempfile
 
-MOST_MEGABYTES = 100
+# A search's peak can differ by 10 MB from run to run, so one run has to leave twice that to spare.
+MOST_MEGABYTES = 80
 PRIME = 2**64 - 59
 ALL = 2**64 - 1
 far_run = f"{pow(10, 10**14, PRIME) * 10**20 // PRIME:020}"
@@ -23,6 +24,8 @@ searches = {
     "the largest position": "1/7 1 -n 10 --from 2^34000000-1",
     "a full table between huge positions":
         f"1/{LONG_CYCLE} {carry_run} -n 4 --from 10^{FIGURES}-{10**13} --within {ALL}",
+    "huge positions that are far apart":
+        f"1/999999999999999989 27514217333257628402 -n 5 --from 3^21297337 --within {ALL}",
     "a huge run": f"1/{PRIME} {':'.join('1' * 65_000)} -b {ALL}",
 }
 

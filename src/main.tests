@@ -82,6 +82,8 @@ test "a position may be a power" with scenarios {
       == prints("d67619701f8b")
     expect run_command("find 1/7 857 -f 10^20 -n 2^1 --within 2^64-1")
       == prints("100000000000000000000\n100000000000000000006")
+    expect run_command("find 1/7 857 --from 10^40-7 --count 3")
+      == prints("{"9".repeat(39)}4\n1{"0".repeat(40)}\n1{"0".repeat(39)}6")
     expect run_command("find 5/28 17 -f 1^99999999999999999999 -n 2")
       == prints("1\nnone from position 2 on")
   })
