@@ -1,4 +1,7 @@
 """Checks that `find` stays under 100 MB: python3 slow/search_memory.py PROGRAM"""
+import math
+import os
+import random
 import subprocess
 import sys
 import tempfile
@@ -29,11 +32,25 @@ searches = {
     "a huge run": f"1/{PRIME} {':'.join('1' * 65_000)} -b {ALL}",
 }
 
+# These start anywhere near the largest position. A long run comes back once in each turn, so its
+# matches are as far apart as the cycle is long. A short one is looked for by all the cores.
+rng = random.Random(1)
+for _ in range(12):
+    root = rng.choice([2, 3, 10, rng.randrange(2, 10**30)])
+    exponent = int(rng.uniform(25_000_000, 34_000_000) / math.log2(root))
+    prime = rng.choice([LONG_CYCLE, 999_999_999_999_999_989, 2**61 - 1, PRIME])
+    figures = rng.choice([9, 20, 20])
+    remainder = pow(10, pow(root, exponent, prime - 1) + rng.randrange(10**13), prime)
+    run = f"{remainder * 10**figures // prime:0{figures}}"
+    arguments = f"1/{prime} {run} -n {rng.randint(2, 8)} --from {root}^{exponent} --within {ALL}"
+    searches[arguments] = arguments
+
 too_large = []
 for name, arguments in searches.items():
+    cores = {"STET_CORES": rng.choice(["1", "4", "64"])} if name == arguments else {}
     with tempfile.NamedTemporaryFile("r") as peak:
         command = ["time", "-f%M", f"-o{peak.name}", sys.argv[1], "find", *arguments.split()]
-        subprocess.run(command, stdout=subprocess.DEVNULL, check=True)
+        subprocess.run(command, stdout=subprocess.DEVNULL, check=True, env=os.environ | cores)
         megabytes = int(peak.read()) * 1024 / 10**6
     print(f"{name}: {megabytes:.0f} MB")
     if megabytes >= MOST_MEGABYTES:

@@ -1,3 +1,5 @@
+import sim
+
 test "a position is spelled as the sum that it is" (limbs: List<u64>, offsets: List<u64>) {
   from = Nat.from_limbs(limbs)
   var positions = Positions(from)
@@ -15,4 +17,18 @@ test "a carry reaches the head" {
   positions.spell(0, edit text)
   positions.spell(1, edit text)
   expect text == "9".repeat(nines) + "1" + "0".repeat(nines)
+}
+
+// Spelling a huge number takes many times the memory of its figures. There's room for that before a
+// search starts, but not on top of what the search has taken.
+test "a position takes no memory but its line's, wherever it is" (
+  limbs: List<u64>,
+  offsets: List<u64>,
+) {
+  var positions = Positions(Nat.from_limbs(limbs + List.filled(200, u64.max_value())))
+  for offset in offsets {
+    var text = ""
+    allocated = sim.bytes_allocated(() => positions.spell(offset, edit text))
+    expect allocated <= text.size + 500
+  }
 }
