@@ -1,10 +1,7 @@
 # Notes
 
 ## Open questions about the spec
-- **How far may `find` start?** A power can name a position with more figures than fit in memory, and
-  `find` prints positions in full. Rule 9 outranks "from 1 up", so `find` refuses a `--from` of
-  2^34000000 or more, which has over ten million figures. Just below that, a search can take nearly
-  90 MB. `digits` has no such limit.
+None.
 
 ## Rules that must always hold
 1. The digits do repeat as reported, and no shorter lead-in or shorter cycle would do.
@@ -18,8 +15,8 @@
 7. Reading an expansion takes memory in proportion to its length at most.
 8. `find` is exact: `digits` shows my run at each position printed, no match among those tried is
    passed over, and I'm told "none" only when there truly is none from there on.
-9. A search doesn't fill my memory. It stays under 100 MB, however many positions are tried or
-   matches printed.
+9. A search doesn't fill my memory. It stays under 100 MB (100,000,000 bytes) on every run, from any
+   position that `find` takes, however many positions are tried or matches printed.
 10. A number written as a power gives the same answer as that number typed in full.
 11. A number is taken exactly or refused. It's never rounded or wrapped.
 12. `fraction` never answers for a line that my terminal may have cut.
@@ -53,6 +50,8 @@
 - `fraction -h` is the help, even in a base where it could be -17.
 - `find` takes one or more digits, spelled as for `fraction`, and leading zero digits count. It
   refuses a sign, point, parenthesis or space. COUNT and PLACES go from 1 to 2^64 - 1.
+- `find` takes any `--from` below 2^34000000, and refuses the rest. That limit mustn't be lowered.
+  `digits` has no such limit.
 - `find` says "none" in just two cases: the positions to try take in a whole turn of the cycle and no
   match starts in the cycle, or the expansion repeats and none of 1/D to (D-1)/D starts with the run.
   A terminating expansion's cycle is one zero. Otherwise it says "not searched", even if there is none.

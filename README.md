@@ -125,8 +125,8 @@ take over a minute. `python3 slow/memory.py out/repetend` checks the memory.
 
 `find` takes time in proportion to the positions that it tries and the matches that it prints, so a
 `--within` far above the default can take days. It stays under 100 MB, which
-`python3 slow/search_memory.py out/repetend` checks. Spelling a position of a million figures adds
-about 0.2 s, and one of ten million about 4 s.
+`python3 slow/search_memory.py out/repetend` checks. Starting from a position of a million figures adds
+about 0.2 s, and from one of ten million up to 4 s.
 
 ## What's proved
 These hold for every input and base. Those about what's printed apply whenever a command exits with 0,
@@ -152,8 +152,8 @@ many cores share the work. It holds under 12 MB of text at a time, however many 
   no match from that position on. Otherwise it says where it stopped.
 - Reading the run fails just if it's empty or isn't digits of the base.
 - Only part of the 100 MB limit is proved. It holds at most 2^20 matches, 2^20 table entries, and 32 KB
-  of output plus one line. That leaves out the memory for spelling a huge position, and the total is
-  only measured. With positions of ten million figures, it has reached 106 MB (see REVIEWS.md).
+  of output plus one line. That leaves out the memory for spelling and keeping a huge position, and
+  the total is only measured. With positions of ten million figures, the most that we've seen is 70 MB.
 
 **`period`**
 - The digits repeat with the lead-in and the cycle that it reports, and neither could be shorter.

@@ -12,7 +12,7 @@ PRIME = 2**64 - 59
 ALL = 2**64 - 1
 far_run = f"{pow(10, 10**14, PRIME) * 10**20 // PRIME:020}"
 
-# This is near the largest position, and its figures are spelled again when a match passes 10^FIGURES.
+# This is near the largest position, and all of its figures change when a match passes 10^FIGURES.
 FIGURES = 10_235_000
 LONG_CYCLE = 9_999_999_999_971
 before_carry = pow(10, FIGURES, LONG_CYCLE - 1) + LONG_CYCLE - 1 - 5 * 10**12

@@ -27,8 +27,7 @@ const max_stretch = 1 << 20
 const max_turns = 1 << 16
 
 // Positions are printed in full, so a search holds their figures, several times over while it
-// spells them. This is about as many as keep it under 100 MB: slow/search_memory.py has the worst
-// case.
+// spells them. It has to stay under 100 MB with this many, which slow/search_memory.py checks.
 const max_position_bits = 34_000_000
 
 pub type TooFar {}

@@ -1,5 +1,6 @@
 // Prints positions that are given as offsets from a first one, which may be of any size. Spelling
-// a huge number is slow, so the *head*, which is all but its last 18 figures, is kept as text.
+// a huge number is slow, and takes several times the memory of its figures. So the *head*, which is
+// all but its last 18 figures, is spelled just once, before the search, and then added to as text.
 import big { Nat }
 import io
 
@@ -12,14 +13,17 @@ const tail_limit = 1_000_000_000_000_000_000
 const piece_bytes = 1 << 15
 
 pub type Positions {
-  first_head: Nat,
+  first_head: Text,
   first_tail: u64,
   carry: u64,  // how far the head that's kept is above the first one
   head: Text,
 }
-  claim @first_tail < tail_limit and @head == head_text(@first_head.value() + @carry)
+  claim @first_tail < tail_limit and @first_head == head_text(value_of_digits(@first_head, 10))
+  claim @head == head_text(value_of_digits(@first_head, 10) + @carry)
 
-pub spec fn Positions.first(self) -> Int { @first_head.value() * tail_limit + @first_tail }
+pub spec fn Positions.first(self) -> Int {
+  value_of_digits(@first_head, 10) * tail_limit + @first_tail
+}
 
 // Each position in decimal, on a line of its own.
 pub spec fn lines(first: Int, offsets: [u64]) -> [u8] {
@@ -32,13 +36,8 @@ pub fn Positions.new(from: Nat) -> Positions {
 
   parts = from.div_rem(Nat.from_u64(tail_limit)) else panic("the limit isn't 0")
   first_tail = parts.remainder.to_u64() else panic("a remainder is below the limit")
-  Positions { head: spell_head(parts.quotient), first_head: parts.quotient, first_tail, carry: 0 }
-}
-
-fn spell_head(head: Nat) -> Text {
-  claim result == head_text(head.value())
-
-  if head.is_zero() { "" } else { head.decimal() }
+  first_head = if parts.quotient.is_zero() { "" } else { parts.quotient.decimal() }
+  Positions { head: first_head, first_head, first_tail, carry: 0 }
 }
 
 // Adds the position's figures to the text.
@@ -48,16 +47,39 @@ pub fn Positions.spell(edit self, offset: u64, edit text: Text) {
   sum = @first_tail + offset % tail_limit
   (carry, tail) = (offset / tail_limit + sum / tail_limit, Int(sum % tail_limit))
   if carry != @carry {
-    @head = ""  // Spelling takes a lot of memory, so the old head goes first.
-    @head = spell_head(@first_head.add(Nat.from_u64(carry)))
+    var figures = replace(edit @head, "").into_bytes()
+    figures.clear()
+    figures.extend(@first_head)
+    add_to_head(edit figures, carry)
+    @head = figures.into_text() else panic("figures are ASCII")
     @carry = carry
   }
 
-  proof head_and_tail(@first_head.value() + carry, tail)
+  proof head_and_tail(value_of_digits(@first_head, 10) + carry, tail)
   if @head.is_empty() {
     text.add("{tail}")
   } else {
-    text.add("{@head}{tail.zero_pad(tail_figures)}")
+    text.reserve(@head.size + tail_figures + 1)  // A huge line mustn't be moved to make room.
+    text.add(@head)
+    text.add(tail.zero_pad(tail_figures))
+  }
+}
+
+fn add_to_head(edit head: List<u8>, amount: u64) {
+  spec before = value_of_digits(old head, 10)
+  proved require head == head_text(value_of_digits(head, 10))
+  claim head == head_text(before + amount)
+
+  var at = head.size, carry = amount
+  spec var high = before
+  while carry > 0 {
+    invariant high >= 0 and 0 <= at <= head.size and head[..at] == head_text(high)
+    invariant head_text(before + amount) == head_text(high + carry) + head[at..]
+
+    if at == 0 { head.insert(0, '0') } else { at -= 1 }
+    sum = carry + (head[at] - '0')
+    (head[at], carry) = ('0' + u8(sum % 10), sum / 10)
+    spec high /= 10
   }
 }
 
