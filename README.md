@@ -119,9 +119,22 @@ without holding it, so long as it's the cycle of a 64-bit denominator and no dig
 with zeros. Nor does it hold such a cycle in order to refuse it, as when the input is cut short,
 wrapped into lines, in the wrong base or sent twice.
 
-It holds any other expansion, and ten million random digits take about 1.5 s and 130 MB. Beyond
-that, the memory grows in proportion, but the time grows nearly as the square, so a hundred million
-take over a minute. `python3 slow/memory.py out/repetend` checks the memory.
+It holds any other expansion, with the space around it. What that takes depends on the base, since a
+digit of a larger base makes for a longer fraction, and any base but 10 has to be converted to decimal.
+These are for a cycle of ten million random digits:
+
+| Base | Time | Memory |
+|-|-|-|
+| 2 | 0.5 s | 55 MB |
+| 10 | 1.5 s | 130 MB |
+| 16 | 3 s | 145 MB |
+| 36 | 4 s | 175 MB |
+| 60 | 6 s | 230 MB |
+| 1,000,000 | 18 s | 600 MB |
+
+Larger bases take more still. With more digits, the memory grows in proportion, but the time grows nearly
+as the square, so a hundred million take over a minute in base 10. `python3 slow/memory.py out/repetend`
+checks the memory in bases 10 and 16, and for input that's refused.
 
 `find` takes time in proportion to the positions that it tries and the matches that it prints, so a
 `--within` far above the default can take days. It stays under 100 MB, which
