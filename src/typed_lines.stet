@@ -30,9 +30,7 @@ pub fn Lines.new() -> Lines {
 pub fn Lines.add(edit self, piece: [u8]) {
   claim if succeeds { @text == old @text + piece }
 
-  for at, byte in piece {
-    invariant @text == old @text + piece[..at]
-
+  for byte in piece {
     size = if byte == '\n' { 0 } else { @last_size + 1 }
     if size >= max_passed_bytes { fail MayBeCut {} }
     self = Lines { text: proof_only(@text + [byte]), last_size: size }
