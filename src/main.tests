@@ -32,6 +32,42 @@ test "period describes a repeating and a terminating expansion" with scenarios {
   })
 }
 
+test "period takes a sign on the denominator, and shows each prime's power" with scenarios {
+  with_tool(() => {
+    expect run_command("period 21/-1176") == prints("""
+      fraction: -1/56
+      base: 10
+      denominator: 2^3 * 7
+      expansion: repeating
+      lead-in length: 3
+      cycle length: 6
+      cycle starts at: 4
+      """)
+
+    expect run_command("period 7/2160 --base 60") == prints("""
+      fraction: 7/2160
+      base: 60
+      denominator: 2^4 * 3^3 * 5
+      expansion: terminating
+      digits after the point: 3
+      """)
+  })
+}
+
+test "the denominator's limit applies after reducing" with scenarios {
+  with_tool(() => {
+    expect run_command("period 2/36893487958440542378") == prints("""
+      fraction: 1/18446743979220271189
+      base: 10
+      denominator: 4294967279 * 4294967291
+      expansion: repeating
+      lead-in length: 0
+      cycle length: 9223371985315168310
+      cycle starts at: 1
+      """)
+  })
+}
+
 test "a bad fraction or base is refused" with scenarios {
   with_tool(() => {
     expect run_command("period 1/0") == refuses("the denominator is 0")
@@ -51,6 +87,7 @@ test "digits prints a window" with scenarios {
     expect run_command("digits 22/7 -n 8") == prints("14285714")
     expect run_command("digits -22/7 --from 3 --count 4") == prints("2857")
     expect run_command("digits 1/8 --from 2 -n 5") == prints("25000")
+    expect run_command("digits -11/8") == prints("375{"0".repeat(47)}")
     expect run_command("digits 1/7 -n 0") == prints("")
     expect run_command("digits 1/10 -b 16 -n 4") == prints("1999")
     expect run_command("digits 1/7 -b 60 -f 2 -n 4") == prints("34:17:8:34")
@@ -164,6 +201,8 @@ test "expand writes a fraction in full" with scenarios {
   with_tool(() => {
     expect run_command("expand -5/28") == prints("-0.17(857142)")
     expect run_command("expand 1/5 -b 2") == prints("0.(0011)")
+    expect run_command("expand -1261/14 -b 60") == prints("-1:30.4(17:8:34)")
+    expect run_command("expand 24/-2") == prints("-12")
   })
 }
 
@@ -171,6 +210,7 @@ test "fraction reads an expansion from its operand or its input" with scenarios 
   with_tool(() => {
     expect run_command("fraction -0.17(857142)") == prints("-5/28")
     expect run_command("fraction -b 16 -a.(5)") == prints("-31/3")
+    expect run_command("fraction --base 16 -- -.7(F)") == prints("-1/2")
     expect run_command("fraction -", input: "3.1(6)\n") == prints("19/6")
     expect run_command("fraction - -b 60", input: "1:30.4(17:8:34)\n") == prints("1261/14")
     expect run_command("fraction 0.333...")
