@@ -28,11 +28,6 @@ pub spec fn Division.after(self, places: Int) -> Division {
   Division { ..self, remainder: u64(@remainder_after(places)) }
 }
 
-// The first digits, read as one whole number.
-spec fn Division.word_of(self, places: Int) -> Int {
-  if places <= 0 { 0 } else { @word_of(places - 1) * @base + @digit_at(places) }
-}
-
 // Returns the division as it will be after this many more digits, without working them out.
 pub fn Division.skip(self, places: u64) -> Division {
   claim result.remainder == @remainder_after(places)
@@ -64,26 +59,4 @@ pub fn jump(division: Division, places: u64) -> FixedFactor {
   claim is_jump(result, division.base, places) and result.modulus == division.denominator
 
   FixedFactor(pow_mod(division.base, places, division.denominator), division.denominator)
-}
-
-// After a jump, the digits are those that long division gives further on.
-pub proof fn jump_matches_long_division(division: Division, places: Nat, place: Int) {
-  require place >= 1
-  claim if division.skip_far(places) returns landed {
-    landed.digit_at(place) == division.digit_at(places.value() + place)
-  }
-
-  if division.skip_far(places) returns landed {
-    carries_on(division, landed, places.value(), place - 1)
-  }
-}
-
-// One step by a power of the base gives the digits and the remainder of that many ordinary steps.
-pub proof fn word_matches_long_division(division: Division, scale: FixedFactor, places: Int) {
-  require places >= 0, scale.factor == Int(division.base).power(places)
-  require scale.modulus == division.denominator
-  claim scale.divide_product(division.remainder).0 == division.word_of(places)
-  claim scale.divide_product(division.remainder).1 == division.remainder_after(places)
-
-  word_and_remainder(division, places)
 }

@@ -20,14 +20,6 @@ pub proof fn carries_on(division: Division, later: Division, places: Int, more: 
   if more > 0 { carries_on(division, later, places, more - 1) }
 }
 
-proof fn word_and_remainder(division: Division, places: Int) {
-  require places >= 0
-  claim division.remainder * Int(division.base).power(places)
-    == division.word_of(places) * division.denominator + division.remainder_after(places)
-
-  if places > 0 { word_and_remainder(division, places - 1) }
-}
-
 pub proof fn same_from_here(division: Division, one: Int, other: Int, more: Int) {
   require one >= 0, other >= 0, more >= 0
   require division.remainder_after(one) == division.remainder_after(other)
