@@ -44,7 +44,9 @@ spec fn divides_power(divisor: Int, base: Int, exponent: Int) -> Bool {
   divisor >= 1 and exponent >= 0 and base.power(exponent) % divisor == 0
 }
 
-// All that `find` claims, for the claims about what's printed.
+// Whether the digits repeat like this, and in no way that has a shorter lead-in or a shorter cycle.
+// It terminates just if the reduced denominator divides a power of the base, and calling it
+// terminating never hides a digit.
 pub spec fn Cycle.is_of(self, division: Division) -> Bool {
   opaque
   repeats(division, @lead_in, @length)
@@ -56,16 +58,6 @@ pub spec fn Cycle.is_of(self, division: Division) -> Bool {
 }
 
 pub fn find(division: Division, edit known: primes.Known) -> Cycle {
-  // The digits repeat like this, and in no way that has a shorter lead-in or a shorter cycle.
-  claim repeats(division, result.lead_in, result.length)
-  claim is_shortest(division, result)
-
-  claim result.terminates == any exponent: Count {
-    divides_power(reduced_denominator(division), division.base, exponent.value)
-  }
-
-  // Calling it terminating never hides a digit.
-  claim if result.terminates { is_all_zeros_after(division, result.lead_in) }
   claim result.is_of(division)
 
   // By Euler's theorem, the cycle's length divides the totient of the denominator.
