@@ -1,5 +1,16 @@
-// Writes out a division's digits. Each step of the division is by a power of the base that fills a
-// word, and so gives a whole word of digits.
+// Prints a division's digits. They're spelled a block at a time, and one jump in the division leads
+// from each block to the next. The base decides which `Method` spells a block:
+//
+//   Base                  Method         Module          Digits in a word
+//   2                     binary         bits            64, which are its bits
+//   16                    hexadecimal    bits            16, of 4 bits each
+//   3 to 12               eights         symbols         8
+//   13 to 36, but not 16  fours          symbols         4
+//   37 to 100             small_numbers  small_numerals  4
+//   above 100             numbers        numerals        as many as fit in 63 bits, or else 1
+//
+// The first two multiply the remainder by the denominator's reciprocal. The next three take a block
+// of words from `tails`, which works them out side by side. Only the last divides for each word.
 import io
 import ./bits
 import ./division { Base, Division, is_jump, jump, jump_lands, moves_by_power, remainder_by_power }
@@ -20,6 +31,11 @@ const short_piece_bytes = 1 << 15
 // When the cores share the work, they make a batch of long pieces, which fits in their caches.
 const shorts_in_long_piece = 4
 const batch_pieces = 32
+
+// The claims' limit on a piece's text. Whole blocks are spelled, of at most 43,008 bytes each. So a
+// short piece can run over by one block, and a long piece by one more. With 8 spare bytes, that's
+// 4 * (32,768 + 43,008) + 43,008 + 8 = 346,120, which is rounded up here.
+const max_piece_bytes = 350_000
 
 // Prints the division's next `count` digits, a piece at a time.
 pub fn print(division: Division, count: u64) {
@@ -83,7 +99,7 @@ pub type Source {
   claim is_jump(@next_short, @division.base, @speller.short_digits)
   claim @next_short.modulus == @division.denominator
   // However many digits there are, it holds under 12 MB of text.
-  claim @pieces.size <= 32 and every piece in @pieces { piece.text.size <= 350_000 }
+  claim @pieces.size <= 32 and every piece in @pieces { piece.text.size <= max_piece_bytes }
 
 // `text[from..to]` is the text of the digits that follow from `remainder`.
 type Piece { remainder: u64 = 0, text: List<u8> = [], from: Size = 0, to: Size = 0 }
@@ -230,7 +246,7 @@ fn Speller.spell(self, count: Size, edit piece: Piece) {
   spec division = @division_at(old piece.remainder)
   require piece.remainder < @next_block.modulus
   proved require count <= shorts_in_long_piece * @short_digits
-  claim piece.text.size <= max(old piece.text.size, 350_000)
+  claim piece.text.size <= max(old piece.text.size, max_piece_bytes)
   claim piece.to <= piece.text.size and piece.text[..piece.to] == text_of(division, count)
   claim piece.from == old piece.from and piece.remainder == old piece.remainder
 
