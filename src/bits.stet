@@ -1,9 +1,9 @@
 // Spells a block of binary or hexadecimal digits, which are just the bits of 64-bit words.
 import cpu/simd512
+import ./arithmetic_spec { digits_split }
 import ./division { Division, digit_of_word, moves_by_power }
 import ./modular { FixedFactor, Positive }
 import ./notation { symbol }
-import ./numbers { digits_split }
 
 part proofs/bits
 

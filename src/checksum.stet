@@ -1,10 +1,10 @@
 // Checks a long expansion's fraction against the text that was read, by comparing remainders, as
 // casting out nines does. It shares none of the arithmetic that found the fraction.
+import ./arithmetic_spec { number_of, symbols_join }
 import ./division { Base }
 import ./modular { mul_mod, pow_mod, reduce_factor }
 import ./notation { is_numeral, is_run, length_of, number_in, numerals_in }
-import ./numbers { number_of, symbols_join }
-import ./written { Cycle, Written }
+import ./written { Written, WrittenCycle }
 
 part proofs/checksum
 
@@ -68,7 +68,7 @@ fn value_residues(parts: Written, base: Base) -> (u64, u64)? {
   (mul_add(mul_add(whole, scale, lead_in), below, above), mul_mod(scale, below, modulus))
 }
 
-fn cycle_residues(cycle: Cycle, base: Base) -> (u64, u64)? {
+fn cycle_residues(cycle: WrittenCycle, base: Base) -> (u64, u64)? {
   spec value = cycle.value(base)
   claim (result is not none) == cycle.has_only_digits(base)
   claim if result is some((above, below)) {

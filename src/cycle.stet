@@ -1,7 +1,7 @@
 // Finds where a division's digits start repeating, and how long their cycle is.
+import ./arithmetic_spec { Count, gcd }
 import ./division { Division, carries_on, remainder_by_power, same_from_here }
 import ./modular { Positive }
-import ./numbers { Count, gcd }
 import ./order { comes_back }
 import ./primes
 

@@ -17,8 +17,8 @@ import ./division { Base, Division, is_jump, jump, jump_lands, moves_by_power, r
 import ./modular { FixedFactor, Positive }
 import ./notation
 import ./numerals
+import ./printer_spec { text_of, texts_join, window }
 import ./small_numerals
-import ./spelling { text_of, texts_join, window }
 import ./symbols
 import ./tails { Estimator }
 

@@ -1,7 +1,7 @@
 // Long division, and jumping ahead in it.
 import big { Nat }
+import ./arithmetic_spec { digits_split }
 import ./modular { FixedFactor, Positive, mul_mod, pow_mod }
-import ./numbers { digits_split }
 
 part proofs/division
 

@@ -6,7 +6,7 @@ import ./division { Base, Division }
 import ./fraction { Fraction }
 import ./notation
 import ./primes
-import ./spelling { window }
+import ./printer_spec { window }
 
 // What comes after the whole part: the lead-in's digits, and then one turn of the cycle.
 spec fn after_whole(division: Division, found: Cycle) -> [u8] {

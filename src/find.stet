@@ -2,13 +2,13 @@
 // one to try.
 import big { Nat }
 import io
-import ./answer { has_no_match_from, is_answer, is_none, last_line, matches, one_past_last }
+import ./arithmetic_spec { Count }
 import ./cycle { Cycle }
 import ./division { Base, Division, carries_on }
+import ./find_spec { has_no_match_from, is_none, last_line, lists_matches, matches, one_past_last }
 import ./leaps
 import ./modular { Positive }
 import ./notation { digits_in, is_run }
-import ./numbers { Count }
 import ./positions { Positions, lines }
 import ./powers { Power }
 import ./primes
@@ -62,7 +62,7 @@ pub fn first_position(from: Power) -> Nat {
 
 // A run is long if it has at least as many digits as the denominator.
 pub fn default_places(division: Division, run_size: Size) -> Positive {
-  claim result == answer.default_places(division, run_size)
+  claim result == find_spec.default_places(division, run_size)
 
   is_short = division.base.checked_pow(run_size) is some(power) and power <= division.denominator
   if is_short { short_run_places } else { long_run_places }
@@ -71,7 +71,7 @@ pub fn default_places(division: Division, run_size: Size) -> Positive {
 // `start` is the division as it stands at position `from`.
 pub fn print(start: Division, run: [u64], from: Nat, count: Positive, places: Positive) {
   claim if succeeds {
-    io.printed() is some(out) and is_answer(out, start, run, from.value(), count, places)
+    io.printed() is some(out) and lists_matches(out, start, run, from.value(), count, places)
   }
 
   wanted = targets.of_run(run, start.denominator, start.base)

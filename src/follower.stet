@@ -1,12 +1,12 @@
 // Reads a long cycle without holding it, for as long as it's the cycle of a 64-bit denominator.
 import big { Nat }
+import ./arithmetic_spec { Count, gcd }
 import ./digits
 import ./division { Base, Division }
 import ./fraction { Fraction }
 import ./notation { Unreadable }
-import ./numbers { Count, gcd }
 import ./order { comes_back }
-import ./spelling { window }
+import ./printer_spec { window }
 
 // In any base, this many digits fix a number to within 2^-130. That's close enough to tell apart
 // all the fractions with 64-bit denominators.
@@ -142,7 +142,7 @@ pub fn Follower.has_come_around(self) -> Bool {
   }
 
   spec length = Count { value: @digits_begun() }
-  proof spelling.start_of_window(
+  proof printer_spec.start_of_window(
     @guess,
     @expected.count - @expected.left,
     @matched_bytes,
@@ -162,7 +162,7 @@ pub fn Follower.stand_in(self) -> List<u8> {
 pub fn Follower.add_matched(self, edit text: List<u8>) {
   claim text == old text + @matched()
 
-  proof spelling.start_of_window(
+  proof printer_spec.start_of_window(
     @guess,
     @expected.count - @expected.left,
     @matched_bytes,

@@ -1,8 +1,8 @@
 // Fractions of any size, in lowest terms.
 import big { Nat }
 import system
+import ./arithmetic_spec { gcd }
 import ./division { Base, Division }
-import ./numbers { gcd }
 
 pub type Fraction {
   pub readonly is_negative: Bool,
@@ -56,7 +56,7 @@ pub fn Fraction.new(is_negative: Bool, numerator: Nat, denominator: Nat) -> Frac
   )
 
   common = euclid(numerator, denominator)
-  proof numbers.lowest_terms(numerator.value(), denominator.value())
+  proof arithmetic_spec.lowest_terms(numerator.value(), denominator.value())
   Fraction {
     is_negative: is_negative and not numerator.is_zero(),
     numerator: divide(numerator, common).quotient,

@@ -3,18 +3,18 @@ import cli
 import io
 import system
 import unix { Terminal }
-import ./answer
 import ./digits
 import ./distant
 import ./division { Base, Division }
 import ./expand
 import ./find
+import ./find_spec
 import ./fraction { Fraction }
 import ./notation
 import ./powers { Power, read_u64 }
+import ./printer_spec
 import ./recover
 import ./report
-import ./spelling
 import ./typed_lines
 
 // Explores the repeating digits of a fraction, such as 22/7.
@@ -80,7 +80,7 @@ fn amount_of(text: Str) -> u64 {
 spec fn shows_window(out: [u8], division: Division, window: Window) -> Bool {
   powers.typed(window.from) is some(from)
     and powers.typed(window.count) is some(count)
-    and out == spelling.window(division.after(from - 1), count) + "\n"
+    and out == printer_spec.window(division.after(from - 1), count) + "\n"
 }
 
 fn print_window(division: Division, window: Window) {
@@ -104,9 +104,9 @@ spec fn answers_search(out: [u8], division: Division, text: [u8], search: Search
           and if search.within is some(within) {
             powers.typed(within) == Int(places)
           } else {
-            places == answer.default_places(division, sought.size)
+            places == find_spec.default_places(division, sought.size)
           }
-          and answer.is_answer(out, division.after(from - 1), sought, from, count, places)
+          and find_spec.lists_matches(out, division.after(from - 1), sought, from, count, places)
       }
     }
   }

@@ -1,8 +1,8 @@
 // How digits are written. Up to base 36, each is one of 0 to 9 and a to z. In a larger base, each
 // is a decimal number, with colons between them, as in a time of day.
 import big { Nat }
+import ./arithmetic_spec { library_power, number_of, numbers_join, symbols_fit, symbols_join }
 import ./division { Base }
-import ./numbers { library_power, number_of, numbers_join, symbols_fit, symbols_join }
 
 const symbols = "0123456789abcdefghijklmnopqrstuvwxyz"
 pub const separator: u8 = ':'

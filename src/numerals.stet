@@ -1,9 +1,9 @@
 // Spells digits as decimal numbers, each after a separator, in a base too large for vector lanes.
+import ./arithmetic_spec { digits_split }
 import ./division { Base, Division, digit_of_word, moves_by_power }
 import ./modular { FixedFactor, Positive }
 import ./notation
-import ./numbers { digits_split }
-import ./spelling { text_of }
+import ./printer_spec { text_of }
 
 part proofs/numerals
 

@@ -1,8 +1,8 @@
 // Finds how soon a division comes back to the remainder that it started from. In lowest terms,
 // that's the multiplicative order of the base.
+import ./arithmetic_spec { Count, gcd, is_prime, product }
 import ./division { Division, carries_on }
 import ./modular { Positive }
-import ./numbers { Count, gcd, is_prime, product }
 
 part proofs/order
 

@@ -2,8 +2,8 @@
 // wouldn't fit in memory, so one is kept as it was typed until it's known to be small enough.
 import big { Integer, Nat }
 import system
+import ./arithmetic_spec { library_power }
 import ./modular { Positive }
-import ./numbers { library_power }
 
 part proofs/powers
 

@@ -1,10 +1,10 @@
 // Factors any 64-bit number. The search only proposes primes. Each one is then confirmed by trial
 // division or by Lucas's test, which are proved to pass no composite.
+import ./arithmetic_spec { Count, is_prime, product }
 import ./division { Division, same_from_here }
+import ./divisors
 import ./modular { Positive }
-import ./numbers { Count, is_prime, product }
 import ./order
-import ./search
 
 part proofs/primes
 
@@ -28,7 +28,7 @@ pub fn Known.factors(edit self, number: Positive) -> List<u64> {
 
     prime = @prime_divisor(left)
     at = found.count(earlier => earlier < prime)
-    proof numbers.product_with(found, at, prime)
+    proof arithmetic_spec.product_with(found, at, prime)
     found.insert(at, prime)
     left /= prime
   }
@@ -44,7 +44,7 @@ fn Known.prime_divisor(edit self, number: u64) -> u64 {
     if number % prime == 0 { return prime }
   }
 
-  prime = search.prime_divisor(number)
+  prime = divisors.prime_divisor(number)
   if prime < 2 or number % prime != 0 or not @is_confirmed_prime(prime) {
     panic("the search only finds prime divisors")
   }

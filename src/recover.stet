@@ -1,4 +1,5 @@
 // Turns a written expansion, such as 0.1(6), back into a fraction.
+import ./arithmetic_spec { Count }
 import ./checksum
 import ./division { Base, Division }
 import ./follower { Follower, telling_bytes }
@@ -6,9 +7,8 @@ import ./fraction { Fraction }
 import ./gcd { gcd }
 import ./huge { Huge }
 import ./huge_division { divide }
+import ./huge_parsing { Scaled }
 import ./notation { Unreadable }
-import ./numbers { Count }
-import ./runs { Run }
 import ./screen { Screen }
 import ./written { Written }
 
@@ -133,7 +133,7 @@ pub proof fn case_is_ignored(held: [u8], expansion: [u8], base: Base) {
 fn as_text(bytes: [u8]) -> Str { bytes.utf8() else fail Unreadable.malformed }
 
 // Up to this many bytes of digits, the proved arithmetic takes only a moment.
-const max_short_size = 1000
+const max_exact_bytes = 1000
 
 spec fn is_exact(text: [u8], parts: Written, base: Base) -> Bool {
   parts.has_only_digits(base)
@@ -156,7 +156,7 @@ spec fn is_checked(text: [u8], parts: Written, base: Base) -> Bool {
 
 pub spec fn is_answer(text: [u8], parts: Written, base: Base) -> Bool {
   opaque
-  if parts.size() <= max_short_size {
+  if parts.size() <= max_exact_bytes {
     is_exact(text, parts, base)
   } else {
     is_checked(text, parts, base)
@@ -177,7 +177,7 @@ pub proof fn nothing_has_no_answer(text: [u8], base: Base) {
 fn answer(parts: Written, base: Base) -> Text {
   claim if succeeds { is_answer(result, parts, base) }
 
-  if parts.size() <= max_short_size {
+  if parts.size() <= max_exact_bytes {
     parts.fraction(base).spelled()
   } else {
     long_answer(parts, base)
@@ -208,8 +208,8 @@ fn is_plain(digits: Str) -> Bool { digits.size == 1 or (digits.size > 1 and digi
 
 // Returns the decimal digits of the numerator and the denominator. Nothing here is proved.
 fn long_magnitude(parts: Written, base: Base) -> (Text, Text) {
-  whole = runs.read(parts.whole, base).value
-  lead_in = runs.read(parts.lead_in, base)
+  whole = huge_parsing.read(parts.whole, base).value
+  lead_in = huge_parsing.read(parts.lead_in, base)
   Ratio { above: cycle_above, below: cycle_below } = match parts.cycle {
     :absent => Ratio { above: Huge.zero(), below: Huge.one() }
     :digits(cycle) => cycle_value(cycle, base)
@@ -247,18 +247,20 @@ fn Ratio.over(take self, factor: Huge) -> Ratio? {
 
 // Returns 0.(cycle) in lowest terms. For 0.(27) that's 27/99, or 3/11.
 fn cycle_value(cycle: Str, base: Base) -> Ratio {
-  if runs.read_halves(cycle, base) is some((high, low)) { return even_cycle_value(high, low) }
+  if huge_parsing.read_halves(cycle, base) is some((high, low)) {
+    return even_cycle_value(high, low)
+  }
 
-  Ratio.of_cycle(runs.read(cycle, base)).in_lowest_terms()
+  Ratio.of_cycle(huge_parsing.read(cycle, base)).in_lowest_terms()
 }
 
-fn Ratio.of_cycle(take run: Run) -> Ratio {
+fn Ratio.of_cycle(take run: Scaled) -> Ratio {
   Ratio { above: take run.value, below: (take run.scale).sub(Huge.one()) }
 }
 
 // If each half's scale is s, the denominator is (s + 1)(s - 1). Modulo those, the numerator is the
 // difference and the sum of the halves. So two gcds of half the size will do, each on its own core.
-fn even_cycle_value(high: Run, low: Run) -> Ratio {
+fn even_cycle_value(high: Scaled, low: Scaled) -> Ratio {
   (of_difference, of_sum) = huge.both(
     low.scale.size(),
     () => gcd(low.value.sub(high.value), low.scale.add(Huge.one())),

@@ -220,7 +220,7 @@ test "the long way agrees with the proved one" (
   is_negative: Bool,
 ) {
   texts = numbers.map(run => plain.spell(run.map(number => number % base), base))
-  cycle: written.Cycle = if texts[2].is_empty() { :absent } else { :digits(texts[2]) }
+  cycle: written.WrittenCycle = if texts[2].is_empty() { :absent } else { :digits(texts[2]) }
   parts = Written { is_negative, whole: texts[0], lead_in: texts[1], cycle }
   expect long_answer(parts, base) == "{parts.fraction(base)}"
 }

@@ -1,8 +1,8 @@
 // The text that the period command prints.
+import ./arithmetic_spec { is_prime, product }
 import ./cycle { Cycle }
 import ./division { Base, Division }
 import ./fraction { Fraction }
-import ./numbers { is_prime, product }
 import ./primes
 
 spec fn cycle_lines(found: Cycle) -> [u8] {

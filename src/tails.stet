@@ -4,9 +4,9 @@
 // in units of 2^-32. If a block starts at remainder r, the tail of its word j is the fractional
 // part of r * scale^j / denominator. So one table of scale^j / denominator serves every block.
 import cpu/simd512
+import ./arithmetic_spec { digits_split }
 import ./division { Division, moves_by_power }
 import ./modular { FixedFactor, Positive, mul_mod }
-import ./numbers { digits_split }
 
 part proofs/tails, proofs/halves
 

@@ -1,19 +1,19 @@
 // The parts of a written expansion, such as -3.1(6), and the number that they stand for.
 import big { Nat }
+import ./arithmetic_spec { Count, gcd, library_power }
 import ./division { Base, Division, carries_on }
 import ./fraction { Fraction }
 import ./notation { Unreadable, is_run, length_of, number_in }
-import ./numbers { Count, gcd, library_power }
 import ./order { comes_back }
-import ./spelling { window, window_reads_back }
+import ./printer_spec { window, window_reads_back }
 
 // What `trim` takes off.
 pub const spaces = ascii_set(" \t\n\r\u{c}")
 
 // The whole part and the lead-in may be empty. Their digits haven't been checked yet.
-pub data Written { is_negative: Bool, whole: Str, lead_in: Str, cycle: Cycle }
+pub data Written { is_negative: Bool, whole: Str, lead_in: Str, cycle: WrittenCycle }
 
-pub type Cycle =
+pub type WrittenCycle =
   | absent
   | digits(Str)
   | known(Division)  // Its text was this division's digits, up to where the remainder came back.
@@ -49,7 +49,7 @@ pub spec fn Written.has_cycle(self, text: [u8], cycle: [u8]) -> Bool {
 pub spec data Value { above: Int, below: Int }
 
 // A cycle repeated forever is its own digits over as many of the highest, as 0.(27) is 27/99.
-pub spec fn Cycle.value(self, base: Base) -> Value {
+pub spec fn WrittenCycle.value(self, base: Base) -> Value {
   match self {
     :absent => Value { above: 0, below: 1 }
     :digits(text) => Value {
@@ -71,7 +71,7 @@ pub spec fn Written.has_only_digits(self, base: Base) -> Bool {
   is_run(@whole, base) and is_run(@lead_in, base) and @cycle.has_only_digits(base)
 }
 
-pub spec fn Cycle.has_only_digits(self, base: Base) -> Bool {
+pub spec fn WrittenCycle.has_only_digits(self, base: Base) -> Bool {
   if self is :digits(text) { is_run(text, base) } else { true }
 }
 
@@ -129,7 +129,7 @@ pub fn read(text: Str) -> Written {
 }
 
 // Takes the text before the opening parenthesis.
-pub fn with_cycle(start: Str, cycle: Cycle) -> Written {
+pub fn with_cycle(start: Str, cycle: WrittenCycle) -> Written {
   claim if succeeds {
     result.has_start(start.bytes.trim_start_chars(spaces), ".") and result.cycle == cycle
   }
@@ -139,7 +139,7 @@ pub fn with_cycle(start: Str, cycle: Cycle) -> Written {
 }
 
 // Also returns whether there's a point.
-fn read_start(text: Str, cycle: Cycle) -> (Written, Bool) {
+fn read_start(text: Str, cycle: WrittenCycle) -> (Written, Bool) {
   claim result.0.cycle == cycle and (result.1 or result.0.lead_in.size == 0)
   claim result.0.has_start(text, if result.1 { "." } else { "" })
 
@@ -172,7 +172,7 @@ pub fn Written.fraction(self, base: Base) -> Fraction {
   Fraction(@is_negative, moved.mul(below).add(above), scale.mul(below))
 }
 
-fn Cycle.ratio(self, base: Base) -> (Nat, Nat) {
+fn WrittenCycle.ratio(self, base: Base) -> (Nat, Nat) {
   claim if succeeds { @has_only_digits(base) }
   claim if succeeds {
     Value { above: result.0.value(), below: result.1.value() } == @value(base)

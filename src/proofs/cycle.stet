@@ -128,7 +128,11 @@ proof fn ends_where_power_divides(division: Division, places: Int) {
     == divides_power(reduced_denominator(division), division.base, places)
 
   remainder_by_power(division, places)
-  numbers.cancel_gcd(division.remainder, division.denominator, Int(division.base).power(places))
+  arithmetic_spec.cancel_gcd(
+    division.remainder,
+    division.denominator,
+    Int(division.base).power(places),
+  )
 }
 
 // Past the lead-in, the remainders repeat as the digits do.

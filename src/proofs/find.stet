@@ -47,7 +47,7 @@ proof fn matches_join(start: Division, run: [u64], wanted: Targets, tried: u64, 
   require wanted.are_for(run, start.denominator, start.base), tried <= end
   claim matches(start, run, end) == matches(start, run, tried) + wanted.offsets(start, tried, end)
 
-  answer.hits_are_matches(wanted, start, run, tried)
+  find_spec.hits_are_matches(wanted, start, run, tried)
 }
 
 // There's a lemma for each of the four ways that a search can end.
@@ -64,7 +64,7 @@ proof fn ends_with_count(
   require tried <= places, matches(start, run, tried).size >= count
 
   spec text = lines(from, matches(start, run, tried)[..count])
-  claim is_answer(text, start, run, from, count, places)
+  claim lists_matches(text, start, run, from, count, places)
 
   matches_join(start, run, wanted, tried, places)
 }
@@ -82,14 +82,14 @@ proof fn ends_at_once(
   require not turn.terminates, wanted.high <= max(wanted.low, 1)
 
   spec text = last_line("none", from)
-  claim is_answer(text, start, run, from, count, places)
+  claim lists_matches(text, start, run, from, count, places)
 
   prove every offset in 0..places { not wanted.is_hit(start, offset) } by {
     cycle.repeating_never_ends(start, turn, offset)
   }
 
   passes_over(wanted, start, 0, 0, places)
-  answer.hits_are_matches(wanted, start, run, places)
+  find_spec.hits_are_matches(wanted, start, run, places)
 }
 
 proof fn ends_after_turn(
@@ -107,16 +107,16 @@ proof fn ends_after_turn(
   require found.size < count, one_past_last(found) <= turn.lead_in
 
   spec text = lines(from, found) + last_line("none", from + one_past_last(found))
-  claim is_answer(text, start, run, from, count, places)
+  claim lists_matches(text, start, run, from, count, places)
 
-  answer.last_is_last(start, run, tried)
+  find_spec.last_is_last(start, run, tried)
   prove every offset: Count {
     if offset.value >= turn.lead_in { not is_match(start, run, offset.value) }
   } by {
-    answer.one_turn_settles(start, run, turn, offset.value)
+    find_spec.one_turn_settles(start, run, turn, offset.value)
   }
 
-  answer.no_more_matches(start, run, tried, places)
+  find_spec.no_more_matches(start, run, tried, places)
 }
 
 proof fn ends_unsettled(
@@ -135,9 +135,9 @@ proof fn ends_unsettled(
   require places < turn.lead_in + turn.length or one_past_last(found) > turn.lead_in
 
   spec text = lines(from, found) + last_line("not searched", from + places)
-  claim is_answer(text, start, run, from, count, places)
+  claim lists_matches(text, start, run, from, count, places)
 
-  answer.last_is_last(start, run, places)
+  find_spec.last_is_last(start, run, places)
   last = Count { value: one_past_last(found) - 1 }
   prove last.value < turn.lead_in or is_match(start, run, last.value)
   if not turn.terminates {

@@ -33,7 +33,7 @@ proof fn prime_divides_return(division: Division, kept: Int, prime: Int, rest: I
   times = places / kept
   repeats_after_return(division, places, rest, 0)
   comes_back_after_gcd(division, times, prime, kept * rest)
-  numbers.gcd_divides(times, prime)
+  arithmetic_spec.gcd_divides(times, prime)
   prove gcd(times, prime) != 1
 }
 

@@ -1,4 +1,4 @@
-part of answer
+part of find_spec
 
 pub proof fn last_is_last(start: Division, run: [u64], places: u64) {
   spec past = one_past_last(matches(start, run, places))

@@ -1,14 +1,14 @@
 // What `find` has to print, as the claims have it. None of this is built into the program. `start`
 // is the division at the first position to try, and an offset counts positions from there.
+import ./arithmetic_spec { Count }
 import ./cycle { Cycle }
 import ./division { Division, carries_on }
 import ./notation { digits_in, numerals_in }
-import ./numbers { Count }
 import ./positions { lines }
-import ./spelling { window }
+import ./printer_spec { window }
 import ./targets { Targets, hit_is_match, is_match }
 
-part proofs/answer
+part proofs/find_spec
 
 pub spec fn default_places(division: Division, run_size: Int) -> u64 {
   is_long = Int(division.base).power(run_size) > division.denominator
@@ -43,7 +43,7 @@ pub spec fn last_line(verdict: [u8], position: Int) -> [u8] {
   verdict + " from position " + signed_decimal(position) + " on\n"
 }
 
-pub spec fn is_answer(
+pub spec fn lists_matches(
   text: [u8],
   start: Division,
   run: [u64],
@@ -91,7 +91,7 @@ pub proof fn digits_shows_match(division: Division, run: [u64], from: Int, offse
 
   here = division.after(from + offset - 1)
   targets.match_from_here(division, run, from + offset - 1, 0)
-  spelling.window_has_digits(here, run.size)
+  printer_spec.window_has_digits(here, run.size)
 }
 
 // Whoever is told "none" would find none, however far they went on.

@@ -2,7 +2,7 @@
 import ./division { Division, carries_on }
 import ./notation { digits_in, is_run, length_of, number_in, numerals_in, symbol }
 
-part proofs/spelling
+part proofs/printer_spec
 
 // The first digits of ordinary long division, one by one. Above base 36, each has a colon before
 // it.

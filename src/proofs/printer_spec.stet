@@ -1,4 +1,4 @@
-part of spelling
+part of printer_spec
 
 // Digits that are spelled from a later remainder join on to the earlier ones.
 pub proof fn texts_join(division: Division, later: Division, count: Int, more: Int) {
