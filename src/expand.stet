@@ -1,12 +1,12 @@
 // Prints a fraction out in full, with its cycle in parentheses, as in 0.1(6).
 import io
 import ./cycle { Cycle }
-import ./digits
 import ./division { Base, Division }
-import ./fraction { Fraction }
 import ./notation
 import ./primes
+import ./printer
 import ./printer_spec { window }
+import ./rational { Fraction }
 
 // What comes after the whole part: the lead-in's digits, and then one turn of the cycle.
 spec fn after_whole(division: Division, found: Cycle) -> [u8] {
@@ -50,7 +50,7 @@ fn print_after_whole(division: Division, found: Cycle) {
   claim if succeeds { io.printed() == after_whole(division, found) }
 
   io.write_stdout(".")
-  digits.print(division, found.lead_in)
+  printer.print(division, found.lead_in)
   prove io.printed() == "." + window(division, found.lead_in)
   if not found.terminates { print_cycle(division.skip(found.lead_in), found.length) }
 }
@@ -59,6 +59,6 @@ fn print_cycle(division: Division, length: u64) {
   claim if succeeds { io.printed() == "(" + window(division, length) + ")" }
 
   io.write_stdout("(")
-  digits.print(division, length)
+  printer.print(division, length)
   io.write_stdout(")")
 }

@@ -2,7 +2,7 @@ import system { FakeStdout, Stdout }
 
 fn expanded(text: Str, base: Base) -> Text {
   var output = FakeStdout.new()
-  with Stdout = edit output { print(fraction.parse(text), base) }
+  with Stdout = edit output { print(rational.parse(text), base) }
   output.out.utf8_lossy()
 }
 
@@ -21,6 +21,6 @@ test expanded {
 }
 
 test "nothing is written for a denominator that's too large" with Stdout = FakeStdout.new() {
-  expect print(fraction.parse("1/18446744073709551616"), 10) fails :denominator_too_large
+  expect print(rational.parse("1/18446744073709551616"), 10) fails :denominator_too_large
   expect Stdout.out.is_empty()
 }

@@ -1,12 +1,12 @@
 // Reads a long cycle without holding it, for as long as it's the cycle of a 64-bit denominator.
 import big { Nat }
 import ./arithmetic_spec { Count, gcd }
-import ./digits
 import ./division { Base, Division }
-import ./fraction { Fraction }
 import ./notation { Unreadable }
 import ./order { comes_back }
+import ./printer
 import ./printer_spec { window }
+import ./rational { Fraction }
 
 // In any base, this many digits fix a number to within 2^-130. That's close enough to tell apart
 // all the fractions with 64-bit denominators.
@@ -18,7 +18,7 @@ pub const telling_bytes = 21 * (telling_digits + 1)
 // Compares text with the digits of the division that its first digits gave away.
 pub type Follower {
   pub readonly guess: Division,
-  expected: digits.Source,
+  expected: printer.Source,
   at: Size = 0,  // where the next byte is in the piece that `expected` spelled last
   matched_bytes: Int = 0,
   matched_separators: Int = 0,
@@ -39,7 +39,7 @@ pub fn Follower.guessed_from(start: [u8], base: Base) -> Follower? {
   claim if result is some(new) { new.guess.base == base and new.matched().size == 0 }
 
   guess = try guess_division(start.first_items(telling_bytes).utf8_lossy(), base)
-  var expected = digits.Source(guess, u64.max_value())
+  var expected = printer.Source(guess, u64.max_value())
   _ = expected.advance()
   Follower { guess, expected }
 }
@@ -169,7 +169,7 @@ pub fn Follower.add_matched(self, edit text: List<u8>) {
     @digits_begun(),
   )
   end = text.size + @matched_bytes
-  var source = digits.Source(@guess, @digits_begun())
+  var source = printer.Source(@guess, @digits_begun())
   while source.left > 0 {
     invariant text == old text + source.spelled()
 

@@ -4,11 +4,11 @@
 // The steps that take n limbs off a pair depend only on its top 2n limbs. So they're found from
 // those, in two halves, and applied to the rest as one matrix.
 import ./fourier
-import ./fraction
 import ./huge { Huge }
 import ./huge_division { divide }
 import ./lehmer
 import ./pairs { Matrix, Multiplier, Pair }
+import ./rational
 import ./residues { Residues }
 
 // A budget is a number of limbs to take off. Lehmer's method takes this one, and the others are it
@@ -26,7 +26,7 @@ pub fn gcd(take a: Huge, take b: Huge) -> Huge {
   while pair.smaller_size() > 0 {
     size = pair.larger_size()
     if size <= lehmer.max_size {
-      return Huge.from_nat(fraction.euclid(pair.first.magnitude(), pair.second.magnitude()))
+      return Huge.from_nat(rational.euclid(pair.first.magnitude(), pair.second.magnitude()))
     }
 
     // A larger share would save passes, but its transforms would miss the cache.

@@ -3,18 +3,18 @@ import cli
 import io
 import system
 import unix { Terminal }
-import ./digits
 import ./distant
 import ./division { Base, Division }
 import ./expand
 import ./find
 import ./find_spec
-import ./fraction { Fraction }
 import ./notation
+import ./period
 import ./powers { Power, read_u64 }
+import ./printer
 import ./printer_spec
+import ./rational { Fraction }
 import ./recover
-import ./report
 import ./typed_lines
 
 // Explores the repeating digits of a fraction, such as 22/7.
@@ -89,7 +89,7 @@ fn print_window(division: Division, window: Window) {
   }
 
   start = distant.skip(division, position_of(window.from).minus(1))
-  digits.print(start, amount_of(window.count))
+  printer.print(start, amount_of(window.count))
   io.write_stdout("\n")
 }
 
@@ -184,7 +184,7 @@ fn read_fraction(operand: Str, base: Base) -> Text {
 fn run(command: Command, base: Base) {
   claim if succeeds and command is :period(text) {
     io.printed() is some(out) and any typed: Fraction {
-      typed.is_typed_as(text) and report.describes(out, typed, base)
+      typed.is_typed_as(text) and period.describes(out, typed, base)
     }
   }
 
@@ -217,12 +217,12 @@ fn run(command: Command, base: Base) {
   }
 
   match command {
-    :period(text) => io.write_stdout(report.describe(fraction.parse(text), base))
-    :digits(text, window) => print_window(fraction.parse(text).division(base), window)
+    :period(text) => io.write_stdout(period.describe(rational.parse(text), base))
+    :digits(text, window) => print_window(rational.parse(text).division(base), window)
     :find(text, sought, search) =>
-      print_matches(fraction.parse(text).division(base), sought, search)
+      print_matches(rational.parse(text).division(base), sought, search)
     :expand(text) => {
-      expand.print(fraction.parse(text), base)
+      expand.print(rational.parse(text), base)
       io.write_stdout("\n")
     }
     :fraction(operand) => {
@@ -241,7 +241,7 @@ fn main() -> u8 {
   options = cli.read<Options>("repetend") catch e { return cli.report(e) }
   run(options.command, options.base) catch e {
     return match e {
-      fraction.Invalid(invalid) => io.report(2, "repetend: {invalid.message}")
+      rational.Invalid(invalid) => io.report(2, "repetend: {invalid.message}")
       notation.Unreadable(unreadable) => io.report(2, "repetend: {unreadable.message}")
       typed_lines.MayBeCut(cut) => io.report(2, "repetend: {cut}")
       find.BadRun(bad) => io.report(2, "repetend: {bad.message}")

@@ -3,12 +3,12 @@ import ./arithmetic_spec { Count }
 import ./checksum
 import ./division { Base, Division }
 import ./follower { Follower, telling_bytes }
-import ./fraction { Fraction }
 import ./gcd { gcd }
 import ./huge { Huge }
 import ./huge_division { divide }
 import ./huge_parsing { Scaled }
 import ./notation { Unreadable }
+import ./rational { Fraction }
 import ./screen { Screen }
 import ./written { Written }
 

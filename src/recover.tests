@@ -71,7 +71,7 @@ test "expanding a fraction and recovering it gives it back" (
   denominator: Small,
   base: Base,
 ) {
-  original = fraction.parse("{numerator}/{denominator}")
+  original = rational.parse("{numerator}/{denominator}")
   expect fraction_of(expanded(original, base), base) == "{original}"
 }
 
@@ -84,7 +84,7 @@ test "dividing the recovered fraction gives the written digits" (
   lead_in = before.map(number => number % base)
   cycle = repeated.map(number => number % base) + [u64(0)]
   text = fraction_of("0.{plain.spell(lead_in, base)}({plain.spell(cycle, base)})", base)
-  found = fraction.parse(text)
+  found = rational.parse(text)
   expect text == "{found}"
 
   var remainder = found.numerator, remainders = List<Nat>()
@@ -134,7 +134,7 @@ test "a long cycle that isn't quite a small fraction's keeps its own value" {
 test "a long cycle isn't held while it's a small fraction's" {
   base = u64(each(10, 16, 60))
   var reader = Reader(base)
-  text = expanded(fraction.parse("-1000000/{8 * 300_007}"), base).upper_ascii()
+  text = expanded(rational.parse("-1000000/{8 * 300_007}"), base).upper_ascii()
   for piece in text.bytes.chunks(30_000) { reader.add(piece) }
   expect reader.head.size + reader.rest.size < 20
   expect reader.finish() == "-125000/300007"

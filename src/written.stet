@@ -2,10 +2,10 @@
 import big { Nat }
 import ./arithmetic_spec { Count, gcd, library_power }
 import ./division { Base, Division, carries_on }
-import ./fraction { Fraction }
 import ./notation { Unreadable, is_run, length_of, number_in }
 import ./order { comes_back }
 import ./printer_spec { window, window_reads_back }
+import ./rational { Fraction }
 
 // What `trim` takes off.
 pub const spaces = ascii_set(" \t\n\r\u{c}")

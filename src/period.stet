@@ -2,8 +2,8 @@
 import ./arithmetic_spec { is_prime, product }
 import ./cycle { Cycle }
 import ./division { Base, Division }
-import ./fraction { Fraction }
 import ./primes
+import ./rational { Fraction }
 
 spec fn cycle_lines(found: Cycle) -> [u8] {
   if found.terminates {

@@ -1,4 +1,4 @@
-part of digits
+part of printer
 
 // Whether a method was set up for this base, denominator and size of block.
 spec fn suits(method: Method, base: Int, denominator: Int, block_digits: Int) -> Bool {

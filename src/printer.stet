@@ -22,7 +22,7 @@ import ./small_numerals
 import ./symbols
 import ./tails { Estimator }
 
-part proofs/digits
+part proofs/printer
 
 // Text is made a piece at a time, so memory doesn't grow with the number of digits. A core that
 // works alone makes short pieces, which lets a pipe's reader keep pace with it.
