@@ -3,19 +3,19 @@ import cli
 import io
 import system
 import unix { Terminal }
-import ./distant
-import ./division { Base, Division }
-import ./expand
-import ./find
-import ./find_spec
-import ./notation
-import ./period
-import ./powers { Power, read_u64 }
-import ./printer
-import ./printer_spec
-import ./rational { Fraction }
-import ./recover
-import ./typed_lines
+import ./arithmetic/distant
+import ./arithmetic/division { Base, Division }
+import ./arithmetic/powers { Power, read_u64 }
+import ./arithmetic/rational { Fraction }
+import ./commands/expand
+import ./commands/find/find
+import ./commands/find/find_spec
+import ./commands/fraction/recover
+import ./commands/fraction/typed_lines
+import ./commands/period
+import ./text/notation
+import ./text/printer
+import ./text/printer_spec
 
 // Explores the repeating digits of a fraction, such as 22/7.
 data Options {

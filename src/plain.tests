@@ -2,9 +2,9 @@
 import big { Integer, Nat }
 import random
 import system
-import ./division { Base, Division }
-import ./huge { Huge }
-import ./modular { Positive }
+import ./arithmetic/division { Base, Division }
+import ./arithmetic/modular { Positive }
+import ./commands/fraction/huge/huge { Huge }
 
 // Makes a division out of any generated numbers.
 pub fn division(numerator: u64, denominator: Positive, base: Base) -> Division {
