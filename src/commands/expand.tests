@@ -1,10 +1,5 @@
 import system { FakeStdout, Stdout }
-
-fn expanded(text: Str, base: Base) -> Text {
-  var output = FakeStdout.new()
-  with Stdout = edit output { print(rational.parse(text), base) }
-  output.out.utf8_lossy()
-}
+import /src/capture { expanded }
 
 test expanded {
   "0", 10                           => "0"

@@ -1,15 +1,10 @@
 import sim
-import system { FakeStdout, Stdout }
+import system { Stdout }
 import /src/arithmetic/modular { Positive }
+import /src/capture { printed }
 import /src/plain
 
 const largest_prime: u64 = 18_446_744_073_709_551_557
-
-fn printed(division: Division, count: Int) -> Text {
-  var output = FakeStdout.new()
-  with Stdout = edit output { print(division, u64(count)) }
-  output.out.utf8_lossy()
-}
 
 test "words of digits match long division" (
   numerator: u64,
@@ -123,10 +118,9 @@ test "the cores share the spelling for as long as the output keeps up" {
 test "the digits join up as a run goes from sharing back to one core, and then shares again" {
   sim.set_max_delay(0ms)
   base = u64(each(2, 10, 60))
-  var state = plain.division(1, 1019, base)
-  start = copy state
-  cycle = List.filled_by(1018, _ => plain.next_digit(edit state))
-  expect state == start
+  start = plain.division(1, 1019, base)
+  cycle = plain.next_digits(start, 1018)
+  expect plain.next_digits(start, 2 * cycle.size) == cycle + cycle
 
   shorts = 4 * batch_pieces + (batch_pieces + 3) * shorts_in_long_piece
   times = shorts * Speller(start, 1 << 20).short_digits / cycle.size

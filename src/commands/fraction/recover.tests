@@ -1,8 +1,7 @@
 import big { Nat }
 import random
-import system { FakeStdout, Stdout }
 import tasks
-import /src/commands/expand
+import /src/capture { expanded }
 import /src/plain
 
 test fraction_of {
@@ -58,12 +57,6 @@ test "a digit has to be one of the base's" {
   ) fails :not_below_base
 }
 
-fn expanded(original: Fraction, base: Base) -> Text {
-  var output = FakeStdout.new()
-  with Stdout = edit output { expand.print(original, base) }
-  output.out.utf8_lossy()
-}
-
 type Small = u64 where 1 <= it <= 500
 
 test "expanding a fraction and recovering it gives it back" (
@@ -71,8 +64,8 @@ test "expanding a fraction and recovering it gives it back" (
   denominator: Small,
   base: Base,
 ) {
-  original = rational.parse("{numerator}/{denominator}")
-  expect fraction_of(expanded(original, base), base) == "{original}"
+  original = "{numerator}/{denominator}"
+  expect fraction_of(expanded(original, base), base) == "{rational.parse(original)}"
 }
 
 // Long division never ends in the highest digit repeated, so the cycle here ends with a 0.
@@ -101,16 +94,9 @@ test "dividing the recovered fraction gives the written digits" (
 // This prime's cycle is long enough to be followed, in each of the bases below.
 const prime: u64 = 2887
 
-fn read_in_pieces(text: Str, piece_size: Size, base: Base) -> Text {
-  var reader = Reader(base)
-  for piece in text.bytes.chunks(piece_size) { reader.add(piece) }
-  reader.finish()
-}
-
 test "a long cycle that isn't quite a small fraction's keeps its own value" {
   base = u64(each(10, 16, 60))
-  var state = plain.division(1, prime, base)
-  right = List.filled_by(2886, _ => plain.next_digit(edit state))
+  right = plain.next_digits(plain.division(1, prime, base), 2886)
   var cycles: List<List<u64>> = [
     right,
     right[..2885],
@@ -126,7 +112,7 @@ test "a long cycle that isn't quite a small fraction's keeps its own value" {
     expected = plain.lowest_terms(plain.value(cycle, base), nines)
     text = "0.({plain.spell(cycle, base).upper_ascii()})\n"
     for piece_size in [1, 1000, text.size] {
-      expect read_in_pieces(text, piece_size, base) == expected
+      expect outcome(text, piece_size, base) == :answered(expected)
     }
   }
 }
@@ -134,7 +120,7 @@ test "a long cycle that isn't quite a small fraction's keeps its own value" {
 test "a long cycle isn't held while it's a small fraction's" {
   base = u64(each(10, 16, 60))
   var reader = Reader(base)
-  text = expanded(rational.parse("-1000000/{8 * 300_007}"), base).upper_ascii()
+  text = expanded("-1000000/{8 * 300_007}", base).upper_ascii()
   for piece in text.bytes.chunks(30_000) { reader.add(piece) }
   expect reader.head.size + reader.rest.size < 20
   expect reader.finish() == "-125000/300007"
@@ -227,8 +213,8 @@ test "the long way agrees with the proved one" (
 
 test "a followed cycle may come after a long whole part and a long lead-in" {
   base = u64(each(10, 16, 60))
-  var rng = random.new(1), state = plain.division(1, prime, base)
-  cycle = List.filled_by(2886, _ => plain.next_digit(edit state))
+  var rng = random.new(1)
+  cycle = plain.next_digits(plain.division(1, prime, base), 2886)
   whole = List.filled_by(each(0, 1200), _ => u64(rng.below(Int(base))))
   lead_in = List.filled_by(each(0, 1200), _ => u64(rng.below(Int(base))))
   text = " {plain.spell(whole, base)}.{plain.spell(lead_in, base)}({plain.spell(cycle, base)}) "
@@ -296,11 +282,11 @@ test "a followed cycle is accepted or refused as the proved code would, wherever
   expected = written.read(text).fraction(base) catch Unreadable(_) {
     // Of several faults, it names the one that it would in a short cycle.
     expect outcome(text, piece_size, base) == outcome("0.({sevenths(base)}{end}", 1, base)
-    expect read_in_pieces(text, piece_size, base) fails Unreadable(_)
+    expect outcome(text, piece_size, base) is not :answered(_)
     return
   }
 
-  expect read_in_pieces(text, piece_size, base) == "{expected}"
+  expect outcome(text, piece_size, base) == :answered("{expected}")
 }
 
 // The proved code judges a whole text, and shares nothing with the reading of pieces.
