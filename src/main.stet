@@ -10,7 +10,8 @@ import ./arithmetic/rational { Fraction }
 import ./commands/expand
 import ./commands/find/find
 import ./commands/find/find_spec
-import ./commands/fraction/recover
+import ./commands/fraction/fraction_spec
+import ./commands/fraction/reading
 import ./commands/fraction/typed_lines
 import ./commands/period
 import ./text/notation
@@ -128,11 +129,11 @@ fn print_matches(division: Division, text: Str, search: Search) {
 
 // An expansion can be longer than a command line allows.
 fn read_fraction(operand: Str, base: Base) -> Text {
-  claim if succeeds and operand != "-" { recover.is_fraction_of(result, operand, base) }
+  claim if succeeds and operand != "-" { fraction_spec.is_fraction_of(result, operand, base) }
   claim if succeeds and operand == "-" {
     any io.stdin() returned input {
       every contents: List<u8> {
-        if io.holds(input.name, contents) { recover.is_fraction_of(result, contents, base) }
+        if io.holds(input.name, contents) { fraction_spec.is_fraction_of(result, contents, base) }
       }
     }
   }
@@ -146,10 +147,10 @@ fn read_fraction(operand: Str, base: Base) -> Text {
     }
   }
 
-  if operand != "-" { return recover.fraction_of(operand, base) }
+  if operand != "-" { return reading.fraction_of(operand, base) }
 
   is_typed = Terminal.is_terminal(:input)
-  var reader = recover.Reader(base), lines = typed_lines.Lines(), input = io.stdin()
+  var reader = reading.Reader(base), lines = typed_lines.Lines(), input = io.stdin()
   spec name = input.name
   while input.fill(1) > 0 {
     invariant reader.base == base and input.name == name and input.end == system.no_limit
@@ -169,13 +170,13 @@ fn read_fraction(operand: Str, base: Base) -> Text {
   prove every contents: List<u8> {
     if io.holds(name, contents) {
       every text: Text {
-        if recover.is_answer_to(text, reader.text(), base) {
-          recover.is_fraction_of(text, contents, base)
+        if fraction_spec.is_fraction_as_written(text, reader.text(), base) {
+          fraction_spec.is_fraction_of(text, contents, base)
         }
       }
     }
   } by {
-    recover.case_is_ignored(reader.text(), contents, base)
+    fraction_spec.case_is_ignored(reader.text(), contents, base)
   }
 
   reader.finish()

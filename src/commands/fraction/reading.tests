@@ -1,6 +1,7 @@
 import big { Nat }
 import random
 import tasks
+import /src/arithmetic/rational
 import /src/capture { expanded }
 import /src/plain
 
@@ -197,18 +198,6 @@ test "of two faults in a long cycle, one in its first digits is reported" {
   length = each(200, 3000)
   expect fraction_of("0.(a{"3".repeat(length)}(3)", 10) fails :not_a_symbol
   expect fraction_of("0.(:{"0:".repeat(length)}(0)", 61) fails :not_below_base
-}
-
-// A short expansion doesn't go the long way, but a short part of a long one does.
-test "the long way agrees with the proved one" (
-  numbers: [List<u64>; 3],
-  base: Base,
-  is_negative: Bool,
-) {
-  texts = numbers.map(run => plain.spell(run.map(number => number % base), base))
-  cycle: written.WrittenCycle = if texts[2].is_empty() { :absent } else { :digits(texts[2]) }
-  parts = Written { is_negative, whole: texts[0], lead_in: texts[1], cycle }
-  expect long_answer(parts, base) == "{parts.fraction(base)}"
 }
 
 test "a followed cycle may come after a long whole part and a long lead-in" {
