@@ -22,7 +22,8 @@ pub type Follower {
   at: Size = 0,  // where the next byte is in the piece that `expected` spelled last
   matched_bytes: Int = 0,
   matched_separators: Int = 0,
-  last_numeral: List<u8> = [],  // above base 36, what has matched since the last separator
+  // above base 36, what has matched since the last separator
+  pub readonly last_numeral: List<u8> = [],
 }
   claim @expected.division == @guess and gcd(@guess.remainder, @guess.denominator) == 1
   claim @at <= @matched_bytes <= @expected.spelled().size
@@ -151,11 +152,6 @@ pub fn Follower.has_come_around(self) -> Bool {
   is_between_digits =
     notation.has_symbols(@guess.base) or @expected.text(0)[@at] == notation.separator
   @matched_bytes > 0 and is_between_digits and @guess.skip(@digits_begun()) == @guess
-}
-
-// A few bytes that make a run of digits with just the same continuations as the text so far does.
-pub fn Follower.stand_in(self) -> List<u8> {
-  if notation.has_symbols(@guess.base) { ['0'] } else { concat(["0:", @last_numeral]) }
 }
 
 // Spells the text so far again, in lower case.

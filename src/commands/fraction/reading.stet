@@ -13,20 +13,40 @@ import ./written
 // The text that bears the guess out isn't kept, since it can be spelled again.
 pub type Reader {
   pub readonly base: Base,
-  screen: Screen,       // has passed the head and the rest
-  head: List<u8> = [],  // all up to the first opening parenthesis, and that too
-  has_guessed: Bool = false,
-  follower: Follower? = none,
-  rest: List<u8> = [],  // all after the head, and after what the follower matched
+  screen: Screen,       // has passed all the text, apart from any that's being followed
+  head: List<u8> = [],  // all before the first opening parenthesis
+  stage: Stage = :before_cycle,
 }
-  claim every i in 0..@head.size - 1 { @head[i] != '(' }
-  claim @head.ends_with("(") or (@follower is none and @rest.is_empty())
-  claim if @follower is some(following) { @has_guessed and following.guess.base == @base }
+  claim not @head.has('(')
+  claim if @stage.follower() is some(follower) { follower.guess.base == @base }
+
+// Reading goes through these in order, though it may skip some.
+type Stage =
+  | before_cycle
+  | gathering(List<u8>)                 // The cycle so far is too short to guess from.
+  | following(Follower)                 // All of the cycle so far bears the guess out.
+  | holding(Follower?, rest: List<u8>)  // There's no guess, or `rest` comes after what matched it.
+
+spec fn Stage.follower(self) -> Follower? {
+  match self {
+    :before_cycle | :gathering(_) => none
+    :following(follower) => follower
+    :holding(follower, _) => follower
+  }
+}
+
+// The text after the head.
+spec fn Stage.text(self) -> [u8] {
+  match self {
+    :before_cycle => []
+    :gathering(cycle) | :holding(none, cycle) => "(" + cycle
+    :following(follower) => "(" + follower.matched()
+    :holding(some(follower), rest) => "(" + follower.matched() + rest
+  }
+}
 
 // All the text so far, apart from the case of its letters.
-pub spec fn Reader.text(self) -> [u8] {
-  @head + (if @follower is some(following) { following.matched() } else { [] }) + @rest
-}
+pub spec fn Reader.text(self) -> [u8] { @head + @stage.text() }
 
 pub fn Reader.new(base: Base) -> Reader {
   claim result.base == base and result.text().size == 0
@@ -40,32 +60,43 @@ pub fn Reader.add(edit self, piece: [u8]) {
     @text().lower_ascii() == ((old self).text() + piece).lower_ascii()
   }
 
-  if not @head.ends_with("(") {
-    (before, after) = piece.cut('(')
-    @screen.add(before)
-    @head.extend(before)
-    if after is some(cycle) {
-      @screen.add("(")
-      @head.push('(')
-      @add(cycle)
+  match edit @stage {
+    :before_cycle => {
+      @screen.add(piece)
+      (before, after) = piece.cut('(')
+      @head.extend(before)
+      if after is some(cycle) { @stage = stage_after(cycle, @base) }
     }
-  } else if @rest.is_empty() and edit @follower is some(following) {
-    unmatched = piece[following.follow(piece)..]
-    if unmatched.is_empty() { return }
+    :gathering(cycle) => {
+      @screen.add(piece)
+      cycle.extend(piece)
+      @stage = stage_after(replace(edit cycle, []), @base)
+    }
+    :following(follower) => {
+      unmatched = piece[follower.follow(piece)..]
+      if unmatched.is_empty() { return }
 
-    // What matched is known to be digits, so the screen is spared it, and starts again from here.
-    @screen = Screen(@base)
-    @screen.add(concat([".(", following.stand_in(), unmatched]))
-    @rest.extend(unmatched)
-  } else {
-    @screen.add(piece)
-    @rest.extend(piece)
-    if not @has_guessed and @rest.size >= telling_bytes {
-      @has_guessed = true
-      @follower = Follower.guessed_from(@rest, @base)
-      if @follower is not none { @add(replace(edit @rest, [])) }
+      @screen.skip_digits(follower.last_numeral)
+      @screen.add(unmatched)
+      @stage = :holding(follower, unmatched)
+    }
+    :holding(_, rest) => {
+      @screen.add(piece)
+      rest.extend(piece)
     }
   }
+}
+
+// Takes all the text after the opening parenthesis, and guesses from it if there's enough.
+fn stage_after(take cycle: List<u8>, base: Base) -> Stage {
+  claim result.text().lower_ascii() == ("(" + old cycle).lower_ascii()
+  claim if result.follower() is some(follower) { follower.guess.base == base }
+
+  if cycle.size < telling_bytes { return :gathering(cycle) }
+
+  var follower = Follower.guessed_from(cycle, base) else return :holding(none, cycle)
+  unmatched = cycle[follower.follow(cycle)..]
+  if unmatched.is_empty() { :following(follower) } else { :holding(follower, unmatched) }
 }
 
 // Returns the fraction as N/D, in lowest terms.
@@ -73,24 +104,38 @@ pub fn Reader.finish(take self) -> Text {
   spec whole = (old self).text()
   claim if succeeds { is_fraction_as_written(result, whole, old @base) }
 
-  Reader { base, head, follower: followed, rest, .. } = take self
-  var text = head
-  if followed is some(following) {
-    if rest.trim_end() == ")".bytes and following.has_come_around() {
-      start = as_text(text[..text.size - 1])
-      parts = written.with_cycle(start, :known(following.guess))
-      proof written.cycle_is_followed(parts, start, following.matched(), rest)
-      return evaluation.spell(parts, base)
-    }
+  // What matched may be far too long to hold, so it mustn't be spelled again just to be refused.
+  // Once a cycle has begun, this is the only fault that the screen lets through.
+  if @screen.has_open_cycle() { fail Unreadable.malformed }
 
-    // What matched may be far too long to hold, so any fault in the rest is found first.
-    written.read(as_text(concat([text, following.stand_in(), rest]))).check_digits(base)
-    following.add_matched(edit text)
+  Reader { base, head, stage, .. } = take self
+  if stage is :holding(some(follower), rest)
+      and rest.trim_end() == ")".bytes
+      and follower.has_come_around() {
+    start = as_text(head)
+    parts = written.with_cycle(start, :known(follower.guess))
+    proof written.cycle_is_followed(parts, start, follower.matched(), rest)
+    return evaluation.spell(parts, base)
   }
 
-  text.append(rest)
-  parts = written.read(as_text(text))
-  evaluation.spell(parts, base)
+  var text = head
+  stage.add_text(edit text)
+  evaluation.spell(written.read(as_text(text)), base)
+}
+
+fn Stage.add_text(take self, edit text: List<u8>) {
+  claim text == old text + (old self).text()
+
+  if self is not :before_cycle { text.push('(') }
+  match take self {
+    :before_cycle => {}
+    :gathering(cycle) => text.append(cycle)
+    :following(follower) => follower.add_matched(edit text)
+    :holding(followed, rest) => {
+      if followed is some(follower) { follower.add_matched(edit text) }
+      text.append(rest)
+    }
+  }
 }
 
 pub fn fraction_of(text: Str, base: Base) -> Text {

@@ -35,7 +35,7 @@ test "a long cycle isn't held while it's a small fraction's" {
   var reader = Reader(base)
   text = expanded("-1000000/{8 * 300_007}", base).upper_ascii()
   for piece in text.bytes.chunks(30_000) { reader.add(piece) }
-  expect reader.head.size + reader.rest.size < 20
+  expect reader.stage is :holding(some(_), rest) and reader.head.size + "(".size + rest.size < 20
   expect reader.finish() == "-125000/300007"
 }
 

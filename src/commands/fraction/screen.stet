@@ -55,6 +55,17 @@ pub fn Screen.add(edit self, piece: [u8]) {
   }
 }
 
+// Moves past more of the run that it's in, which the caller knows to be digits. Above base 36, they
+// may stop partway through a number, so it takes the run's text since its last separator.
+pub fn Screen.skip_digits(edit self, last_numeral: [u8]) {
+  if has_symbols(@base) { return }
+
+  (@last, @numeral) = (:separator, 0)
+  @add_run(last_numeral)
+}
+
+pub fn Screen.has_open_cycle(self) -> Bool { @reached is :cycle }
+
 fn Screen.add_space(edit self, size: Size) {
   if @reached is :blank { return }
 
