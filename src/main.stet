@@ -3,20 +3,18 @@ import cli
 import io
 import system
 import unix { Terminal }
-import ./arithmetic/distant
 import ./arithmetic/division { Base, Division }
-import ./arithmetic/powers { Power, read_u64 }
 import ./arithmetic/rational { Fraction }
+import ./commands/digits
 import ./commands/expand
 import ./commands/find/find
-import ./commands/find/find_spec
+import ./commands/find/find_spec { answers_search }
 import ./commands/fraction/fraction_spec
 import ./commands/fraction/reading
 import ./commands/fraction/typed_lines
 import ./commands/period
+import ./options { Search, Window }
 import ./text/notation
-import ./text/printer
-import ./text/printer_spec
 
 // Explores the repeating digits of a fraction, such as 22/7.
 data Options {
@@ -32,100 +30,7 @@ type Command =
   // turn an expansion back into a fraction (- reads it from input)
   | fraction(expansion: cli.AnyText)
 
-data Window {
-  from: Position = "1",  // where to start (1 is just after the point), as N, A^B, A^B+C or A^B-C
-  count: Amount = "50",  // how many digits to print, as N, A^B, A^B+C or A^B-C
-}
-
-data Search {
-  from: Position = "1",         // the first position to try, as N, A^B, A^B+C or A^B-C
-  count: PositiveAmount = "1",  // how many matches to print, from 1 up, as N, A^B, A^B+C or A^B-C
-  // how many positions to try, from 1 up, as N, A^B, A^B+C or A^B-C
-  // (default: 10^10, or 10^13 for a run as long as the denominator)
-  within: PositiveAmount?,
-}
-
-// These stay text, so that the claims about what's printed start from what was typed.
-type Position = Text
-  where powers.read_positive(it) is not none,
-    "expected a whole number from 1 up, written like 500, 10^100, 10^9+7 or 2^64-1"
-
-type Amount = Text
-  where read_u64(it) is not none,
-    "expected a whole number from 0 to 2^64-1, written like 500, 10^9, 10^9+7 or 2^32-1"
-
-type PositiveAmount = Text
-  where read_u64(it) is some(amount) and amount >= 1,
-    "expected a whole number from 1 to 2^64-1, written like 500, 10^9, 10^9+7 or 2^32-1"
-
 Options is cli.Cli { base as "-b --base BASE", command as "COMMAND" }
-Window is cli.Cli { from as "-f --from POSITION", count as "-n --count COUNT" }
-
-Search is cli.Cli {
-  from as "-f --from POSITION", count as "-n --count COUNT", within as "--within PLACES"
-}
-
-fn position_of(text: Str) -> Power {
-  claim powers.typed(text) == result.value() and result.value() >= 1
-
-  powers.read_positive(text) else panic("the position was checked as it was read")
-}
-
-fn amount_of(text: Str) -> u64 {
-  claim powers.typed(text) == Int(result)
-
-  read_u64(text) else panic("the amount was checked as it was read")
-}
-
-// Whether the output is the digits that ordinary long division gives from the position on.
-spec fn shows_window(out: [u8], division: Division, window: Window) -> Bool {
-  powers.typed(window.from) is some(from)
-    and powers.typed(window.count) is some(count)
-    and out == printer_spec.window(division.after(from - 1), count) + "\n"
-}
-
-fn print_window(division: Division, window: Window) {
-  claim if succeeds {
-    io.printed() is some(out) and shows_window(out, division, window)
-  }
-
-  start = distant.skip(division, position_of(window.from).minus(1))
-  printer.print(start, amount_of(window.count))
-  io.write_stdout("\n")
-}
-
-// Whether the output is the answer to a search for the run that's spelled like this.
-spec fn answers_search(out: [u8], division: Division, text: [u8], search: Search) -> Bool {
-  from = powers.typed(search.from) else return false
-  any sought: List<u64> {
-    any count: u64 {
-      any places: u64 {
-        sought.map(digit => Int(digit)) == notation.digits_in(text, division.base)
-          and powers.typed(search.count) == Int(count)
-          and if search.within is some(within) {
-            powers.typed(within) == Int(places)
-          } else {
-            places == find_spec.default_places(division, sought.size)
-          }
-          and find_spec.lists_matches(out, division.after(from - 1), sought, from, count, places)
-      }
-    }
-  }
-}
-
-fn print_matches(division: Division, text: Str, search: Search) {
-  claim if succeeds {
-    io.printed() is some(out) and answers_search(out, division, text, search)
-  }
-
-  sought = find.read_run(text, division.base)
-  position = position_of(search.from)
-  from = find.first_position(position)
-  count = amount_of(search.count)
-  places =
-    search.within.map(within => amount_of(within)) else find.default_places(division, sought.size)
-  find.print(distant.skip(division, position.minus(1)), sought, from, count, places)
-}
 
 // An expansion can be longer than a command line allows.
 fn read_fraction(operand: Str, base: Base) -> Text {
@@ -192,7 +97,7 @@ fn run(command: Command, base: Base) {
   claim if succeeds and command is :digits(text, window) {
     io.printed() is some(out) and any typed: Fraction {
       typed.is_typed_as(text) and any division: Division {
-        typed.has_division(division, base) and shows_window(out, division, window)
+        typed.has_division(division, base) and digits.shows_window(out, division, window)
       }
     }
   }
@@ -219,9 +124,8 @@ fn run(command: Command, base: Base) {
 
   match command {
     :period(text) => io.write_stdout(period.describe(rational.parse(text), base))
-    :digits(text, window) => print_window(rational.parse(text).division(base), window)
-    :find(text, sought, search) =>
-      print_matches(rational.parse(text).division(base), sought, search)
+    :digits(text, window) => digits.print(rational.parse(text).division(base), window)
+    :find(text, sought, search) => find.print(rational.parse(text).division(base), sought, search)
     :expand(text) => {
       expand.print(rational.parse(text), base)
       io.write_stdout("\n")

@@ -1,15 +1,19 @@
-// Prints the positions at which a run of digits starts. An *offset* counts positions from the first
-// one to try.
+// The `find` command, which prints the positions at which a run of digits starts. An *offset*
+// counts positions from the first one to try.
 import big { Nat }
 import io
 import /src/arithmetic/arithmetic_spec { Count }
 import /src/arithmetic/cycle { Cycle }
+import /src/arithmetic/distant
 import /src/arithmetic/division { Base, Division, carries_on }
 import /src/arithmetic/modular { Positive }
 import /src/arithmetic/powers { Power }
 import /src/factoring/primes
+import /src/options { Search, amount_of, position_of }
 import /src/text/notation { digits_in, is_run }
-import ./find_spec { has_no_match_from, is_none, last_line, lists_matches, matches, one_past_last }
+import ./find_spec {
+  answers_search, has_no_match_from, is_none, last_line, lists_matches, matches, one_past_last,
+}
 import ./leaps
 import ./positions { Positions, lines }
 import ./sieve { Sieve }
@@ -43,7 +47,20 @@ pub table BadRun | message: LogLine {
   not_numerals   | "above base 36, write the run as numbers below the base, such as 34:17"
 }
 
-pub fn read_run(text: Str, base: Base) -> List<u64> {
+pub fn print(division: Division, text: Str, search: Search) {
+  claim if succeeds {
+    io.printed() is some(out) and answers_search(out, division, text, search)
+  }
+
+  sought = read_run(text, division.base)
+  position = position_of(search.from)
+  from = first_position(position)
+  count = amount_of(search.count)
+  places = search.within.map(within => amount_of(within)) else default_places(division, sought.size)
+  print_matches(distant.skip(division, position.minus(1)), sought, from, count, places)
+}
+
+fn read_run(text: Str, base: Base) -> List<u64> {
   claim succeeds == (text.size > 0 and is_run(text, base))
   claim if succeeds { result.map(digit => Int(digit)) == digits_in(text, base) }
 
@@ -52,7 +69,7 @@ pub fn read_run(text: Str, base: Base) -> List<u64> {
   notation.read_digits(text, base) catch notation.Unreadable(_) { fail problem }
 }
 
-pub fn first_position(from: Power) -> Nat {
+fn first_position(from: Power) -> Nat {
   proved require from.value() >= 1
   claim succeeds == (from.value() < 2.power(max_position_bits))
   claim if succeeds { result.value() == from.value() }
@@ -61,7 +78,7 @@ pub fn first_position(from: Power) -> Nat {
 }
 
 // A run is long if it has at least as many digits as the denominator.
-pub fn default_places(division: Division, run_size: Size) -> Positive {
+fn default_places(division: Division, run_size: Size) -> Positive {
   claim result == find_spec.default_places(division, run_size)
 
   is_short = division.base.checked_pow(run_size) is some(power) and power <= division.denominator
@@ -69,7 +86,7 @@ pub fn default_places(division: Division, run_size: Size) -> Positive {
 }
 
 // `start` is the division as it stands at position `from`.
-pub fn print(start: Division, run: [u64], from: Nat, count: Positive, places: Positive) {
+fn print_matches(start: Division, run: [u64], from: Nat, count: Positive, places: Positive) {
   claim if succeeds {
     io.printed() is some(out) and lists_matches(out, start, run, from.value(), count, places)
   }

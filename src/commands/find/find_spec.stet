@@ -3,6 +3,8 @@
 import /src/arithmetic/arithmetic_spec { Count }
 import /src/arithmetic/cycle { Cycle }
 import /src/arithmetic/division { Division, carries_on }
+import /src/arithmetic/powers
+import /src/options { Search }
 import /src/text/notation { digits_in, numerals_in }
 import /src/text/printer_spec { window }
 import ./positions { lines }
@@ -64,6 +66,25 @@ pub spec fn lists_matches(
           } else {
             last_line("not searched", from + places)
           }
+  }
+}
+
+// Whether the output is the answer to a search for the run that's spelled like this.
+pub spec fn answers_search(out: [u8], division: Division, text: [u8], search: Search) -> Bool {
+  from = powers.typed(search.from) else return false
+  any sought: List<u64> {
+    any count: u64 {
+      any places: u64 {
+        sought.map(digit => Int(digit)) == digits_in(text, division.base)
+          and powers.typed(search.count) == Int(count)
+          and if search.within is some(within) {
+            powers.typed(within) == Int(places)
+          } else {
+            places == default_places(division, sought.size)
+          }
+          and lists_matches(out, division.after(from - 1), sought, from, count, places)
+      }
+    }
   }
 }
 
