@@ -1,16 +1,13 @@
-// The command line.
+// Reads the command line, runs one of the commands, and turns its failure into an exit code.
 import cli
 import io
-import system
-import unix { Terminal }
 import ./arithmetic/division { Base, Division }
 import ./arithmetic/rational { Fraction }
 import ./commands/digits
 import ./commands/expand
 import ./commands/find/find
 import ./commands/find/find_spec { answers_search }
-import ./commands/fraction/fraction_spec
-import ./commands/fraction/reading
+import ./commands/fraction/fraction
 import ./commands/fraction/typed_lines
 import ./commands/period
 import ./options { Search, Window }
@@ -31,61 +28,6 @@ type Command =
   | fraction(expansion: cli.AnyText)
 
 Options is cli.Cli { base as "-b --base BASE", command as "COMMAND" }
-
-// An expansion can be longer than a command line allows.
-fn read_fraction(operand: Str, base: Base) -> Text {
-  claim if succeeds and operand != "-" { fraction_spec.is_fraction_of(result, operand, base) }
-  claim if succeeds and operand == "-" {
-    any io.stdin() returned input {
-      every contents: List<u8> {
-        if io.holds(input.name, contents) { fraction_spec.is_fraction_of(result, contents, base) }
-      }
-    }
-  }
-
-  // It never answers for a line that a terminal may have cut.
-  claim if succeeds and operand == "-" {
-    Terminal.is_terminal(:input) returned false or any io.stdin() returned input {
-      every contents: List<u8> {
-        if io.holds(input.name, contents) { typed_lines.are_uncut(contents) }
-      }
-    }
-  }
-
-  if operand != "-" { return reading.fraction_of(operand, base) }
-
-  is_typed = Terminal.is_terminal(:input)
-  var reader = reading.Reader(base), lines = typed_lines.Lines(), input = io.stdin()
-  spec name = input.name
-  while input.fill(1) > 0 {
-    invariant reader.base == base and input.name == name and input.end == system.no_limit
-    invariant every contents: List<u8> {
-      if io.holds(name, contents) {
-        input.position() <= contents.size
-          and reader.text().lower_ascii() == contents[..input.position()].lower_ascii()
-          and (not is_typed or lines.text == contents[..input.position()])
-      }
-    }
-
-    if is_typed { lines.add(input.buffered()) }
-    reader.add(input.buffered())
-    input.skip(input.buffered().size)
-  }
-
-  prove every contents: List<u8> {
-    if io.holds(name, contents) {
-      every text: Text {
-        if fraction_spec.is_fraction_as_written(text, reader.text(), base) {
-          fraction_spec.is_fraction_of(text, contents, base)
-        }
-      }
-    }
-  } by {
-    fraction_spec.case_is_ignored(reader.text(), contents, base)
-  }
-
-  reader.finish()
-}
 
 fn run(command: Command, base: Base) {
   claim if succeeds and command is :period(text) {
@@ -117,7 +59,7 @@ fn run(command: Command, base: Base) {
   }
 
   claim if succeeds and command is :fraction(operand) {
-    any read_fraction(from, in_base) returned text {
+    any fraction.recover(from, in_base) returned text {
       from == operand.text() and in_base == base and io.printed() == text + "\n"
     }
   }
@@ -131,7 +73,7 @@ fn run(command: Command, base: Base) {
       io.write_stdout("\n")
     }
     :fraction(operand) => {
-      io.write_stdout(read_fraction(operand.text(), base))
+      io.write_stdout(fraction.recover(operand.text(), base))
       io.write_stdout("\n")
     }
   }

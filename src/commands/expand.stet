@@ -1,4 +1,4 @@
-// Prints a fraction out in full, with its cycle in parentheses, as in 0.1(6).
+// The `expand` command, which prints a fraction in full, with its cycle in parentheses: 0.1(6).
 import io
 import /src/arithmetic/cycle { Cycle }
 import /src/arithmetic/division { Base, Division }

@@ -1,4 +1,4 @@
-// The text that the period command prints.
+// The `period` command, which describes a fraction's factors, lead-in and cycle.
 import /src/arithmetic/arithmetic_spec { is_prime, product }
 import /src/arithmetic/cycle { Cycle }
 import /src/arithmetic/division { Base, Division }

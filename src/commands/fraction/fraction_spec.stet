@@ -46,10 +46,14 @@ pub spec fn is_fraction_of(fraction_text: [u8], expansion: [u8], base: Base) -> 
   }
 }
 
-pub proof fn case_is_ignored(held: [u8], expansion: [u8], base: Base) {
-  require held.lower_ascii() == expansion.lower_ascii()
-  claim every text: Text {
-    if is_fraction_as_written(text, held, base) { is_fraction_of(text, expansion, base) }
+pub proof fn case_is_ignored(held: [u8], base: Base) {
+  claim every expansion: List<u8> {
+    every text: Text {
+      if held.lower_ascii() == expansion.lower_ascii()
+          and is_fraction_as_written(text, held, base) {
+        is_fraction_of(text, expansion, base)
+      }
+    }
   }
 }
 
