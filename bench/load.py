@@ -1,10 +1,13 @@
 """Times a built program on README.md's jobs: python3 bench/load.py PROGRAM [JOB...]"""
 import os
 import random
-import subprocess
 import sys
 import tempfile
 import time
+from pathlib import Path
+
+sys.path.append(str(Path(__file__).resolve().parent.parent / "slow"))
+from peak import MEGABYTE, peak_bytes
 
 RUNS = 5
 rng = random.Random(1)
@@ -51,9 +54,6 @@ with tempfile.TemporaryDirectory() as folder:
         times = []
         for _ in range(RUNS):
             start = time.perf_counter()
-            command = ["time", "-f%M", "-opeak", "sh", "-c", jobs[name], program]
-            subprocess.run(command, stdout=subprocess.DEVNULL, check=True)
+            megabytes = peak_bytes(["sh", "-c", jobs[name], program]) / MEGABYTE
             times.append(time.perf_counter() - start)
-        with open("peak") as file:
-            megabytes = int(file.read()) / 1024
         print(f"{name:8} {sorted(times)[RUNS // 2]:.3f} s (best {min(times):.3f}), {megabytes:.1f} MB")

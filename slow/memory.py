@@ -3,7 +3,8 @@ saving: python3 slow/memory.py PROGRAM"""
 import random
 import subprocess
 import sys
-import tempfile
+
+from peak import MEGABYTE, peak_bytes
 
 DIGITS = 12_000_000
 MOST_BYTES_PER_DIGIT = 24
@@ -31,10 +32,8 @@ def expansions(base):
 too_large = []
 for base in (10, 16):
     for name, text in expansions(base):
-        with tempfile.NamedTemporaryFile("r") as peak:
-            command = ["time", "-f%M", f"-o{peak.name}", sys.argv[1], "fraction", "-", f"--base={base}"]
-            subprocess.run(command, input=text, stdout=subprocess.DEVNULL, check=True)
-            per_digit = int(peak.read()) * 1024 / DIGITS
+        command = [sys.argv[1], "fraction", "-", f"--base={base}"]
+        per_digit = peak_bytes(command, input=text) / DIGITS
         print(f"base {base}, {name}: {per_digit:.0f} bytes a digit")
         if per_digit > MOST_BYTES_PER_DIGIT:
             too_large.append(f"base {base}, {name}")
@@ -46,10 +45,10 @@ for writer in (
     "$0 expand 1/1000000007 | head -c 500000000; yes '' | head -c 500000000",
     "yes | head -c 1000000000",
 ):
-    with tempfile.NamedTemporaryFile("r") as peak:
-        command = ["sh", "-c", f"({writer}) | time -q -f%M -o{peak.name} $0 fraction -", sys.argv[1]]
-        assert subprocess.run(command, stderr=subprocess.DEVNULL).returncode == 2
-        megabytes = int(peak.read()) * 1024 / 10**6
+    with subprocess.Popen(["sh", "-c", writer, sys.argv[1]], stdout=subprocess.PIPE) as source:
+        command = [sys.argv[1], "fraction", "-"]
+        peak = peak_bytes(command, exit_code=2, stdin=source.stdout, stderr=subprocess.DEVNULL)
+    megabytes = peak / MEGABYTE
     print(f"{writer}: {megabytes:.0f} MB")
     if megabytes >= MOST_MEGABYTES_TO_REFUSE:
         too_large.append(writer)

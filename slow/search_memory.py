@@ -2,9 +2,9 @@
 import math
 import os
 import random
-import subprocess
 import sys
-import tempfile
+
+from peak import MEGABYTE, peak_bytes
 
 # A search's peak can differ by 10 MB from run to run, so one run has to leave twice that to spare.
 MOST_MEGABYTES = 80
@@ -18,7 +18,7 @@ LONG_CYCLE = 9_999_999_999_971
 before_carry = pow(10, FIGURES, LONG_CYCLE - 1) + LONG_CYCLE - 1 - 5 * 10**12
 carry_run = f"{pow(10, before_carry, LONG_CYCLE) * 10**20 // LONG_CYCLE:020}"
 
-searches = {
+chosen = {
     "a short run at every position": f"1/3000 3 -n {10**8}",
     "a long run at every position": f"1/3 3 -n {10**8}",
     "many positions for a short run": f"1/{PRIME} 123456789012345 --within {10**11}",
@@ -32,26 +32,30 @@ searches = {
     "a huge run": f"1/{PRIME} {':'.join('1' * 65_000)} -b {ALL}",
 }
 
-# These start anywhere near the largest position. A long run comes back once in each turn, so its
-# matches are as far apart as the cycle is long. A short one is looked for by all the cores.
-rng = random.Random(1)
-for _ in range(12):
+
+def draw_search(rng):
+    """It starts anywhere near the largest position. A long run comes back once in each turn, so its
+    matches are as far apart as the cycle is long. A short one is looked for by all the cores."""
     root = rng.choice([2, 3, 10, rng.randrange(2, 10**30)])
     exponent = int(rng.uniform(25_000_000, 34_000_000) / math.log2(root))
     prime = rng.choice([LONG_CYCLE, 999_999_999_999_999_989, 2**61 - 1, PRIME])
     figures = rng.choice([9, 20, 20])
     remainder = pow(10, pow(root, exponent, prime - 1) + rng.randrange(10**13), prime)
     run = f"{remainder * 10**figures // prime:0{figures}}"
-    arguments = f"1/{prime} {run} -n {rng.randint(2, 8)} --from {root}^{exponent} --within {ALL}"
-    searches[arguments] = arguments
+    return f"1/{prime} {run} -n {rng.randint(2, 8)} --from {root}^{exponent} --within {ALL}"
+
+
+# Each search has a name, its arguments and what it adds to the environment.
+searches = [(name, arguments, {}) for name, arguments in chosen.items()]
+rng = random.Random(1)
+for arguments in [draw_search(rng) for _ in range(12)]:
+    cores = rng.choice(["1", "4", "64"])
+    searches.append((f"STET_CORES={cores} {arguments}", arguments, {"STET_CORES": cores}))
 
 too_large = []
-for name, arguments in searches.items():
-    cores = {"STET_CORES": rng.choice(["1", "4", "64"])} if name == arguments else {}
-    with tempfile.NamedTemporaryFile("r") as peak:
-        command = ["time", "-f%M", f"-o{peak.name}", sys.argv[1], "find", *arguments.split()]
-        subprocess.run(command, stdout=subprocess.DEVNULL, check=True, env=os.environ | cores)
-        megabytes = int(peak.read()) * 1024 / 10**6
+for name, arguments, environment in searches:
+    command = [sys.argv[1], "find", *arguments.split()]
+    megabytes = peak_bytes(command, env=os.environ | environment) / MEGABYTE
     print(f"{name}: {megabytes:.0f} MB")
     if megabytes >= MOST_MEGABYTES:
         too_large.append(name)
