@@ -13,6 +13,7 @@ from fractions import Fraction
 if hasattr(sys, "set_int_max_str_digits"):
     sys.set_int_max_str_digits(0)
 
+PRIME = 2**64 - 59
 rng = random.Random(1)
 
 
@@ -137,71 +138,111 @@ def check_fraction(base, sizes=(3, 20, 200)):
     assert found == f"{expected.numerator}/{expected.denominator}\n"
 
 
-for _ in range(300):
-    base = rng.choice([10, rng.randint(2, 70), rng.randrange(2, 2 ** rng.randint(2, 64))])
-    denominator = rng.randrange(1, 2 ** rng.choice([2, 16, 40, 64, 64]))
+def draw_fraction(base, widths):
+    """The denominator starts with one of these numbers of bits, and is often given a lead-in."""
+    denominator = rng.randrange(1, 2 ** rng.choice(widths))
     while denominator * base < 2**64 and rng.random() < 0.8:
         denominator *= base
-    fraction = Fraction(rng.randint(-(2**80), 2**80), denominator)
-    print(fraction, "in base", base)
-    check_period(fraction, base)
-    check_digits(fraction, base, rng.randrange(1, 10 ** rng.choice([1, 19, 100])))
-    check_find(fraction, base, rng.randrange(1, 10 ** rng.choice([1, 19, 100])))
-    check_fraction(base)
+    return Fraction(rng.randint(-(2**80), 2**80), denominator)
 
-# These are too long for the proved arithmetic, so they get the vector code's huge integers.
-for base in (2, 3, 10, 10, 10, 16, 36, 60):
-    check_fraction(base, sizes=(1500, 3000, 3000))
 
-# These are about as long as an argument can be.
-check_digits(Fraction(7**150_000, 2**64 - 59), 10, 10**130_000)
-longest = spell(digits_from(Fraction(1, 2**64 - 59), 10, 10**130_000, 130_000), 10)
-assert run("find", f"1/{2**64 - 59}", longest, "-f", 10**130_000 - 10**9) == f"{10**130_000}\n"
+def draw_position():
+    return rng.randrange(1, 10 ** rng.choice([1, 19, 100]))
 
-# These are the powers: first small enough to type in full, and then far too large to work out.
-for _ in range(100):
-    base = rng.choice([10, rng.randint(2, 70), rng.randrange(2, 2**64)])
-    denominator = rng.randrange(1, 2 ** rng.choice([2, 16, 40, 64]))
-    while denominator * base < 2**64 and rng.random() < 0.8:
-        denominator *= base
-    fraction = Fraction(rng.randint(-(2**80), 2**80), denominator)
-    print(fraction, "in base", base, "from a power")
-    check_powers(fraction, base, rng.randrange(1, 10 ** rng.choice([1, 19, 100])))
-    check_huge_power(fraction, base)
 
-# This one is as long as an argument can be. It's 10 to some power, so it's 4 more than a multiple of 6.
-assert run("digits", "1/7", "-f", f"{10**65_000}^{'9' * 65_000}", "-n", 6) == "857142\n"
+def test_drawn_fractions():
+    for _ in range(300):
+        base = rng.choice([10, rng.randint(2, 70), rng.randrange(2, 2 ** rng.randint(2, 64))])
+        fraction = draw_fraction(base, [2, 16, 40, 64, 64])
+        print(fraction, "in base", base)
+        check_period(fraction, base)
+        check_digits(fraction, base, draw_position())
+        check_find(fraction, base, draw_position())
+        check_fraction(base)
 
-# This is the largest position that find takes, and it's 3 more than a multiple of 6.
-with decimal.localcontext(decimal.Context(prec=11 * 10**6, Emax=10**8)):
-    assert run("find", "1/7", 857, "-f", "2^34000000-1") == f"{decimal.Decimal(2) ** 34_000_000}\n"
 
-# This search goes through stretches of every size, and the cores share them.
-text = run("digits", f"1/{2**64 - 59}", "-n", 5_000_001)
-found = run("find", f"1/{2**64 - 59}", "77", "-n", 10**9, "--within", 5_000_000).splitlines()
-assert found[:-1] == [str(match.start() + 1) for match in re.finditer("(?=77)", text)]
+def test_long_expansions():
+    """These are too long for the proved arithmetic, so they get the vector code's huge integers."""
+    for base in (2, 3, 10, 10, 10, 16, 36, 60):
+        check_fraction(base, sizes=(1500, 3000, 3000))
 
-# The built program spells with vectors, which the other tests only imitate. These fill whole blocks.
-for base in range(2, 103):
-    for denominator in (2**64 - 59, base ** int(math.log(2**63, base)) - 1):
-        check_digits(Fraction(rng.choice([1, rng.randrange(2**64)]), denominator), base, 10**18, 17_000)
 
-# This answer was checked with the slow gcd that the program first had.
-cycle = "".join(str(byte % 10) for byte in hashlib.shake_128(b"cycle").digest(10**6))
-found = run("fraction", "-", input=f"0.({cycle})")
-digest = hashlib.sha256(found.encode()).hexdigest()
-assert digest == "b7fb7f46daf6b6931a0c3a7bf4fa154903d81078ae32e9978ea750896511c073"
+def test_longest_arguments():
+    check_digits(Fraction(7**150_000, PRIME), 10, 10**130_000)
+    longest = spell(digits_from(Fraction(1, PRIME), 10, 10**130_000, 130_000), 10)
+    assert run("find", f"1/{PRIME}", longest, "-f", 10**130_000 - 10**9) == f"{10**130_000}\n"
 
-# Writing that cycle twice gives a numerator and a denominator with a million digits in common.
-assert run("fraction", "-", input=f"0.({cycle * 2})") == found
+    # This position is 10 to some power, so it's 4 more than a multiple of 6.
+    assert run("digits", "1/7", "-f", f"{10**65_000}^{'9' * 65_000}", "-n", 6) == "857142\n"
 
-# A cycle this long, with an odd length, takes the gcd to the longest transform. Its digits add up to
-# a multiple of 9, and so do its denominator's, which leaves at least that factor to cancel.
-cycle = "".join(str(byte % 10) for byte in hashlib.shake_128(b"long").digest(4_200_000))
-cycle += str(-sum(map(int, cycle)) % 9)
-numerator, denominator = run("fraction", "-", input=f"0.({cycle})").split("/")
-with decimal.localcontext(decimal.Context(prec=10**7, Emax=10**8)):
-    nines = decimal.Decimal("9" * len(cycle))
-    common, left = divmod(nines, decimal.Decimal(denominator))
-    assert left == 0 and common % 9 == 0
-    assert decimal.Decimal(numerator) * common == decimal.Decimal(cycle)
+
+def test_drawn_powers():
+    """Each fraction gets powers that are small enough to type in full, and one that's far too large
+    to work out."""
+    for _ in range(100):
+        base = rng.choice([10, rng.randint(2, 70), rng.randrange(2, 2**64)])
+        fraction = draw_fraction(base, [2, 16, 40, 64])
+        print(fraction, "in base", base, "from a power")
+        check_powers(fraction, base, draw_position())
+        check_huge_power(fraction, base)
+
+
+def test_search_from_largest_position():
+    """That position is 3 more than a multiple of 6."""
+    with decimal.localcontext(decimal.Context(prec=11 * 10**6, Emax=10**8)):
+        found = run("find", "1/7", 857, "-f", "2^34000000-1")
+        assert found == f"{decimal.Decimal(2) ** 34_000_000}\n"
+
+
+def test_long_search():
+    """It goes through stretches of every size, and the cores share them."""
+    text = run("digits", f"1/{PRIME}", "-n", 5_000_001)
+    found = run("find", f"1/{PRIME}", "77", "-n", 10**9, "--within", 5_000_000).splitlines()
+    assert found[:-1] == [str(match.start() + 1) for match in re.finditer("(?=77)", text)]
+
+
+def test_whole_blocks():
+    """The built program spells with vectors, which the other tests only imitate."""
+    for base in range(2, 103):
+        for denominator in (PRIME, base ** int(math.log(2**63, base)) - 1):
+            fraction = Fraction(rng.choice([1, rng.randrange(2**64)]), denominator)
+            check_digits(fraction, base, 10**18, 17_000)
+
+
+def hashed_digits(seed, count):
+    return "".join(str(byte % 10) for byte in hashlib.shake_128(seed).digest(count))
+
+
+def test_million_digit_cycle():
+    """This answer was checked with the slow gcd that the program first had."""
+    cycle = hashed_digits(b"cycle", 10**6)
+    found = run("fraction", "-", input=f"0.({cycle})")
+    digest = hashlib.sha256(found.encode()).hexdigest()
+    assert digest == "b7fb7f46daf6b6931a0c3a7bf4fa154903d81078ae32e9978ea750896511c073"
+
+    # Writing that cycle twice gives a numerator and a denominator with a million digits in common.
+    assert run("fraction", "-", input=f"0.({cycle * 2})") == found
+
+
+def test_longest_transform():
+    """A cycle this long, with an odd length, takes the gcd to the longest transform. Its digits add
+    up to a multiple of 9, and so do its denominator's, which leaves at least that factor to cancel."""
+    cycle = hashed_digits(b"long", 4_200_000)
+    cycle += str(-sum(map(int, cycle)) % 9)
+    numerator, denominator = run("fraction", "-", input=f"0.({cycle})").split("/")
+    with decimal.localcontext(decimal.Context(prec=10**7, Emax=10**8)):
+        nines = decimal.Decimal("9" * len(cycle))
+        common, left = divmod(nines, decimal.Decimal(denominator))
+        assert left == 0 and common % 9 == 0
+        assert decimal.Decimal(numerator) * common == decimal.Decimal(cycle)
+
+
+test_drawn_fractions()
+test_long_expansions()
+test_longest_arguments()
+test_drawn_powers()
+test_search_from_largest_position()
+test_long_search()
+test_whole_blocks()
+test_million_digit_cycle()
+test_longest_transform()
