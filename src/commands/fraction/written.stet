@@ -153,7 +153,8 @@ pub fn Written.size(self) -> Int {
   @whole.size + @lead_in.size + if @cycle is :digits(cycle) { cycle.size } else { 0 }
 }
 
-// Refuses what `fraction` would, without any of its arithmetic.
+// Refuses what `fraction` would, without any of its arithmetic. Only tests call this. They judge
+// the screen by it, so the two have to stay separate.
 pub fn Written.check_digits(self, base: Base) {
   claim succeeds == @has_only_digits(base)
 
