@@ -28,8 +28,7 @@ None.
   zero. A whole number terminates after no digits, and `expand` writes it with no point.
 - A fraction may be a whole number, and may have a sign on either part. One that's printed is
   always `N/D`, even if D is 1, and `fraction`'s D may have more than 64 bits.
-- `digits` prints 50 digits from position 1 unless it's told otherwise, on one line.
-- `--count` and `--within` go from 1 to 2^64 - 1, and `digits` also takes a count of 0.
+- `digits` prints 50 digits from position 1 unless it's told otherwise, on one line. Its count can be 0.
 - The parts of a power may be of any length, and may have leading zeros. A number in a form that isn't
   taken is refused with a message that shows one that is.
 - `fraction` takes expansions that aren't the shortest, such as `0.33(33)`, and reads `0.(9)` as 1.
@@ -42,7 +41,8 @@ None.
   toward the 4,095 bytes. Blank lines count too, and so does a last line that has no end.
 - `fraction -h` is the help, even in a base where it could be -17.
 - `find` takes one or more digits, spelled as for `fraction`, and leading zero digits count. It
-  refuses a sign, point, parenthesis or space.
+  refuses a sign, point, parenthesis or space. Matches may overlap and wrap round the cycle, and the
+  whole part isn't searched.
 - A search with the default `--within` takes seconds at most, in any base, with the time for printing on
   top. Any search prints matches as it goes, and ends as soon as it has enough, or a case for "none" is
   settled. That no match starts in the cycle is settled after one whole turn at the latest.

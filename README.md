@@ -1,16 +1,16 @@
 # repetend
 
-Finds where a fraction's digits start repeating, how long the cycle is, which digits stand at any
-distant position, and where a run of digits appears. The denominator may have up to 64 bits in
-lowest terms, and the base may be anything from 2 to 2^64 - 1. Numerators may be of any size, and so
-may positions, except that `find`'s have to be short enough to print.
+`repetend` is a command for math teachers and puzzle setters who want to explore fractions whose
+digits take billions of places to repeat. It tells you where the digits start repeating and how long
+their cycle is. It can also print the digits at any distant position, find where a run of digits
+appears, and turn a repeating expansion back into a fraction.
 
-Build it with `stet build -o out/repetend`, and put that file on your PATH.
+## Building and running it
+Build it with the Stet toolchain, in this folder. Then ask `period` about a fraction. The digits of
+5/28 are 0.17857142857142..., so a lead-in of two digits comes before a cycle of six.
 
-## Using it
-`period` factors the denominator, and gives the shortest lead-in and cycle.
-
-    $ repetend period 5/28
+    $ stet build -o out/repetend
+    $ out/repetend period 5/28
     fraction: 5/28
     base: 10
     denominator: 2^2 * 7
@@ -19,201 +19,126 @@ Build it with `stet build -o out/repetend`, and put that file on your PATH.
     cycle length: 6
     cycle starts at: 3
 
-`digits` jumps straight to a window. Position 1 is the first digit after the point. This fraction's
-cycle has 999,999,999,988 digits.
+`digits` jumps straight to a position, where 1 is the first after the point. `find` does the reverse,
+and prints the positions at which a run of digits starts.
 
-    $ repetend digits 1/999999999989 --from 500000000000 --count 30
-    999999899999999998899999999987
-
-`find` does the reverse, and prints the positions from which `digits` would print a run. Matches may
-overlap and wrap round the cycle. The sign and the whole part aren't searched.
-
-    $ repetend find 1/1000000007 20270107 --count 2
+    $ out/repetend digits 1/7 --from 10^100 --count 6
+    857142
+    $ out/repetend find 1/1000000007 20270107 --count 2
     151927536
     276657739
-    $ repetend find -5/28 17 --count 3
-    1
-    none from position 2 on
-    $ repetend find 1/8 00 --count 3 --within 5
-    4
-    5
-    not searched from position 6 on
 
-It prints one match unless `--count` asks for more. It tries `--within` positions, starting at
-`--from`. The default is ten billion, or ten trillion for a *long* run, which has at least as many
-digits as the reduced denominator has in that base.
+`expand` writes a fraction in full, with its cycle in parentheses. `fraction` turns that back, and
+reads standard input if it's given `-`.
 
-If it finds too few, a last line says why. It's "none" if those positions take in a whole turn of the
-cycle and no match starts in the cycle, or if the expansion repeats and no fraction between 0 and 1
-with that denominator starts with the run. Otherwise it's "not searched", with the position to carry
-on from. Either way, the exit code is 0.
-
-`--from`, `--count` and `--within` take a plain number, `A^B`, `A^B+C` or `A^B-C`. A, B and C are whole
-numbers from 0 up, in decimal, with no signs, spaces or parentheses. Anything to the power 0 is 1.
-
-    $ repetend digits 1/7 --from 10^100 --count 6
-    857142
-    $ repetend digits 5/28 --from 2027^2027 --count 2^3+2
-    7142857142
-    $ repetend find 1/7 857 --from 10^20 --count 2 --within 2^64-1
-    100000000000000000000
-    100000000000000000006
-
-Each option's range applies to the final value, so `--within 2^64` and `--from 10^2-100` are refused.
-`digits` takes a position as far off as `10^1000000000000`, or any other, at once. `find` prints its
-positions in full, so to stay within its memory it refuses a `--from` of `2^34000000` or more. That
-has over ten million figures.
-
-`expand` writes the whole expansion, with the cycle in parentheses. Ask `period` first how long
-that will be. `fraction` turns an expansion back, and reads standard input if it's given `-`.
-
-    $ repetend expand -5/28
+    $ out/repetend expand -5/28
     -0.17(857142)
-    $ repetend fraction '0.1(6)'
+    $ out/repetend fraction '0.1(6)'
     1/6
-    $ repetend expand 1/1000000007 | repetend fraction -
+    $ out/repetend expand 1/1000000007 | out/repetend fraction -
     1/1000000007
 
-Space around an expansion is ignored, but space or a line break inside it is refused. As soon as the
-input can't be the start of an expansion in that base, `fraction` refuses it, and doesn't read the rest.
+Each command takes `--base`. Digits run from 0 to 9 and a to z, and above base 36 they're numbers with
+colons between them. Fractions, positions and counts are always in decimal. Put `--` before an
+expansion that starts with a minus sign and a letter.
 
-A terminal passes on only 4,095 bytes of a line. So when its input is a terminal, `fraction -` refuses
-a line of 4,095 bytes or more, not counting its line end. A file, a pipe or an operand has no such limit.
-
-Each command takes `--base`. Digits run from 0 to 9 and a to z, and above base 36 they're decimal
-numbers with colons between them. Fractions, positions and counts are always in decimal. If an
-expansion starts with a minus sign and a letter, put `--` before it.
-
-    $ repetend expand 1/10 --base 2
-    0.0(0011)
-    $ repetend expand 1/7 --base 60
+    $ out/repetend expand 1/7 --base 60
     0.(8:34:17)
-    $ repetend fraction --base 16 -- -b.8
+    $ out/repetend fraction --base 16 -- -b.8
     -23/2
 
-It exits with 2 for input that it refuses, 1 if it can't read or write, and 141 if its reader
-stops early. If one of its own checks were to fail, it would exit with 101.
+## Limits
+**Numbers.** A denominator may have up to 64 bits in lowest terms, and a numerator may be of any size.
+A base goes from 2 to 2^64 - 1. `--from`, `--count` and `--within` take a plain number, `A^B`, `A^B+C`
+or `A^B-C`, whose parts are whole numbers with no sign, and `0^0` is 1. An option's range applies to
+the final value, which has to be below 2^64 for `--count` and `--within`.
 
-## Speed
-`python3 bench/load.py out/repetend` times these jobs. The figures are the medians of five runs on a
-shared four-core Xeon with AVX-512. The windows start at position 10^18, and their denominator is a
-64-bit prime.
+**Searches.** `find` prints one match unless `--count` asks for more. It refuses a `--from` of
+`2^34000000` or more, so that it can print its positions in full and stay under 100 MB. `digits` has
+no such limit.
 
-| Job | Time | Memory |
-|-|-|-|
-| `digits`, 20 billion in base 10, with the output discarded | 0.70 s | 6.2 MB |
-| The same in base 2 | 0.35 s | 6.2 MB |
-| The same in base 12 | 0.76 s | 6.2 MB |
-| The same in base 16 | 0.65 s | 6.2 MB |
-| 2 billion in base 60 | 0.28 s | 6.6 MB |
-| 4 billion in base 10, through a pipe | 1.9 s | 1.8 MB |
-| `expand 1/1000000007`, a billion digits, piped into `fraction` | 0.52 s | 1.8 MB |
-| `fraction`, for a cycle of a million random digits | 0.10 s | 17 MB |
-| `find`, a short run's ten billion positions | 1.2 s | 1.8 MB |
-| `find`, a long run's ten trillion | 0.79 s | 34 MB |
-| `find`, 100 million matches, with the output discarded | 3.6 s | 8.6 MB |
-| `period`, 3,000 runs on 64-bit denominators | 3.3 s | 1.7 MB |
+`find` tries `--within` positions. The default is ten billion, or ten trillion if the run has at least
+as many digits as the reduced denominator has in that base. A far larger search can take days. If it
+finds too few matches, it still exits with 0, and a last line says why. That says "none" if the
+positions take in a whole turn of the cycle and no match starts in the cycle, or if the expansion
+repeats and no fraction between 0 and 1 with that denominator starts with the run. Otherwise it says
+"not searched", with the position to carry on from.
 
-Most of a `period` run goes on starting the process. `fraction` checks a long cycle as it arrives,
-without holding it, so long as it's the cycle of a 64-bit denominator and no digit is padded
-with zeros. Nor does it hold such a cycle in order to refuse it, as when the input is cut short,
-wrapped into lines, in the wrong base or sent twice.
+**Expansions.** `fraction` ignores space around an expansion, and refuses space or a line break inside
+it. It stops reading once the input can't be the start of an expansion. A terminal passes on only
+4,095 bytes of a line, so there `fraction -` refuses a line of 4,095 bytes or more, not counting its
+line end. A file, a pipe or an operand has no such limit.
 
-It holds any other expansion, with the space around it. What that takes depends on the base, since a
-digit of a larger base makes for a longer fraction, and any base but 10 has to be converted to decimal.
-These are for a cycle of ten million random digits:
+`fraction` reads the cycle of a 64-bit denominator quickly and in about 2 MB at any length, so long as
+no digit is padded with zeros. It holds any other expansion, with the space around it, and needs more
+time and memory the larger the base is. These figures are for a cycle of ten million random digits, on
+a four-core AMD EPYC. A megabyte is 10^6 bytes throughout.
 
-| Base | Time | Memory |
-|-|-|-|
-| 2 | 0.5 s | 55 MB |
-| 10 | 1.5 s | 130 MB |
-| 16 | 3 s | 145 MB |
-| 36 | 4 s | 175 MB |
-| 60 | 6 s | 230 MB |
-| 1,000,000 | 18 s | 600 MB |
+| Base | 2 | 10 | 16 | 36 | 60 | 1,000,000 |
+|-|-|-|-|-|-|-|
+| Time | 0.3 s | 0.7 s | 1.5 s | 2.2 s | 2.8 s | 8 s |
+| Memory | 55 MB | 130 MB | 145 MB | 180 MB | 240 MB | 520 MB |
 
-Larger bases take more still. With more digits, the memory grows in proportion, but the time grows nearly
-as the square, so a hundred million take over a minute in base 10. `python3 slow/memory.py out/repetend`
-checks the memory in bases 10 and 16, and for input that's refused.
+With more digits, the memory grows in proportion, but the time tends to grow as the square.
+[bench/README.md](bench/README.md) has figures for the other commands.
 
-`find` takes time in proportion to the positions that it tries and the matches that it prints, so a
-`--within` far above the default can take days. It stays under 100 MB, which
-`python3 slow/search_memory.py out/repetend` checks. Starting from a position of a million figures adds
-about 0.2 s, and from one of ten million up to 4 s.
+**Exit codes.** It exits with 2 for input that it refuses, 1 if it can't read or write, 141 if its
+reader stops early, and 101 if one of its own checks fails.
 
 ## What's proved
 These hold for every input and base. Those about what's printed apply whenever a command exits with 0,
 and don't promise that it will. They start from the options as they've been read from the command
-line, and they take as given what Stet's libraries claim.
+line, and take as given what Stet's libraries claim.
 
-**The fraction.** `period`, `digits`, `find` and `expand` work on the number that was typed, in
-lowest terms. Reading it fails only if it's malformed, or its denominator is 0 or has more than 64
-bits once it's reduced.
-
-**Positions and counts.** `digits` and `find` work with exactly the numbers that `--from`, `--count`
-and `--within` stand for, so a power gives the same answer as that number typed in full. Reading one
-fails just if it has none of the four forms or its final value is out of range. That `find` refuses
-a `--count` or a `--within` of 0 is only tested.
-
-**`digits`** prints exactly the digits that ordinary long division gives from that position on, however
-many cores share the work. It holds under 12 MB of text at a time, however many digits it prints.
-
-**`find`**
-- It prints the first matches among the positions to try, in rising order, and passes over none. A
-  match is just a position from which `digits` prints the run.
-- If there are too few, it says "none" in just the two cases under "Using it", and then there truly is
-  no match from that position on. Otherwise it says where it stopped.
-- Reading the run fails just if it's empty or isn't digits of the base.
-- Only part of the 100 MB limit is proved. It holds at most 2^20 matches, 2^20 table entries, and 32 KB
-  of output plus one line. That leaves out the memory for spelling and keeping a huge position, and
-  the total is only measured. With positions of ten million figures, the most that we've seen is 70 MB.
-
-**`period`**
-- The digits repeat with the lead-in and the cycle that it reports, and neither could be shorter.
-- It says "terminating" exactly when the reduced denominator divides some power of the base, and
-  then every digit after the lead-in is 0.
-- The factors are primes, and they multiply to the denominator. Wording them as powers, as in
-  `2^2 * 7`, is only tested.
-
-**`expand`** prints the sign, the whole part, long division's digits for that shortest lead-in, and
-then one turn of that shortest cycle unless the expansion terminates. Spelling the whole part is
-only tested.
-
-**`fraction`**
-- An expansion of up to 1,000 bytes turns into exactly the fraction that it stands for, in lowest
-  terms. A longer one's fraction is checked, as the next section says. Empty input gets no answer.
-- It answers for the whole of its input, however that arrives. To save memory, it guesses a long
-  cycle's fraction from the first digits, but it uses the guess only if the whole cycle bears it out.
-- It gives no answer if its input is a terminal and has a line of 4,095 bytes or more. That it takes
-  shorter lines is only tested.
-- The value that it gives an expansion agrees with long division: a fraction's digits, with their
-  cycle in parentheses, stand for that same fraction.
+- The commands work with exactly the fraction, positions and counts that you typed, whether in full or
+  as powers. Reading one of those, or `find`'s run, fails only if it's malformed or out of range.
+- The digits repeat as `period` says, and neither the lead-in nor the cycle could be shorter. It says
+  "terminating" exactly when the reduced denominator divides some power of the base. Its factors are
+  primes, and they multiply to the denominator.
+- `digits` prints just what ordinary long division gives, and holds under 12 MB of text at a time.
+- `find` prints the first positions from which `digits` would print the run, in order, and passes over
+  none that it was to try. It says "none" in just the two cases above, and then there truly is none.
+- `expand` prints the sign, and long division's digits for the shortest lead-in and cycle.
+- `fraction` answers for the whole of its input, however that arrives, and never for a line that a
+  terminal may have cut. For an expansion of up to 1,000 bytes, its answer is exact and in lowest terms.
 
 ## What's checked on every call
-The program stops if one of these fails, and prints no answer. That they always pass is only tested.
-- **Factors and cycles.** Each factor that's found divides the number and is prime, and the digits do
-  repeat. The proofs of `period`, `find` and `expand` rest on this, and so does that of `digits` for a
-  position beyond `2^524288`.
-- **A long expansion's value.** With more than 1,000 bytes of digits to hold, `fraction` uses huge
-  integers of its own, whose products are in floating point. Their arithmetic isn't proved. What's
-  proved is that an answer is printed only if it agrees with the expansion modulo a 64-bit number,
-  and has no common factor up to 13. By our estimate, a wrong value would get past that less than once
-  in 10^14, unless the base is within 1 of a multiple of 614,277,191,930,999. There the check is much
-  weaker.
-- **Its lowest terms.** That check can't see a common factor above 13. So each pass of the search for
-  common factors is done again modulo a 40-bit prime, which makes a fault in one very unlikely to go
-  unnoticed. This second check is itself only tested.
-- **Its rounding.** The huge integers are kept in pieces, which have to stay between -5,100 and 5,100
-  for their products to round correctly. It's proved that no piece outside that range is kept.
+If one of these checks fails, the program stops with no answer. That they always pass is only tested.
+
+- Each factor is checked to be a prime divisor, and each cycle to repeat. The proofs of `period`, `find`
+  and `expand` rest on this, and so does that of `digits` beyond position `2^524288`.
+- When `fraction` has more than 1,000 bytes of digits to hold, its arithmetic isn't proved. It checks
+  that the answer agrees with the expansion modulo a 64-bit number, and has no common factor up to 13.
+  We estimate that a wrong value would pass less than once in 10^14, though the check is much weaker if
+  the base is within 1 of a multiple of 614,277,191,930,999. It also repeats its hunt for common factors
+  modulo a prime, in code that's only tested, and checks that what it multiplies is small enough to
+  round correctly.
 
 ## What's only tested
-- That a long expansion's fraction is exact and in lowest terms, beyond those checks. That includes the
-  rounding, which is tried on the longest products with the largest pieces.
-- That `fraction` accepts every valid expansion, how soon it refuses any other input, and how much
-  memory it takes.
-- That every command ends without a crash, and how soon. That includes the search for factors, and
-  refusing a huge power without working it out.
-- Reading the command line, the error messages, and which exit code a failure gets.
+The tests compare the code with plain long division, and the built program with Python's integers.
+Only they show that:
 
-The tests compare these with plain long division and the library's integers, and the built program
-with Python's integers.
+- A long expansion's fraction is exact and in lowest terms, beyond the checks above.
+- `fraction` accepts every valid expansion, and refuses any other input promptly.
+- `period` words its factors correctly as powers, and `expand` spells the whole part correctly.
+- The command line is read correctly, `find` refuses a `--count` or `--within` of 0, and each failure
+  gets the right message and exit code.
+- Every command ends without a crash.
+
+Time and total memory are only measured. That includes `find`'s 100 MB, although the limits on its
+table and on the matches that it holds are proved.
+
+## Finding your way in the code
+| Path | What's there |
+|-|-|
+| src/main.stet, src/options.stet | They read the command line. |
+| src/commands/ | Each command has a module or a folder of its name, with the code that's just for it. |
+| src/arithmetic/ | The commands share its fractions, powers, long division and cycles. |
+| src/factoring/ | It factors 64-bit numbers, which is how cycles are found. |
+| src/text/ | It reads digits, and spells them for `digits`, `expand` and `fraction`. |
+
+A module whose name ends in `_spec` only serves claims, and a proofs/ folder in src/ holds the lemmas
+of the modules beside it. The tests' slow model is src/plain.tests.
+
+To check a change, run `stet prove --thorough` and `stet test --thorough --scripts`. To check memory,
+run `python3 slow/memory.py out/repetend` and `python3 slow/search_memory.py out/repetend`.

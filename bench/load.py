@@ -1,4 +1,4 @@
-"""Times a built program on README.md's jobs: python3 bench/load.py PROGRAM [JOB...]"""
+"""Times a built program on bench/README.md's jobs: python3 bench/load.py PROGRAM [JOB...]"""
 import os
 import random
 import sys
